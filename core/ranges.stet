@@ -1,0 +1,101 @@
+// Sets of numbers, kept as sorted lists of ranges.
+
+// The numbers from `start` up to, but not including, `end`. A range is never empty.
+pub data Range { start: Size, end: Size } where start < end
+
+pub fn Range.size(self) -> Size { @end - @start }
+
+// The ranges never touch, so each set has just one form, which is its shortest.
+pub type RangeSet { pub readonly ranges: List<Range> = [] }
+  claim every i in 0..@ranges.size {
+    every j in 0..i { @ranges[j].end < @ranges[i].start }
+  }
+
+pub fn RangeSet.new() -> RangeSet { RangeSet {} }
+
+pub fn RangeSet.of(range: Range) -> RangeSet { RangeSet { ranges: [range] } }
+
+pub spec fn RangeSet.holds(self, n: Int) -> Bool {
+  any range in @ranges { range.start <= n < range.end }
+}
+
+pub fn RangeSet.is_empty(self) -> Bool { @ranges.is_empty() }
+
+// Counts the gaps between the ranges.
+pub fn RangeSet.gap_count(self) -> Size { max(@ranges.size - 1, 0) }
+
+// Returns the position of the first range that has a number from `n` up, or the count of ranges.
+pub fn RangeSet.position(self, n: Int) -> Size { @ranges.partition_point(range => range.end <= n) }
+
+// Returns the first run of the set's numbers from `n` up.
+pub fn RangeSet.first_from(self, n: Size) -> Range? {
+  range = try @ranges.get(@position(n))
+  Range { start: max(range.start, n), end: range.end }
+}
+
+pub fn RangeSet.has(self, n: Size) -> Bool {
+  claim result == @holds(n)
+
+  @first_from(n) is some(range) and range.start == n
+}
+
+pub fn RangeSet.add(edit self, added: Range) {
+  claim every n: Int {
+    @holds(n) == ((old self).holds(n) or added.start <= n < added.end)
+  }
+
+  first = @ranges.partition_point(range => range.end < added.start)
+  after = @ranges.partition_point(range => range.start <= added.end)
+  if first == after {
+    @ranges.insert(first, added)
+    return
+  }
+
+  start = min(added.start, @ranges[first].start)
+  end = max(added.end, @ranges[after - 1].end)
+  @ranges[first] = Range { start, end }
+  @ranges.remove_range(first + 1, after)
+}
+
+pub fn RangeSet.remove(edit self, removed: Range) {
+  claim every n: Int {
+    @holds(n) == ((old self).holds(n) and not removed.start <= n < removed.end)
+  }
+
+  var first = @position(removed.start)
+  var after = @ranges.partition_point(range => range.start < removed.end)
+  if first == after { return }
+
+  low = @ranges[first].start
+  high = @ranges[after - 1].end
+  if low < removed.start {
+    @ranges[first] = Range { start: low, end: removed.start }
+    first += 1
+  }
+
+  if removed.end < high {
+    rest = Range { start: removed.end, end: high }
+    if first == after {
+      @ranges.insert(first, rest)
+      return
+    }
+
+    after -= 1
+    @ranges[after] = rest
+  }
+
+  @ranges.remove_range(first, after)
+}
+
+// Returns the ranges of the numbers that are in both sets.
+pub fn RangeSet.overlap(self, other: RangeSet) -> List<Range> {
+  var shared = List<Range>(), i = 0, j = 0
+  while @ranges.get(i) is some(a) and other.ranges.get(j) is some(b) {
+    start = max(a.start, b.start)
+    end = min(a.end, b.end)
+    if start < end { shared.push(Range { start, end }) }
+    if a.end < b.end { i += 1 } else { j += 1 }
+  }
+
+  shared
+}

@@ -1,0 +1,72 @@
+// Keeps a state through resets, as a checkpoint and a journal of the entries made since.
+//
+// Checkpoints take turns in two slots, so a torn one leaves the last one whole. Each has the next
+// generation, and only entries of that generation count, so writing one empties the journal. An
+// entry starts on a fresh page, since rewriting a page would put earlier entries at risk.
+
+import ./block { Area }
+import ./fault { Fault }
+
+pub data Areas { entries: Area, slots: [Area; 2] }
+
+pub type Journal { areas: Areas, generation: u64, pages_used: Size }
+
+pub data Recovered { journal: Journal, checkpoint: List<u8>, entries: List<List<u8>> }
+
+pub fn create(areas: Areas, checkpoint: [u8]) -> Journal {
+  // What an earlier store left here could pass for part of this one.
+  for page in 0..areas.entries.page_count { block.erase(areas.entries.after(page)) }
+  for slot in areas.slots { block.erase(slot) }
+
+  var journal = Journal { areas, generation: 0, pages_used: 0 }
+  journal.replace_with(checkpoint)
+  journal
+}
+
+fn Journal.unused(self) -> Area { @areas.entries.after(@pages_used) }
+
+pub fn Journal.has_room(self, entry_size: Size) -> Bool { @unused().fits(entry_size) }
+
+pub fn Journal.append(edit self, entry: [u8]) {
+  block.write(@unused(), @generation, entry)
+  @pages_used += @areas.entries.pages_for(entry.size)
+}
+
+pub fn Journal.replace_with(edit self, checkpoint: [u8]) {
+  generation = @generation + 1
+  block.write(@areas.slots[generation % 2], generation, checkpoint)
+  @generation = generation
+  @pages_used = 0
+}
+
+pub fn recover(areas: Areas) -> Recovered {
+  (generation, checkpoint) = newest_checkpoint(areas.slots)
+  var journal = Journal { areas, generation, pages_used: 0 }, entries = List<List<u8>>()
+  var page = 0
+  while page < areas.entries.page_count {
+    header = block.read_header(areas.entries.after(page))
+    if header.generation() >= generation and header.payload() is some(entry) {
+      // A reset can only tear the last thing written. Carrying on past a hole would bring back
+      // observations whose pages have been reused, and hand out their ids again.
+      if header.generation() > generation or page > journal.pages_used { fail Fault.damaged }
+
+      page += areas.entries.pages_for(entry.size)
+      journal.pages_used = page
+      entries.push(entry)
+    } else {
+      page += 1
+    }
+  }
+
+  Recovered { journal, checkpoint, entries }
+}
+
+fn newest_checkpoint(slots: [Area; 2]) -> (u64, List<u8>) {
+  var headers = [block.read_header(slots[0]), block.read_header(slots[1])]
+  if headers[0].generation() < headers[1].generation() { headers.swap(0, 1) }
+  for header in headers {
+    if header.payload() is some(checkpoint) { return (header.generation(), checkpoint) }
+  }
+
+  fail Fault.damaged
+}

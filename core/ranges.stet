@@ -99,3 +99,8 @@ pub fn RangeSet.overlap(self, other: RangeSet) -> List<Range> {
 
   shared
 }
+
+// Adds the numbers between the range at this position and the next.
+pub fn RangeSet.close_gap(edit self, position: Size) {
+  @add(Range { start: @ranges[position].end, end: @ranges[position + 1].start })
+}

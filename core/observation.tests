@@ -1,0 +1,81 @@
+const page_size = 4
+const size = 26
+
+type Offset = Int where 0 <= it < size
+type State = due | awaiting | confirmed
+type Step = send | confirm(Offset, Offset) | requeue(Offset, Offset)
+
+fn range(start: Size, end: Size) -> Range { Range { start, end } }
+
+// Its seven pages are 10, 11, 12, 3, 20, 21 and 22.
+fn sample() -> Observation {
+  parts = Parts.fresh(1, size, [range(10, 13), range(3, 4), range(20, 23)])
+  Observation.of(parts, page_size) else panic("the runs fit")
+}
+
+const page_of = [10, 11, 12, 3, 20, 21, 22]
+
+fn numbers(ranges: [Range]) -> List<Int> {
+  ranges.flat_map(each => List.filled_by(each.size(), i => each.start + i))
+}
+
+fn offsets(states: [State], wanted: [State]) -> List<Int> {
+  List.filled_by(size, i => i).filter(i => wanted.has(states[i]))
+}
+
+test "an observation agrees with a state for each byte" (steps: List<Step>) {
+  var observation = sample(), states = List.filled(size, State.due), freed = List<Int>()
+  for step in steps {
+    match step {
+      :send => if observation.next_due() is some(due) {
+        end = min(due.end, due.start + 5)
+        expect states.find(:due) == due.start
+        expect states[due.start..due.end].all(state => state == :due)
+        observation.mark_sent(end, Moment.epoch())
+        states[due.start..end].fill(:awaiting)
+      }
+      :confirm(a, b) => {
+        bytes = range(min(a, b), max(a, b) + 1)
+        gaps = observation.unconfirmed.gap_count()
+        would_split = observation.would_split(bytes)
+        freed.append(numbers(observation.confirm(bytes, page_size)))
+        expect would_split == (observation.unconfirmed.gap_count() > gaps)
+        states[bytes.start..bytes.end].fill(:confirmed)
+      }
+      :requeue(a, b) => {
+        observation.requeue(range(min(a, b), max(a, b) + 1), may_split: true)
+        for edit state in states[min(a, b)..max(a, b) + 1] {
+          if state == :awaiting { state = :due }
+        }
+      }
+    }
+
+    unconfirmed = offsets(states, [:due, :awaiting])
+    expect numbers(observation.unconfirmed.ranges) == unconfirmed
+    expect numbers(observation.due()) == offsets(states, [:due])
+    expect observation.has_due() == states.has(:due)
+    for offset in unconfirmed {
+      address = page_of[offset / page_size] * page_size + offset % page_size
+      expect observation.locate(offset, page_size).start == address
+    }
+
+    idle = page_of.filter(page => not unconfirmed.any(i => page_of[i / page_size] == page))
+    expect freed.sorted() == idle.sorted()
+    expect observation.page_count() == page_of.size - idle.size
+  }
+}
+
+test "with no room for another range, more is sent again, and never less" {
+  var observation = sample()
+  observation.mark_sent(size, Moment.epoch())
+  observation.requeue(range(10, 12), may_split: false)
+  expect observation.due() == [range(10, 12)]
+
+  observation.requeue(range(2, 4), may_split: false)
+  observation.requeue(range(20, 21), may_split: false)
+  expect observation.due() == [range(2, 21)]
+}
+
+test "runs that are too few or too many are refused" {
+  expect Observation.of(Parts.fresh(1, 9, [range(0, each(2, 4))]), page_size) is none
+}

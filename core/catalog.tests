@@ -1,0 +1,38 @@
+import ./plan { Plan }
+
+// Six pages of ten bytes, and two spare.
+fn small_catalog() -> Catalog {
+  plan = Plan { largest_observation: 20 }
+  Catalog.new(Bounds { plan, page_size: 10, pages: Range { start: 5, end: 13 } }, 0)
+}
+
+fn Catalog.add(edit self, priority: Priority, size: Size) {
+  @apply(:admitted(@propose(priority, size)))
+}
+
+test "the highest priority is sent first, and the oldest among equals" {
+  var catalog = small_catalog(), order = List<Id>()
+  for priority in [u8(3), 255, 0, 3, 255] { catalog.add(priority, 10) }
+  while catalog.next_due() is some((id, due)) {
+    order.push(id)
+    catalog.apply(:sent(Sending { id, end: due.end, time: Moment.epoch() }))
+  }
+
+  expect order == [1, 4, 0, 3, 2]
+}
+
+test "the spare pages are never filled" {
+  var catalog = small_catalog()
+  expect catalog.add(1, 0) fails :empty
+  expect catalog.add(1, 21) fails :too_large
+  for _ in 0..3 { catalog.add(1, 11) }
+  expect catalog.free_pages() == 0
+  expect catalog.add(1, 1) fails :full
+}
+
+test "two observations can't share a page" {
+  var catalog = small_catalog()
+  admission = catalog.propose(1, 10)
+  catalog.apply(:admitted(admission))
+  expect catalog.apply(:admitted(admission)) fails Inconsistent {}
+}

@@ -1,0 +1,19 @@
+import ./ranges { Range }
+
+// The sizes that a store is formatted with. Together they bound its checkpoints, so that the room
+// set aside for those can never run out.
+pub data Plan {
+  // In bytes. This much is also kept spare, so that an observation can be written in full before
+  // anything is given up for it.
+  largest_observation: u32 where it >= 1,
+  // The most that recovery has to replay. A longer journal means fewer checkpoints.
+  journal_pages: u32 = 64,
+}
+
+// What a plan comes to in a particular memory. `pages` are the ones for observations.
+pub data Bounds { plan: Plan, page_size: Size where it >= 1, pages: Range }
+
+pub fn Bounds.pages_for(self, size: Size) -> Size { size.ceil_div(@page_size) }
+
+// The most pages that observations may hold between calls.
+pub fn Bounds.capacity(self) -> Int { @pages.size() - @pages_for(@plan.largest_observation) }

@@ -2,14 +2,12 @@
 
 import sorted { SortedSet }
 import ./change { Admission, Change, Sending }
+import ./fault { Inconsistent }
 import ./observation { Id, Observation, Parts, Priority }
 import ./plan { Bounds }
 import ./pool { Pool }
 import ./ranges { Range }
 import ./refusal { Refusal }
-
-// A change or a checkpoint that the store could never have made.
-pub data Inconsistent {}
 
 // Sorts the most valuable first: by priority, and then the oldest.
 type Rank = (u8, Id)

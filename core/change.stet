@@ -1,7 +1,9 @@
 // The changes that the journal holds. Recovery replays them through the code that first made them.
 
+import ./fault { Inconsistent }
 import ./observation { Id, Priority }
 import ./ranges { Range }
+import ./wire { Reader, Writer }
 
 // A new observation, whose bytes are already in the pages of `runs`. It gets the next id.
 pub data Admission { priority: Priority, size: Size, runs: List<Range> }
@@ -10,3 +12,36 @@ pub data Admission { priority: Priority, size: Size, runs: List<Range> }
 pub data Sending { id: Id, end: Size, time: Moment }
 
 pub type Change = admitted(Admission) | sent(Sending)
+
+pub fn Change.encode(self, edit out: Writer) {
+  match self {
+    :admitted(admission) => {
+      out.byte('A')
+      out.byte(admission.priority)
+      out.number(admission.size)
+      out.list(admission.runs, (edit to, run) => to.run(run))
+    }
+    :sent(sending) => {
+      out.byte('S')
+      out.number(sending.id)
+      out.number(sending.end)
+      out.time(sending.time)
+    }
+  }
+}
+
+pub fn decode(edit input: Reader) -> Change {
+  match input.byte() {
+    'A' => :admitted(Admission {
+      priority: input.byte(),
+      size: input.number(),
+      runs: input.list((edit from) => from.run()),
+    })
+    'S' => :sent(Sending {
+      id: input.number(),
+      end: input.number(),
+      time: input.time() else fail Inconsistent {},
+    })
+    else => fail Inconsistent {}
+  }
+}

@@ -9,3 +9,6 @@ pub Fault is Shown {
     }
   }
 }
+
+// A change or a checkpoint that the store could never have made.
+pub data Inconsistent {}

@@ -1,0 +1,61 @@
+// Writes a whole catalog as bytes, and says how large that can get.
+
+import ./catalog { Catalog }
+import ./fault { Inconsistent }
+import ./observation { Observation, Parts }
+import ./plan { Bounds, Plan }
+import ./wire { Reader, Writer, widest, width }
+
+// No checkpoint is larger than `fixed` bytes, and `per_page` more for each page that's in use.
+pub data SizeLimit { fixed: Size, per_page: Size }
+
+// This has to be kept in step with `encode`. At worst, each page is an observation of its own.
+pub fn size_limit(plan: Plan, page_count: u32) -> SizeLimit {
+  offset = width(plan.largest_observation)
+  one_range_set = 3 * offset
+  one_run_list = 3 * width(page_count)
+  SizeLimit {
+    fixed: 2 * widest,
+    per_page: widest + 1 + offset + 2 * one_range_set + widest + one_run_list,
+  }
+}
+
+pub fn encode(catalog: Catalog) -> Writer {
+  var out = Writer.new()
+  out.number(catalog.next_id)
+  out.number(catalog.observations.size)
+  for id, held in catalog.observations {
+    out.number(id)
+    put_parts(edit out, held)
+  }
+
+  out
+}
+
+pub fn decode(bounds: Bounds, bytes: [u8]) -> Catalog {
+  var input = Reader.new(bytes)
+  var catalog = Catalog.new(bounds, next_id: input.number())
+  for _ in 0..input.number() { catalog.insert(input.number(), get_parts(edit input)) }
+  if not input.is_at_end() { fail Inconsistent {} }
+  catalog
+}
+
+fn put_parts(edit out: Writer, held: Observation) {
+  out.byte(held.priority)
+  out.number(held.size)
+  out.set(held.unconfirmed)
+  out.set(held.queued)
+  out.time(held.last_sent)
+  out.list(held.extents, (edit to, extent) => to.run(extent.pages))
+}
+
+fn get_parts(edit input: Reader) -> Parts {
+  Parts {
+    priority: input.byte(),
+    size: input.number(),
+    unconfirmed: input.set(),
+    queued: input.set(),
+    last_sent: input.time(),
+    runs: input.list((edit from) => from.run()),
+  }
+}

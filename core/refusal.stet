@@ -1,9 +1,10 @@
 // Why the store turned a call down. A call that's refused changes nothing.
-pub type Refusal = empty | too_large | full
+pub type Refusal = unsuitable_memory | empty | too_large | full
 
 pub Refusal is Shown {
   fn text(self) -> Text {
     match self {
+      :unsuitable_memory => "the memory is too small for the plan, or has pages under 64 bytes"
       :empty => "the observation has no bytes"
       :too_large => "the observation is larger than the plan's largest_observation"
       :full => "the store is full"

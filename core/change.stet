@@ -11,6 +11,9 @@ pub data Admission { priority: Priority, size: Size, runs: List<Range> }
 // Every due byte of the observation before `end` was sent.
 pub data Sending { id: Id, end: Size, time: Moment }
 
+// The most bytes that a Sending is encoded as.
+pub const largest_sending = 1 + 3 * wire.widest
+
 pub type Change = admitted(Admission) | sent(Sending)
 
 pub fn Change.encode(self, edit out: Writer) {

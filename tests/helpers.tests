@@ -1,0 +1,29 @@
+import ../downlink { Frame, Id, Plan, Range, Store }
+import ../simulated { SimulatedMemory }
+
+pub const page_size = 64
+pub const start = Moment.epoch()
+pub const small_plan = Plan { largest_observation: 4 * page_size, journal_pages: 8 }
+
+pub fn new_memory() -> SimulatedMemory { SimulatedMemory.new(page_size, 50) }
+
+pub fn range(from: Size, to: Size) -> Range { Range { start: from, end: to } }
+
+// Bytes that differ from one observation to the next, and from one page to the next.
+pub fn sample(seed: Int, size: Size) -> List<u8> {
+  List.filled_by(size, i => u8((seed * 37 + i) % 251))
+}
+
+// Sends a frame of at most `limit` bytes, and checks that it's from the sample for its id.
+pub fn send(edit store: Store, limit: Size, now: Moment = start) -> Frame? {
+  var buffer = List.filled(limit, u8(0))
+  frame = try store.next_frame(edit buffer, now)
+  expect buffer[..frame.size] == sample(frame.id, frame.total)[frame.offset..][..frame.size]
+  frame
+}
+
+pub fn send_all(edit store: Store, limit: Size = 1000, now: Moment = start) -> List<Frame> {
+  var frames = List<Frame>()
+  while send(edit store, limit, now) is some(frame) { frames.push(frame) }
+  frames
+}

@@ -16,19 +16,25 @@ import ./core/layout { Layout }
 import ./core/observation
 import ./core/plan
 import ./core/ranges
+import ./core/receipt
 import ./core/refusal
 import ./core/wire { Reader, Writer }
 import ./device { Memory }
 
 pub type Fault = fault.Fault
 pub type Id = observation.Id
+pub type Outcome = receipt.Outcome
 pub type Plan = plan.Plan
 pub type Priority = observation.Priority
 pub type Range = ranges.Range
+pub type Receipt = receipt.Receipt
 pub type Refusal = refusal.Refusal
+pub type Span = receipt.Span
 
 // Says which bytes `next_frame` put in the buffer. `total` is the size of their observation.
 pub data Frame { id: Id, offset: Size, size: Size, total: Size }
+
+pub fn Frame.span(self) -> Span { Span { id: @id, offset: @offset, size: @size } }
 
 // The bytes that are `due` are among the `unconfirmed`. The rest of those await a receipt.
 pub data Status { priority: Priority, size: Size, unconfirmed: List<Range>, due: List<Range> }
@@ -87,7 +93,8 @@ pub fn Store.record(edit self, priority: Priority, bytes: [u8]) -> Id fails Faul
   }
 
   id = @catalog.next_id
-  @commit(:admitted(admission))
+  @catalog.admit(admission) catch Inconsistent {} { panic("what was proposed can be admitted") }
+  @save(Change.admitted(admission))
   id
 }
 
@@ -113,6 +120,16 @@ pub fn Store.next_frame(edit self, edit buffer: [u8], now: Moment) -> Frame? fai
   }
 
   Frame { id, offset: due.start, size, total: held.size }
+}
+
+// Applies a receipt from Earth. A page is freed once all its bytes are confirmed, and missing bytes
+// become due again.
+pub fn Store.receive(edit self, taken: Receipt) -> Outcome fails Fault | Refusal
+    uses device.Memory {
+  @check_sound()
+  outcome = @catalog.receive(taken)
+  if outcome != :repeated { @save(Change.received(taken)) }
+  outcome
 }
 
 // Saves which bytes have been sent, so that a reset won't send them again. Any other change does
@@ -150,15 +167,6 @@ fn Store.check_sound(self) {
   if not @is_sound { fail Fault.needs_reopening }
 }
 
-fn Store.apply(edit self, made: Change) {
-  @catalog.apply(made) catch Inconsistent {} { panic("the store only makes consistent changes") }
-}
-
-fn Store.commit(edit self, made: Change) {
-  @apply(made)
-  @save(made)
-}
-
 fn Store.note_sent(edit self, sending: Sending) {
   // A later frame of an observation implies those just before it.
   if @unsaved.last()?.id == sending.id { @unsaved.pop() }
@@ -166,7 +174,7 @@ fn Store.note_sent(edit self, sending: Sending) {
     @flush()
   }
 
-  @apply(:sent(sending))
+  @catalog.mark_sent(sending)
   @unsaved.push(sending)
 }
 

@@ -6,7 +6,8 @@ import ./fault { Inconsistent }
 import ./observation { Id, Observation, Parts, Priority }
 import ./plan { Bounds }
 import ./pool { Pool }
-import ./ranges { Range }
+import ./ranges { Range, RangeSet }
+import ./receipt { Outcome, Receipt, Span }
 import ./refusal { Refusal }
 
 // Sorts the most valuable first: by priority, and then the oldest.
@@ -17,14 +18,21 @@ fn rank(id: Id, priority: Priority) -> Rank { (255 - priority, id) }
 pub type Catalog {
   pub readonly bounds: Bounds,
   pub readonly next_id: Id,
+  // The numbers of the receipts that have been seen.
+  pub readonly receipts: RangeSet,
   pub readonly observations: Map<Id, Observation> = Map(),
   // The rest is worked out from the fields above, and isn't saved.
   pool: Pool,
+  splits: Size = 0,
   to_send: SortedSet<Rank> = SortedSet.new(),
 }
 
-pub fn Catalog.new(bounds: Bounds, next_id: Id) -> Catalog {
-  Catalog { bounds, next_id, pool: Pool.new(bounds.pages) }
+pub fn Catalog.new(
+  bounds: Bounds,
+  next_id: Id,
+  take receipts: RangeSet = RangeSet.new(),
+) -> Catalog {
+  Catalog { bounds, next_id, receipts, pool: Pool.new(bounds.pages) }
 }
 
 pub fn Catalog.free_pages(self) -> Int { @bounds.capacity() - @pool.used }
@@ -35,7 +43,7 @@ pub fn Catalog.next_due(self) -> (Id, Range)? {
   (id, @observations[id].next_due() else panic("to_send only has observations with due bytes"))
 }
 
-// Decides where a new observation would go. Nothing that's saved changes until that is applied.
+// Decides where a new observation would go. Nothing that's saved changes until it's admitted.
 pub fn Catalog.propose(edit self, priority: Priority, size: Size) -> Admission {
   if size == 0 { fail Refusal.empty }
   if size > @bounds.plan.largest_observation { fail Refusal.too_large }
@@ -45,15 +53,19 @@ pub fn Catalog.propose(edit self, priority: Priority, size: Size) -> Admission {
   Admission { priority, size, runs: @pool.find(pages) }
 }
 
-// A Refusal leaves the catalog as it was. After an Inconsistent, it has to be thrown away.
+// Replays a change from the journal. If that fails, the catalog has to be thrown away.
 pub fn Catalog.apply(edit self, change: Change) {
   match change {
     :admitted(admission) => @admit(admission)
-    :sent(sending) => @mark_sent(sending)
+    :sent(sending) => {
+      if sending.end == 0 or not @observations.has(sending.id) { fail Inconsistent {} }
+      @mark_sent(sending)
+    }
+    :received(taken) => { _ = @receive(taken) }
   }
 }
 
-fn Catalog.admit(edit self, admission: Admission) {
+pub fn Catalog.admit(edit self, admission: Admission) {
   Admission { priority, size, runs } = admission
   if size == 0 { fail Inconsistent {} }
 
@@ -72,23 +84,83 @@ pub fn Catalog.insert(edit self, id: Id, take parts: Parts) {
     if not @pool.occupy(extent.pages) { fail Inconsistent {} }
   }
 
-  if @free_pages() < 0 { fail Inconsistent {} }
+  @splits += added.splits()
+  if @free_pages() < 0 or @splits > @bounds.plan.max_splits { fail Inconsistent {} }
   if added.has_due() { _ = @to_send.add(rank(id, added.priority)) }
   @observations.put(id, added)
 }
 
 // Edits an observation's ranges, and keeps what's worked out from them in step.
 fn Catalog.update(edit self, id: Id, change: fn(edit Observation)) {
-  edit held = @observations.get(id) else fail Inconsistent {}
+  edit held = @observations[id]
   had_due = held.has_due()
+  @splits -= held.splits()
   change(edit held)
+  @splits += held.splits()
   if held.has_due() != had_due {
     key = rank(id, held.priority)
     _ = if had_due { @to_send.remove(key) } else { @to_send.add(key) }
   }
 }
 
-fn Catalog.mark_sent(edit self, sending: Sending) {
-  if sending.end == 0 { fail Inconsistent {} }
+pub fn Catalog.mark_sent(edit self, sending: Sending) {
   @update(sending.id, (edit held) => held.mark_sent(sending.end, sending.time))
+}
+
+fn Catalog.may_split(self) -> Bool { @splits < @bounds.plan.max_splits }
+
+pub fn Catalog.receive(edit self, taken: Receipt) -> Outcome {
+  if @receipts.has(taken.number) { return :repeated }
+
+  // A receipt for bytes that never existed is garbled, so none of it is believed.
+  for span in taken.confirmed { @check_span(span) }
+  for span in taken.missing { @check_span(span) }
+
+  @receipts.add(Range { start: taken.number, end: Int(taken.number) + 1 })
+  if @receipts.gap_count() > @bounds.plan.max_receipt_gaps { @receipts.close_gap(0) }
+
+  var skipped: Size = 0
+  for span in taken.confirmed {
+    if not @confirm(span) { skipped += 1 }
+  }
+
+  for span in taken.missing { @requeue(span) }
+  if skipped == 0 { :applied } else { :partly_applied(skipped) }
+}
+
+// An observation that has gone is no mistake, since receipts are hours behind.
+fn Catalog.check_span(self, span: Span) {
+  if span.id >= @next_id { fail Refusal.no_such_observation(span.id) }
+  if @observations.get(span.id) is some(held) and span.offset + span.size > held.size {
+    fail Refusal.beyond_end(span.id)
+  }
+}
+
+// Returns false if there's no room to remember it.
+fn Catalog.confirm(edit self, span: Span) -> Bool {
+  held = @observations.get(span.id) else return true
+  bytes = span.range() else return true
+  if not @may_split() and held.would_split(bytes) { return false }
+
+  page_size = @bounds.page_size
+  var freed = List<Range>()
+  @update(span.id, (edit each) => { freed = each.confirm(bytes, page_size) })
+  for run in freed { @pool.release(run) }
+  if @observations[span.id].unconfirmed.is_empty() { _ = @remove(span.id) }
+  true
+}
+
+fn Catalog.requeue(edit self, span: Span) {
+  if not @observations.has(span.id) { return }
+  bytes = span.range() else return
+  may_split = @may_split()
+  @update(span.id, (edit held) => held.requeue(bytes, may_split))
+}
+
+fn Catalog.remove(edit self, id: Id) -> Observation {
+  removed = @observations.swap_remove(id) else panic("only what's held is removed")
+  for extent in removed.extents { @pool.release(extent.pages) }
+  @splits -= removed.splits()
+  if removed.has_due() { _ = @to_send.remove(rank(id, removed.priority)) }
+  removed
 }

@@ -3,6 +3,7 @@
 import ./fault { Inconsistent }
 import ./observation { Id, Priority }
 import ./ranges { Range }
+import ./receipt { Receipt, Span }
 import ./wire { Reader, Writer }
 
 // A new observation, whose bytes are already in the pages of `runs`. It gets the next id.
@@ -14,7 +15,7 @@ pub data Sending { id: Id, end: Size, time: Moment }
 // The most bytes that a Sending is encoded as.
 pub const largest_sending = 1 + 3 * wire.widest
 
-pub type Change = admitted(Admission) | sent(Sending)
+pub type Change = admitted(Admission) | sent(Sending) | received(Receipt)
 
 pub fn Change.encode(self, edit out: Writer) {
   match self {
@@ -29,6 +30,12 @@ pub fn Change.encode(self, edit out: Writer) {
       out.number(sending.id)
       out.number(sending.end)
       out.time(sending.time)
+    }
+    :received(taken) => {
+      out.byte('R')
+      out.number(taken.number)
+      out.list(taken.confirmed, put_span)
+      out.list(taken.missing, put_span)
     }
   }
 }
@@ -45,6 +52,21 @@ pub fn decode(edit input: Reader) -> Change {
       end: input.number(),
       time: input.time() else fail Inconsistent {},
     })
+    'R' => :received(Receipt {
+      number: u32.of(input.number()) else fail Inconsistent {},
+      confirmed: input.list(get_span),
+      missing: input.list(get_span),
+    })
     else => fail Inconsistent {}
   }
+}
+
+fn put_span(edit out: Writer, span: Span) {
+  out.number(span.id)
+  out.number(span.offset)
+  out.number(span.size)
+}
+
+fn get_span(edit input: Reader) -> Span {
+  Span { id: input.number(), offset: input.number(), size: input.number() }
 }

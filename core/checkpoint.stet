@@ -14,8 +14,10 @@ pub fn size_limit(plan: Plan, page_count: u32) -> SizeLimit {
   offset = width(plan.largest_observation)
   one_range_set = 3 * offset
   one_run_list = 3 * width(page_count)
+  splits = Int(plan.max_splits) * 2 * offset
+  receipt_numbers = widest + (Int(plan.max_receipt_gaps) + 1) * 2 * width(1 << 32)
   SizeLimit {
-    fixed: 2 * widest,
+    fixed: 2 * widest + splits + receipt_numbers,
     per_page: widest + 1 + offset + 2 * one_range_set + widest + one_run_list,
   }
 }
@@ -23,6 +25,7 @@ pub fn size_limit(plan: Plan, page_count: u32) -> SizeLimit {
 pub fn encode(catalog: Catalog) -> Writer {
   var out = Writer.new()
   out.number(catalog.next_id)
+  out.set(catalog.receipts)
   out.number(catalog.observations.size)
   for id, held in catalog.observations {
     out.number(id)
@@ -34,7 +37,7 @@ pub fn encode(catalog: Catalog) -> Writer {
 
 pub fn decode(bounds: Bounds, bytes: [u8]) -> Catalog {
   var input = Reader.new(bytes)
-  var catalog = Catalog.new(bounds, next_id: input.number())
+  var catalog = Catalog.new(bounds, next_id: input.number(), receipts: input.set())
   for _ in 0..input.number() { catalog.insert(input.number(), get_parts(edit input)) }
   if not input.is_at_end() { fail Inconsistent {} }
   catalog

@@ -61,10 +61,12 @@ fn label_area(shape: Geometry) -> Area {
 
 fn label(plan: Plan, shape: Geometry) -> List<u8> {
   var bytes = copy magic.bytes
-  for field in [shape.page_size, shape.page_count, plan.largest_observation, plan.journal_pages] {
-    bytes.put_le32(field)
-  }
-
+  bytes.put_le32(shape.page_size)
+  bytes.put_le32(shape.page_count)
+  bytes.put_le32(plan.largest_observation)
+  bytes.put_le32(plan.journal_pages)
+  bytes.put_le32(plan.max_splits)
+  bytes.put_le32(plan.max_receipt_gaps)
   bytes
 }
 
@@ -89,5 +91,10 @@ pub fn read_label() -> Layout {
 fn plan_in(bytes: [u8]) -> Plan? {
   largest_observation = try bytes.le32(12)
   if largest_observation == 0 { return none }
-  Plan { largest_observation, journal_pages: try bytes.le32(16) }
+  Plan {
+    largest_observation,
+    journal_pages: try bytes.le32(16),
+    max_splits: try bytes.le32(20),
+    max_receipt_gaps: try bytes.le32(24),
+  }
 }

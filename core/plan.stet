@@ -8,6 +8,12 @@ pub data Plan {
   largest_observation: u32 where it >= 1,
   // The most that recovery has to replay. A longer journal means fewer checkpoints.
   journal_pages: u32 = 64,
+  // How many times, in all, receipts may split the lists of ranges. Past that, the store remembers
+  // less and sends more again.
+  max_splits: u32 = 4096,
+  // How many gaps in the receipts' numbers are remembered. Past that, the oldest gap is closed, and
+  // a receipt from it counts as a repeat.
+  max_receipt_gaps: u32 = 256,
 }
 
 // What a plan comes to in a particular memory. `pages` are the ones for observations.

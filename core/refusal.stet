@@ -1,5 +1,11 @@
 // Why the store turned a call down. A call that's refused changes nothing.
-pub type Refusal = unsuitable_memory | empty | too_large | full
+pub type Refusal =
+  | unsuitable_memory
+  | empty
+  | too_large
+  | full
+  | no_such_observation(Size)
+  | beyond_end(Size)
 
 pub Refusal is Shown {
   fn text(self) -> Text {
@@ -8,6 +14,8 @@ pub Refusal is Shown {
       :empty => "the observation has no bytes"
       :too_large => "the observation is larger than the plan's largest_observation"
       :full => "the store is full"
+      :no_such_observation(id) => "there's no observation {id}"
+      :beyond_end(id) => "the receipt names bytes past the end of observation {id}"
     }
   }
 }

@@ -1,13 +1,21 @@
-import ../downlink { Frame, Id, Plan, Range, Store }
+import ../downlink { Frame, Id, Plan, Range, Span, Store }
 import ../simulated { SimulatedMemory }
 
 pub const page_size = 64
 pub const start = Moment.epoch()
-pub const small_plan = Plan { largest_observation: 4 * page_size, journal_pages: 8 }
+
+pub const small_plan = Plan {
+  largest_observation: 4 * page_size,
+  journal_pages: 8,
+  max_splits: 8,
+  max_receipt_gaps: 2,
+}
 
 pub fn new_memory() -> SimulatedMemory { SimulatedMemory.new(page_size, 50) }
 
 pub fn range(from: Size, to: Size) -> Range { Range { start: from, end: to } }
+
+pub fn span(id: Id, from: Size, to: Size) -> Span { Span { id, offset: from, size: to - from } }
 
 // Bytes that differ from one observation to the next, and from one page to the next.
 pub fn sample(seed: Int, size: Size) -> List<u8> {

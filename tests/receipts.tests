@@ -1,0 +1,86 @@
+import ../device { Memory }
+import ../downlink { Plan, Receipt, Span, Store }
+import ./helpers { new_memory, page_size, range, sample, send_all, small_plan, span }
+
+with Memory = new_memory()
+
+// A store whose one observation, of 250 bytes, has been sent.
+fn awaiting(plan: Plan = small_plan) -> Store {
+  var store = Store.format(plan)
+  _ = store.record(1, sample(0, 250))
+  _ = send_all(edit store)
+  store
+}
+
+test "only missing bytes are sent again, and confirmed pages are freed" {
+  var store = awaiting()
+  free = store.free_bytes()
+  confirmed = [span(0, 0, 70), span(0, 90, 250)]
+  expect store.receive(Receipt { number: 0, confirmed, missing: [span(0, 0, 250)] }) == :applied
+  expect store.free_bytes() == free + 3 * page_size
+
+  store = Store.open()
+  expect send_all(edit store).map(frame => frame.span()) == [span(0, 70, 90)]
+  expect store.receive(Receipt { number: 1, confirmed: [span(0, 70, 90)] }) == :applied
+  expect store.status(0) is none and store.free_bytes() == free + 4 * page_size
+  expect Store.open().record(1, "next") == 1
+}
+
+test "a repeated report of missing bytes doesn't send them a third time, even after a reset" {
+  var store = awaiting()
+  report = Receipt { number: 7, missing: [span(0, 10, 20)] }
+  expect store.receive(report) == :applied
+  expect send_all(edit store).size == 1
+  store.flush()
+
+  if each(false, true) { store = Store.open() }
+  before = copy Memory.contents
+  expect store.receive(report) == :repeated
+  expect send_all(edit store) == [] and Memory.contents == before
+}
+
+test "a receipt may be overtaken, until its gap is forgotten" {
+  var store = awaiting()
+  for number in [u32(0), 2, 4, 0xffff_ffff] { expect store.receive(Receipt { number }) == :applied }
+  expect store.receive(Receipt { number: 3 }) == :applied
+  expect store.receive(Receipt { number: 1 }) == :repeated
+}
+
+test "a garbled receipt is refused whole, and a good copy still counts" {
+  var store = awaiting()
+  good = span(0, 0, 10)
+  huge = Span { id: 0, offset: 1 << 56, size: 1 << 56 }
+  expect store.receive(Receipt {
+    number: 0,
+    confirmed: [good, span(1, 0, 1)],
+  }) fails :no_such_observation(1)
+
+  expect store.receive(Receipt {
+    number: 0,
+    confirmed: [good],
+    missing: [span(0, 0, 251)],
+  }) fails :beyond_end(0)
+
+  expect store.receive(Receipt { number: 0, confirmed: [good, huge] }) fails :beyond_end(0)
+  expect store.status(0)?.unconfirmed == [range(0, 250)]
+
+  expect store.receive(Receipt { number: 0, confirmed: [good, span(0, 30, 30)] }) == :applied
+  expect store.status(0)?.unconfirmed == [range(10, 250)]
+}
+
+test "when ranges run out, bytes stay unconfirmed, and it says so" {
+  var store = awaiting(Plan { ..small_plan, max_splits: 1 })
+  confirmed = [span(0, 10, 20), span(0, 30, 40), span(0, 240, 250)]
+  expect store.receive(Receipt { number: 0, confirmed }) == :partly_applied(1)
+  expect Store.open().status(0)?.unconfirmed == [range(0, 10), range(20, 240)]
+
+  expect store.receive(Receipt { number: 1, confirmed: [span(0, 0, 250)] }) == :applied
+  expect store.ids() == []
+}
+
+test "a receipt that's larger than the whole journal is saved" {
+  var store = awaiting()
+  confirmed = List.filled_by(200, i => span(0, i, i + 1))
+  expect store.receive(Receipt { number: 0, confirmed }) == :applied
+  expect Store.open().status(0)?.unconfirmed == [range(200, 250)]
+}

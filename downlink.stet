@@ -1,5 +1,5 @@
-// A spacecraft's record store. It keeps observations until Earth confirms them, and chooses what to
-// send next.
+// A spacecraft's record store. It keeps observations until Earth confirms them, chooses what to
+// send next, and gives up the least valuable data when it fills.
 //
 // Every call but `next_frame` has saved its change by the time that it returns. If saving fails,
 // the change may or may not have happened, and later calls fail with `:needs_reopening`.
@@ -10,6 +10,7 @@ import ./core/block
 import ./core/catalog { Catalog }
 import ./core/change { Change, Sending }
 import ./core/checkpoint
+import ./core/eviction
 import ./core/fault { Inconsistent }
 import ./core/journal { Journal }
 import ./core/layout { Layout }
@@ -23,6 +24,7 @@ import ./device { Memory }
 
 pub type Fault = fault.Fault
 pub type Id = observation.Id
+pub type Loss = eviction.Loss
 pub type Outcome = receipt.Outcome
 pub type Plan = plan.Plan
 pub type Priority = observation.Priority
@@ -80,7 +82,8 @@ pub fn Store.open() -> Store fails Fault | Refusal uses device.Memory {
   }
 }
 
-// Stores an observation, and returns its id.
+// Stores an observation, and returns its id. If there's no room, it evicts observations of lower
+// priority and adds them to `losses`. If that wouldn't make room, it's refused as `:full`.
 pub fn Store.record(edit self, priority: Priority, bytes: [u8]) -> Id fails Fault | Refusal
     uses device.Memory {
   @check_sound()
@@ -130,6 +133,18 @@ pub fn Store.receive(edit self, taken: Receipt) -> Outcome fails Fault | Refusal
   outcome = @catalog.receive(taken)
   if outcome != :repeated { @save(Change.received(taken)) }
   outcome
+}
+
+// Lists the evictions that haven't been acknowledged, oldest first.
+pub fn Store.losses(self) -> [Loss] fails Fault {
+  @check_sound()
+  @catalog.losses
+}
+
+// Forgets the losses up to and including this number, once Earth knows of them.
+pub fn Store.acknowledge_losses(edit self, through: Size) fails Fault | Refusal uses device.Memory {
+  @check_sound()
+  if @catalog.acknowledge_losses(through) { @save(Change.losses_acknowledged(through)) }
 }
 
 // Saves which bytes have been sent, so that a reset won't send them again. Any other change does

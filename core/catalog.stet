@@ -2,6 +2,7 @@
 
 import sorted { SortedSet }
 import ./change { Admission, Change, Sending }
+import ./eviction { Candidate, Loss }
 import ./fault { Inconsistent }
 import ./observation { Id, Observation, Parts, Priority }
 import ./plan { Bounds }
@@ -20,10 +21,14 @@ pub type Catalog {
   pub readonly next_id: Id,
   // The numbers of the receipts that have been seen.
   pub readonly receipts: RangeSet,
+  // The losses that haven't been acknowledged, and the number of the first.
+  pub readonly losses: List<Loss> = [],
+  pub readonly first_loss: Size,
   pub readonly observations: Map<Id, Observation> = Map(),
   // The rest is worked out from the fields above, and isn't saved.
   pool: Pool,
   splits: Size = 0,
+  by_value: SortedSet<Rank> = SortedSet.new(),
   to_send: SortedSet<Rank> = SortedSet.new(),
 }
 
@@ -31,11 +36,14 @@ pub fn Catalog.new(
   bounds: Bounds,
   next_id: Id,
   take receipts: RangeSet = RangeSet.new(),
+  first_loss: Size = 0,
 ) -> Catalog {
-  Catalog { bounds, next_id, receipts, pool: Pool.new(bounds.pages) }
+  Catalog { bounds, next_id, receipts, first_loss, pool: Pool.new(bounds.pages) }
 }
 
 pub fn Catalog.free_pages(self) -> Int { @bounds.capacity() - @pool.used }
+
+pub fn Catalog.next_loss(self) -> Size { @first_loss + @losses.size }
 
 // Returns the first due bytes of the most valuable observation that has any.
 pub fn Catalog.next_due(self) -> (Id, Range)? {
@@ -49,8 +57,23 @@ pub fn Catalog.propose(edit self, priority: Priority, size: Size) -> Admission {
   if size > @bounds.plan.largest_observation { fail Refusal.too_large }
 
   pages = @bounds.pages_for(size)
-  if pages > @free_pages() { fail Refusal.full }
-  Admission { priority, size, runs: @pool.find(pages) }
+  victims = if pages > @free_pages() { @victims(priority, pages - @free_pages()) } else { [] }
+  Admission { priority, size, runs: @pool.find(pages), victims }
+}
+
+fn Catalog.victims(self, priority: Priority, needed: Size) -> List<Id> {
+  var candidates = List<Candidate>(), found = 0
+  for (_, id) in @by_value.iter().descending() {
+    held = @observations[id]
+    if found >= needed or held.priority >= priority { break }
+    candidates.push(Candidate { id, pages: held.page_count() })
+    found += held.page_count()
+  }
+
+  if found < needed { fail Refusal.full }
+  chosen = eviction.choose(candidates, needed)
+  if @losses.size + chosen.size > @bounds.plan.max_losses { fail Refusal.loss_log_full }
+  chosen.map(victim => victim.id)
 }
 
 // Replays a change from the journal. If that fails, the catalog has to be thrown away.
@@ -62,16 +85,59 @@ pub fn Catalog.apply(edit self, change: Change) {
       @mark_sent(sending)
     }
     :received(taken) => { _ = @receive(taken) }
+    :losses_acknowledged(through) => { _ = @acknowledge_losses(through) }
   }
 }
 
 pub fn Catalog.admit(edit self, admission: Admission) {
-  Admission { priority, size, runs } = admission
+  Admission { priority, size, runs, victims } = admission
   if size == 0 { fail Inconsistent {} }
 
   id = @next_id
   @next_id = Id.of(id + 1) else fail Inconsistent {}
+  for victim in victims { @evict(victim, id, priority) }
   @insert(id, Parts.fresh(priority, size, runs))
+}
+
+fn Catalog.evict(edit self, id: Id, displaced_by: Id, displaced_by_priority: Priority) {
+  held = @observations.get(id) else fail Inconsistent {}
+  if held.priority >= displaced_by_priority { fail Inconsistent {} }
+
+  loss = Loss {
+    number: @next_loss(),
+    id,
+    priority: held.priority,
+    size: held.size,
+    lost: held.unconfirmed.ranges,
+    displaced_by,
+    displaced_by_priority,
+  }
+
+  @remove(id)
+  @log(loss)
+}
+
+// Adds a loss that's new, or that comes from a checkpoint.
+pub fn Catalog.log(edit self, take loss: Loss) {
+  if @losses.size >= @bounds.plan.max_losses or Size.of(loss.number + 1) is none {
+    fail Inconsistent {}
+  }
+
+  @splits += loss.splits()
+  @losses.push(loss)
+}
+
+// Forgets the losses up to and including this number. Returns false if that was done already.
+pub fn Catalog.acknowledge_losses(edit self, through: Size) -> Bool {
+  // Accepting it would let a repeat of the command wipe out losses that nobody has seen.
+  if through >= @next_loss() { fail Refusal.no_such_loss(through) }
+  if through < @first_loss { return false }
+
+  count = through + 1 - @first_loss
+  for loss in @losses[..count] { @splits -= loss.splits() }
+  @losses.remove_range(0, count)
+  @first_loss = through + 1
+  true
 }
 
 // Adds an observation that's new, or that comes from a checkpoint.
@@ -86,6 +152,7 @@ pub fn Catalog.insert(edit self, id: Id, take parts: Parts) {
 
   @splits += added.splits()
   if @free_pages() < 0 or @splits > @bounds.plan.max_splits { fail Inconsistent {} }
+  _ = @by_value.add(rank(id, added.priority))
   if added.has_due() { _ = @to_send.add(rank(id, added.priority)) }
   @observations.put(id, added)
 }
@@ -146,7 +213,7 @@ fn Catalog.confirm(edit self, span: Span) -> Bool {
   var freed = List<Range>()
   @update(span.id, (edit each) => { freed = each.confirm(bytes, page_size) })
   for run in freed { @pool.release(run) }
-  if @observations[span.id].unconfirmed.is_empty() { _ = @remove(span.id) }
+  if @observations[span.id].unconfirmed.is_empty() { @remove(span.id) }
   true
 }
 
@@ -157,10 +224,10 @@ fn Catalog.requeue(edit self, span: Span) {
   @update(span.id, (edit held) => held.requeue(bytes, may_split))
 }
 
-fn Catalog.remove(edit self, id: Id) -> Observation {
+fn Catalog.remove(edit self, id: Id) {
   removed = @observations.swap_remove(id) else panic("only what's held is removed")
   for extent in removed.extents { @pool.release(extent.pages) }
   @splits -= removed.splits()
+  _ = @by_value.remove(rank(id, removed.priority))
   if removed.has_due() { _ = @to_send.remove(rank(id, removed.priority)) }
-  removed
 }

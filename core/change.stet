@@ -7,7 +7,8 @@ import ./receipt { Receipt, Span }
 import ./wire { Reader, Writer }
 
 // A new observation, whose bytes are already in the pages of `runs`. It gets the next id.
-pub data Admission { priority: Priority, size: Size, runs: List<Range> }
+// Its victims are evicted in the same change, so a reset can't leave them lost for nothing.
+pub data Admission { priority: Priority, size: Size, runs: List<Range>, victims: List<Id> }
 
 // Every due byte of the observation before `end` was sent.
 pub data Sending { id: Id, end: Size, time: Moment }
@@ -15,7 +16,11 @@ pub data Sending { id: Id, end: Size, time: Moment }
 // The most bytes that a Sending is encoded as.
 pub const largest_sending = 1 + 3 * wire.widest
 
-pub type Change = admitted(Admission) | sent(Sending) | received(Receipt)
+pub type Change =
+  | admitted(Admission)
+  | sent(Sending)
+  | received(Receipt)
+  | losses_acknowledged(Size)
 
 pub fn Change.encode(self, edit out: Writer) {
   match self {
@@ -24,6 +29,7 @@ pub fn Change.encode(self, edit out: Writer) {
       out.byte(admission.priority)
       out.number(admission.size)
       out.list(admission.runs, (edit to, run) => to.run(run))
+      out.list(admission.victims, (edit to, id) => to.number(id))
     }
     :sent(sending) => {
       out.byte('S')
@@ -37,6 +43,10 @@ pub fn Change.encode(self, edit out: Writer) {
       out.list(taken.confirmed, put_span)
       out.list(taken.missing, put_span)
     }
+    :losses_acknowledged(through) => {
+      out.byte('L')
+      out.number(through)
+    }
   }
 }
 
@@ -46,6 +56,7 @@ pub fn decode(edit input: Reader) -> Change {
       priority: input.byte(),
       size: input.number(),
       runs: input.list((edit from) => from.run()),
+      victims: input.list((edit from) => from.number()),
     })
     'S' => :sent(Sending {
       id: input.number(),
@@ -57,6 +68,7 @@ pub fn decode(edit input: Reader) -> Change {
       confirmed: input.list(get_span),
       missing: input.list(get_span),
     })
+    'L' => :losses_acknowledged(input.number())
     else => fail Inconsistent {}
   }
 }

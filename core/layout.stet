@@ -65,6 +65,7 @@ fn label(plan: Plan, shape: Geometry) -> List<u8> {
   bytes.put_le32(shape.page_count)
   bytes.put_le32(plan.largest_observation)
   bytes.put_le32(plan.journal_pages)
+  bytes.put_le32(plan.max_losses)
   bytes.put_le32(plan.max_splits)
   bytes.put_le32(plan.max_receipt_gaps)
   bytes
@@ -94,7 +95,8 @@ fn plan_in(bytes: [u8]) -> Plan? {
   Plan {
     largest_observation,
     journal_pages: try bytes.le32(16),
-    max_splits: try bytes.le32(20),
-    max_receipt_gaps: try bytes.le32(24),
+    max_losses: try bytes.le32(20),
+    max_splits: try bytes.le32(24),
+    max_receipt_gaps: try bytes.le32(28),
   }
 }

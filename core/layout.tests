@@ -9,7 +9,14 @@ fn expect_room(plan: Plan, shape: Geometry) {
 
 test "the largest checkpoint and observation always fit" (plan: Plan, shape: Geometry) {
   expect_room(plan, shape)
-  small = Plan { largest_observation: 200, journal_pages: 3, max_splits: 9, max_receipt_gaps: 9 }
+  small = Plan {
+    largest_observation: 200,
+    journal_pages: 3,
+    max_losses: 9,
+    max_splits: 9,
+    max_receipt_gaps: 9,
+  }
+
   for page_count in 0..400 {
     tiny = Geometry { page_size: 64, page_count: u32(page_count) }
     expect_room(plan, tiny)
@@ -24,7 +31,14 @@ test "most of a large memory is left for observations" {
 }
 
 test "a label reads back until it's erased" with Memory = SimulatedMemory.new(64, 4000) {
-  plan = Plan { largest_observation: 300, journal_pages: 5, max_splits: 6, max_receipt_gaps: 7 }
+  plan = Plan {
+    largest_observation: 300,
+    journal_pages: 5,
+    max_losses: 4,
+    max_splits: 6,
+    max_receipt_gaps: 7,
+  }
+
   expect read_label() fails :not_formatted
 
   write_label(plan)

@@ -8,6 +8,9 @@ pub data Plan {
   largest_observation: u32 where it >= 1,
   // The most that recovery has to replay. A longer journal means fewer checkpoints.
   journal_pages: u32 = 64,
+  // How many losses can wait to be acknowledged. An eviction that wouldn't fit is refused, so allow
+  // at least one for each page of the largest observation.
+  max_losses: u32 = 4096,
   // How many times, in all, receipts may split the lists of ranges. Past that, the store remembers
   // less and sends more again.
   max_splits: u32 = 4096,

@@ -4,6 +4,8 @@ pub type Refusal =
   | empty
   | too_large
   | full
+  | loss_log_full
+  | no_such_loss(Size)
   | no_such_observation(Size)
   | beyond_end(Size)
 
@@ -13,7 +15,9 @@ pub Refusal is Shown {
       :unsuitable_memory => "the memory is too small for the plan, or has pages under 64 bytes"
       :empty => "the observation has no bytes"
       :too_large => "the observation is larger than the plan's largest_observation"
-      :full => "the store is full"
+      :full => "the store is full, and has too little data of lower priority to give up"
+      :loss_log_full => "nothing can be evicted until losses are acknowledged (see max_losses)"
+      :no_such_loss(number) => "there's no loss {number}"
       :no_such_observation(id) => "there's no observation {id}"
       :beyond_end(id) => "the receipt names bytes past the end of observation {id}"
     }

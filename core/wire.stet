@@ -30,10 +30,10 @@ pub fn Writer.run(edit self, run: Range) {
 }
 
 // Each range is counted from the end of the one before, which keeps its numbers short.
-pub fn Writer.set(edit self, set: RangeSet) {
-  @number(set.ranges.size)
+pub fn Writer.set(edit self, sorted: [Range]) {
+  @number(sorted.size)
   var end = 0
-  for range in set.ranges {
+  for range in sorted {
     @number(range.start - end)
     @number(range.size())
     end = range.end

@@ -7,11 +7,12 @@ pub const start = Moment.epoch()
 pub const small_plan = Plan {
   largest_observation: 4 * page_size,
   journal_pages: 8,
+  max_losses: 6,
   max_splits: 8,
   max_receipt_gaps: 2,
 }
 
-pub fn new_memory() -> SimulatedMemory { SimulatedMemory.new(page_size, 50) }
+pub fn new_memory() -> SimulatedMemory { SimulatedMemory.new(page_size, 54) }
 
 pub fn range(from: Size, to: Size) -> Range { Range { start: from, end: to } }
 

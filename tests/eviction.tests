@@ -1,0 +1,92 @@
+import ../device { Memory }
+import ../downlink { Id, Loss, Plan, Priority, Receipt, Store }
+import ../simulated { Tear }
+import ./helpers { new_memory, page_size, range, sample, send_all, small_plan, span }
+
+with Memory = new_memory()
+
+// Records observations with these priorities and page counts, and fills the rest at top priority.
+fn full_store(first: [(Priority, Size)], plan: Plan = small_plan) -> Store {
+  var store = Store.format(plan)
+  for id, (priority, pages) in first { _ = store.record(priority, sample(id, pages * page_size)) }
+  while store.free_bytes() > 0 { _ = add(edit store, 255, 1) }
+  store
+}
+
+fn add(edit store: Store, priority: Priority, pages: Size) -> Id {
+  store.record(priority, sample((store.ids().last() else -1) + 1, pages * page_size))
+}
+
+fn lost_ids(store: Store) -> List<Id> { store.losses().map(loss => loss.id) }
+
+test "the lowest priority goes first, and the newest among equals" {
+  var store = full_store([(2, 1), (1, 1), (1, 1), (3, 1)])
+  _ = add(edit store, 9, 3)
+  expect lost_ids(store) == [2, 1, 0]
+}
+
+test "nothing is evicted for an equal priority, or if it wouldn't make room" {
+  var store = full_store([(1, 1), (5, 2)])
+  expect add(edit store, 1, 1) fails :full
+  expect add(edit store, 5, 2) fails :full
+  expect lost_ids(store) == [] and store.ids()[..2] == [0, 1]
+}
+
+test "a small observation is spared if a larger one has to go anyway" {
+  var store = full_store([(1, 1), (2, 3)])
+  _ = add(edit store, 9, 3)
+  expect lost_ids(store) == [1]
+}
+
+test "a loss has just the unconfirmed bytes, and a late receipt leaves it alone" {
+  var store = full_store([(1, 2)])
+  _ = store.receive(Receipt { number: 0, confirmed: [span(0, 10, 20)] })
+  winner = add(edit store, 2, 1)
+  expect store.receive(Receipt { number: 1, confirmed: [span(0, 0, 128)] }) == :applied
+
+  expect Store.open().losses() == [
+    Loss {
+      number: 0,
+      id: 0,
+      priority: 1,
+      size: 128,
+      lost: [range(0, 10), range(20, 128)],
+      displaced_by: winner,
+      displaced_by_priority: 2,
+    },
+  ]
+}
+
+test "confirmed pages are reused before anything is evicted" {
+  var store = full_store([(1, 3)])
+  _ = store.receive(Receipt { number: 0, confirmed: [span(0, 64, 128)] })
+  _ = add(edit store, 9, 1)
+  expect lost_ids(store) == []
+  expect send_all(edit store).last_items(2).map(frame => frame.span())
+    == [span(0, 0, 64), span(0, 128, 192)]
+}
+
+test "eviction waits for room in the loss log" {
+  var store = full_store([(1, 1), (1, 1), (1, 1)], Plan { ..small_plan, max_losses: 2 })
+  _ = add(edit store, 9, 2)
+  expect add(edit store, 9, 1) fails :loss_log_full
+  expect store.acknowledge_losses(2) fails :no_such_loss(2)
+
+  store.acknowledge_losses(0)
+  _ = add(edit store, 9, 1)
+  store.acknowledge_losses(0)
+  expect Store.open().losses().map(loss => (loss.number, loss.id)) == [(1, 1), (2, 0)]
+}
+
+test "a reset can't evict for an observation that then isn't stored" {
+  var store = full_store([(1, 2), (1, 2)], Plan { ..small_plan, journal_pages: each(u32(0), 8) })
+  before = store.ids()
+  Memory.cut_power_after(each(0..4), each(Tear.untouched, :finished, :mixed(1), :mixed(2)))
+  _ = add(edit store, 9, 4) catch :memory_failed {}
+  Memory.restore_power()
+
+  store = Store.open()
+  expect (store.ids(), lost_ids(store)) == (before, [])
+    or (store.ids(), lost_ids(store)) == (before[2..] + [before.size], [1, 0])
+  expect send_all(edit store).size == store.ids().size
+}

@@ -135,6 +135,24 @@ pub fn Store.receive(edit self, taken: Receipt) -> Outcome fails Fault | Refusal
   outcome
 }
 
+// Makes the bytes that await a receipt due again, in each observation that was last sent at or
+// before `cutoff`. Call it now and then, since frames and receipts can both vanish without a trace.
+// Returns how many observations that was.
+pub fn Store.resend_unanswered(edit self, cutoff: Moment) -> Size fails Fault uses device.Memory {
+  @check_sound()
+  ids = @catalog.overdue(cutoff)
+  @catalog.requeue_whole(ids)
+  if not ids.is_empty() { @save(Change.timed_out(ids)) }
+  ids.size
+}
+
+// Revises how soon an observation is sent, and how late it's evicted.
+pub fn Store.set_priority(edit self, id: Id, priority: Priority) fails Fault | Refusal
+    uses device.Memory {
+  @check_sound()
+  if @catalog.set_priority(id, priority) { @save(Change.revised(id, priority)) }
+}
+
 // Lists the evictions that haven't been acknowledged, oldest first.
 pub fn Store.losses(self) -> [Loss] fails Fault {
   @check_sound()

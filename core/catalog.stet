@@ -86,6 +86,8 @@ pub fn Catalog.apply(edit self, change: Change) {
     }
     :received(taken) => { _ = @receive(taken) }
     :losses_acknowledged(through) => { _ = @acknowledge_losses(through) }
+    :revised(id, priority) => { _ = @set_priority(id, priority) }
+    :timed_out(ids) => @requeue_whole(ids)
   }
 }
 
@@ -222,6 +224,29 @@ fn Catalog.requeue(edit self, span: Span) {
   bytes = span.range() else return
   may_split = @may_split()
   @update(span.id, (edit held) => held.requeue(bytes, may_split))
+}
+
+pub fn Catalog.overdue(self, cutoff: Moment) -> List<Id> {
+  @observations.filter_map((id, held) => if held.is_overdue(cutoff) { some(id) } else { none })
+}
+
+pub fn Catalog.requeue_whole(edit self, ids: [Id]) {
+  for id in ids {
+    held = @observations.get(id) else continue
+    @requeue(Span { id, offset: 0, size: held.size })
+  }
+}
+
+// Returns false if it had that priority already.
+pub fn Catalog.set_priority(edit self, id: Id, priority: Priority) -> Bool {
+  edit held = @observations.get(id) else fail Refusal.no_such_observation(id)
+  if held.priority == priority { return false }
+
+  before = rank(id, held.priority)
+  held.priority = priority
+  if @by_value.remove(before) { _ = @by_value.add(rank(id, priority)) }
+  if @to_send.remove(before) { _ = @to_send.add(rank(id, priority)) }
+  true
 }
 
 fn Catalog.remove(edit self, id: Id) {

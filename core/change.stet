@@ -21,6 +21,8 @@ pub type Change =
   | sent(Sending)
   | received(Receipt)
   | losses_acknowledged(Size)
+  | revised(Id, Priority)
+  | timed_out(List<Id>)
 
 pub fn Change.encode(self, edit out: Writer) {
   match self {
@@ -47,6 +49,15 @@ pub fn Change.encode(self, edit out: Writer) {
       out.byte('L')
       out.number(through)
     }
+    :revised(id, priority) => {
+      out.byte('P')
+      out.number(id)
+      out.byte(priority)
+    }
+    :timed_out(ids) => {
+      out.byte('T')
+      out.list(ids, (edit to, id) => to.number(id))
+    }
   }
 }
 
@@ -69,6 +80,8 @@ pub fn decode(edit input: Reader) -> Change {
       missing: input.list(get_span),
     })
     'L' => :losses_acknowledged(input.number())
+    'P' => :revised(input.number(), input.byte())
+    'T' => :timed_out(input.list((edit from) => from.number()))
     else => fail Inconsistent {}
   }
 }

@@ -85,6 +85,11 @@ pub fn Observation.next_due(self) -> Range? {
   Range { start: unconfirmed.start, end: min(queued.end, unconfirmed.end) }
 }
 
+// Whether some bytes await a receipt, and nothing has been sent since `cutoff`.
+pub fn Observation.is_overdue(self, cutoff: Moment) -> Bool {
+  @last_sent is some(time) and time <= cutoff and @due() != @unconfirmed.ranges
+}
+
 // Returns the addresses from an unconfirmed byte to the end of its extent.
 pub fn Observation.locate(self, offset: Size, page_size: Size) -> Range {
   extent = @extents[@extents.partition_point(each => each.end_index() * page_size <= offset)]

@@ -90,3 +90,13 @@ test "a reset can't evict for an observation that then isn't stored" {
     or (store.ids(), lost_ids(store)) == (before[2..] + [before.size], [1, 0])
   expect send_all(edit store).size == store.ids().size
 }
+
+test "a revised priority decides what's evicted" {
+  var store = full_store([(1, 1), (8, 1)])
+  store.set_priority(0, 9)
+  store.set_priority(1, 0)
+  if each(false, true) { store = Store.open() }
+  _ = add(edit store, 1, 1)
+  expect lost_ids(store) == [1]
+  expect store.set_priority(1, 9) fails :no_such_observation(1)
+}

@@ -1,6 +1,6 @@
 import ../device { Memory }
 import ../downlink { Plan, Receipt, Span, Store }
-import ./helpers { new_memory, page_size, range, sample, send_all, small_plan, span }
+import ./helpers { new_memory, page_size, range, sample, send_all, small_plan, span, start }
 
 with Memory = new_memory()
 
@@ -83,4 +83,19 @@ test "a receipt that's larger than the whole journal is saved" {
   confirmed = List.filled_by(200, i => span(0, i, i + 1))
   expect store.receive(Receipt { number: 0, confirmed }) == :applied
   expect Store.open().status(0)?.unconfirmed == [range(200, 250)]
+}
+
+test "bytes that Earth never answers for are sent again, once they're overdue" {
+  var store = awaiting()
+  _ = store.record(1, sample(1, 10))
+  _ = send_all(edit store, now: start + 1h)
+  _ = store.receive(Receipt { number: 0, confirmed: [span(0, 0, 200)] })
+
+  store = Store.open()
+  expect store.resend_unanswered(start - 1us) == 0
+  expect store.resend_unanswered(start) == 1
+  expect store.resend_unanswered(start) == 0
+
+  store = Store.open()
+  expect send_all(edit store).map(frame => frame.span()) == [span(0, 200, 250)]
 }

@@ -72,3 +72,13 @@ test "a plan that doesn't fit is refused before anything is erased" {
   expect Store.format(Plan { largest_observation: 1 << 30 }) fails :unsuitable_memory
   expect Store.open().ids() == [0]
 }
+
+test "a revised priority takes effect at the next frame" {
+  var store = Store.format(small_plan)
+  for id in 0..2 { _ = store.record(1, sample(id, 20)) }
+  expect send(edit store, 10)?.id == 0
+
+  store.set_priority(1, 2)
+  if each(false, true) { store = Store.open() }
+  expect send_all(edit store, 10).map(frame => frame.id) == [1, 1, 0]
+}

@@ -14,6 +14,8 @@ pub type Journal { areas: Areas, generation: u64, pages_used: Size }
 pub data Recovered { journal: Journal, checkpoint: List<u8>, entries: List<List<u8>> }
 
 pub fn create(areas: Areas, checkpoint: [u8]) -> Journal {
+  require areas.slots.all(slot => slot.fits(checkpoint.size))
+
   // What an earlier store left here could pass for part of this one.
   for page in 0..areas.entries.page_count { block.erase(areas.entries.after(page)) }
   for slot in areas.slots { block.erase(slot) }
@@ -28,11 +30,15 @@ fn Journal.unused(self) -> Area { @areas.entries.after(@pages_used) }
 pub fn Journal.has_room(self, entry_size: Size) -> Bool { @unused().fits(entry_size) }
 
 pub fn Journal.append(edit self, entry: [u8]) {
+  require @has_room(entry.size)
+
   block.write(@unused(), @generation, entry)
   @pages_used += @areas.entries.pages_for(entry.size)
 }
 
 pub fn Journal.replace_with(edit self, checkpoint: [u8]) {
+  require @areas.slots.all(slot => slot.fits(checkpoint.size))
+
   generation = @generation + 1
   block.write(@areas.slots[generation % 2], generation, checkpoint)
   @generation = generation

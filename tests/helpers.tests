@@ -1,5 +1,6 @@
+import random { Rng }
 import ../downlink { Frame, Id, Plan, Range, Span, Store }
-import ../simulated { SimulatedMemory }
+import ../simulated { SimulatedMemory, Tear }
 
 pub const page_size = 64
 pub const start = Moment.epoch()
@@ -13,6 +14,10 @@ pub const small_plan = Plan {
 }
 
 pub fn new_memory() -> SimulatedMemory { SimulatedMemory.new(page_size, 54) }
+
+pub fn random_tear(edit rng: Rng) -> Tear {
+  [Tear.untouched, :finished, :mixed(u8.wrap(rng.next()))][rng.below(3)]
+}
 
 pub fn range(from: Size, to: Size) -> Range { Range { start: from, end: to } }
 

@@ -1,0 +1,141 @@
+// Runs random missions on the store and on the model, with power cuts in the middle of writes.
+
+import random { Rng }
+import ../core/journal
+import ../core/layout
+import ../device { Memory }
+import ../downlink { Id, Plan, Priority, Receipt, Span, Status, Store }
+import ../simulated { SimulatedMemory }
+import ./helpers { page_size, random_tear, sample, send, small_plan, span, start }
+import ./model { Model }
+
+with Memory = SimulatedMemory.new(page_size, 90)
+
+// The model has no limit on ranges or gaps, so these are more than a mission can use.
+const roomy_plan = Plan { ..small_plan, max_splits: 200, max_receipt_gaps: 40 }
+
+type Call =
+  | record(Priority, Size)
+  | send(Size, Moment)
+  | receive(Receipt)
+  | resend(Moment)
+  | set_priority(Id, Priority)
+  | acknowledge(Size)
+  | flush
+
+fn random_spans(edit rng: Rng, expected: Model) -> List<Span> {
+  var spans = List<Span>()
+  for _ in 0..rng.below(4) {
+    if rng.choice(expected.losses) is some(loss) and rng.chance(0.1) {
+      spans.push(span(loss.id, 0, loss.size))
+    } else if rng.choice(expected.items) is some(item) {
+      // Stretching past both ends makes whole observations and their edges common.
+      ends =
+        List.filled_by(2, _ => (rng.below(item.bytes.size + 80) - 40).clamp(0, item.bytes.size))
+      spans.push(span(item.id, min(ends[0], ends[1]), max(ends[0], ends[1])))
+    }
+  }
+
+  spans
+}
+
+fn random_call(edit rng: Rng, expected: Model, now: Moment) -> Call {
+  priority = [u8(0), 1, 2, 255][rng.below(4)]
+  match rng.below(20) {
+    0..=5 => :record(priority, 1 + rng.below(4 * page_size))
+    6..=12 => :send(1 + rng.below(150), now)
+    13..=15 => :receive(Receipt {
+      number: u32(rng.below(40)),
+      confirmed: random_spans(edit rng, expected),
+      missing: random_spans(edit rng, expected),
+    })
+    16 => :resend(now - 1m * rng.below(20))
+    17 => if rng.choice(expected.items) is some(item) {
+      :set_priority(item.id, priority)
+    } else {
+      :flush
+    }
+    18 => if rng.choice(expected.losses) is some(loss) { :acknowledge(loss.number) } else { :flush }
+    else => :flush
+  }
+}
+
+// The model goes first, so that it has the whole change even if the store's power is cut.
+fn make(call: Call, edit store: Store, edit expected: Model) {
+  match call {
+    :record(priority, size) => {
+      bytes = sample(expected.next_id, size)
+      id = expected.record(priority, size)
+      given = some(store.record(priority, bytes)) catch :full | :loss_log_full { none }
+      expect given == id
+    }
+    :send(limit, now) => {
+      frame = expected.send(limit, now)
+      sent = send(edit store, limit, now)
+      expect sent == frame
+    }
+    :receive(receipt) => {
+      is_repeat = expected.receipts.has(receipt.number)
+      expected.receive(receipt)
+      outcome = store.receive(receipt)
+      expect outcome == if is_repeat { :repeated } else { :applied }
+    }
+    :resend(cutoff) => {
+      expected.resend(cutoff)
+      _ = store.resend_unanswered(cutoff)
+    }
+    :set_priority(id, priority) => {
+      expected.set_priority(id, priority)
+      store.set_priority(id, priority)
+    }
+    :acknowledge(through) => {
+      expected.losses.retain(loss => loss.number > through)
+      store.acknowledge_losses(through)
+    }
+    :flush => store.flush()
+  }
+}
+
+fn agrees(store: Store, expected: Model) -> Bool {
+  store.ids() == expected.items.map(item => item.id)
+    and store.losses() == expected.losses
+    and store.free_bytes() == expected.free_pages() * page_size
+    and expected.items.all(item => store.status(item.id) == item.status())
+}
+
+// Changes just when a write takes effect, which tells the test whether a torn one did.
+fn saved_records() -> (List<u8>, List<List<u8>>) {
+  found = journal.recover(layout.read_label().areas)
+  (found.checkpoint, found.entries)
+}
+
+test "a mission agrees with the model, and a reset only forgets frames" (seed: u32) {
+  set_time_limit(120s)
+  var rng = random.new(seed), store = Store.format(roomy_plan)
+  var expected = Model { capacity: store.free_bytes() / page_size }
+  var saved = copy expected
+  for minute in 0..120 {
+    call = random_call(edit rng, expected, start + 1m * minute)
+    before = copy expected
+    records = saved_records()
+    if rng.chance(0.15) { Memory.cut_power_after(rng.below(3), random_tear(edit rng)) }
+    make(call, edit store, edit expected) catch :memory_failed { expect not Memory.is_powered }
+    was_cut = not Memory.is_powered
+    Memory.restore_power()
+
+    // A call that returns owes a saved change. Sending a frame saves at most the earlier ones.
+    did_save = saved_records() != records
+    if call is :send(_, _) {
+      if did_save { saved = before }
+    } else if did_save or (not was_cut and (expected != before or call == :flush)) {
+      saved = expected
+    }
+
+    if was_cut or rng.chance(0.05) {
+      store = Store.open()
+      expected = saved
+    }
+
+    expect agrees(store, expected)
+  }
+}

@@ -1,0 +1,109 @@
+// A slow, plain store, written from the rules and not from the code. It keeps a state for each
+// byte.
+
+import ../downlink { Frame, Id, Loss, Priority, Range, Receipt, Span, Status }
+import ./helpers { page_size, range, small_plan }
+
+pub type State = due | awaiting | confirmed
+
+pub data Item { id: Id, priority: Priority, bytes: List<State>, last_sent: Moment? = none }
+
+pub data Model {
+  capacity: Int,
+  next_id: Id = 0,
+  items: List<Item> = [],
+  losses: List<Loss> = [],
+  loss_count: Size = 0,
+  receipts: List<u32> = [],
+}
+
+fn Item.pages(self) -> Int {
+  @bytes.chunks(page_size).list().count(page => page.any(state => state != :confirmed))
+}
+
+fn Item.runs(self, wanted: [State]) -> List<Range> {
+  var found = List<Range>()
+  for at, state in @bytes {
+    if not wanted.has(state) { continue }
+    from = if found.last()?.end == at { found.remove(found.size - 1).start } else { at }
+    found.push(range(from, at + 1))
+  }
+
+  found
+}
+
+pub fn Item.status(self) -> Status {
+  unconfirmed = @runs([:due, :awaiting])
+  Status { priority: @priority, size: @bytes.size, unconfirmed, due: @runs([:due]) }
+}
+
+pub fn Model.free_pages(self) -> Int { @capacity - @items.sum(item => item.pages()) }
+
+// Returns none if it's refused.
+pub fn Model.record(edit self, priority: Priority, size: Size) -> Id? {
+  needed = size.ceil_div(page_size) - @free_pages()
+  var victims = @items.filter(item => item.priority < priority)
+  victims.sort_by(item => (item.priority, -item.id))
+  if victims.sum(item => item.pages()) < needed { return none }
+  for at in reverse 0..victims.size {
+    if victims.sum(item => item.pages()) - victims[at].pages() >= needed { victims.remove(at) }
+  }
+
+  if @losses.size + victims.size > small_plan.max_losses { return none }
+  for victim in victims {
+    @items.retain(item => item.id != victim.id)
+    @losses.push(Loss {
+      number: @loss_count,
+      id: victim.id,
+      priority: victim.priority,
+      size: victim.bytes.size,
+      lost: victim.status().unconfirmed,
+      displaced_by: @next_id,
+      displaced_by_priority: priority,
+    })
+
+    @loss_count += 1
+  }
+
+  @items.push(Item { id: @next_id, priority, bytes: List.filled(size, State.due) })
+  @next_id += 1
+  @next_id - 1
+}
+
+pub fn Model.send(edit self, limit: Size, now: Moment) -> Frame? {
+  waiting = @items.filter(item => item.bytes.has(:due))
+  id = try waiting.min_by(item => (-Int(item.priority), item.id))?.id
+  edit item = try @items.first_where(each => each.id == id)
+  first = item.runs([:due])[0]
+  size = min(first.end - first.start, limit)
+  item.bytes[first.start..first.start + size].fill(:awaiting)
+  item.last_sent = now
+  Frame { id, offset: first.start, size, total: item.bytes.size }
+}
+
+fn Model.mark(edit self, span: Span, state: State) {
+  edit item = @items.first_where(each => each.id == span.id) else return
+  for edit byte in item.bytes[span.offset..span.offset + span.size] {
+    if byte != :confirmed { byte = state }
+  }
+}
+
+pub fn Model.receive(edit self, receipt: Receipt) {
+  if @receipts.has(receipt.number) { return }
+  @receipts.push(receipt.number)
+  for span in receipt.missing { @mark(span, :due) }
+  for span in receipt.confirmed { @mark(span, :confirmed) }
+  @items.retain(item => item.pages() > 0)
+}
+
+pub fn Model.resend(edit self, cutoff: Moment) {
+  for item in copy @items {
+    if item.last_sent is some(time) and time <= cutoff {
+      @mark(Span { id: item.id, offset: 0, size: item.bytes.size }, :due)
+    }
+  }
+}
+
+pub fn Model.set_priority(edit self, id: Id, priority: Priority) {
+  if edit @items.first_where(item => item.id == id) is some(item) { item.priority = priority }
+}

@@ -36,3 +36,10 @@ test "two observations can't share a page" {
   catalog.apply(:admitted(admission))
   expect catalog.apply(:admitted(admission)) fails Inconsistent {}
 }
+
+test "a journal that evicts an equal, or an unknown observation, isn't believed" {
+  var catalog = small_catalog()
+  catalog.add(1, 10)
+  admission = Admission { ..catalog.propose(1, 10), victims: [each(0, 5)] }
+  expect catalog.apply(:admitted(admission)) fails Inconsistent {}
+}

@@ -1,17 +1,23 @@
 import ./change { Sending }
 import ./ranges { Range }
+import ./receipt { Receipt, Span }
 
-const tiny = Plan { largest_observation: 100 }
-const bounds = Bounds { plan: tiny, page_size: 50, pages: Range { start: 100, end: 122 } }
+const tiny = Plan { largest_observation: 50, max_losses: 30, max_splits: 20, max_receipt_gaps: 9 }
+const bounds = Bounds { plan: tiny, page_size: 50, pages: Range { start: 100, end: 121 } }
 
-// A catalog with the widest ids and times, and an observation on every page.
+// A catalog with the widest ids and times, an observation on every page, and every limit reached.
 fn crowded() -> Catalog {
-  var catalog = Catalog.new(bounds, 1 << 55)
+  var catalog = Catalog.new(bounds, 1 << 55, first_loss: 1 << 55)
   time = Moment.from_seconds(500_000_000_000)
-  while catalog.free_pages() > 0 {
+  for priority in 0..bounds.capacity() + tiny.max_losses {
     id = catalog.next_id
-    catalog.apply(:admitted(catalog.propose(u8.wrap(id), 50)))
-    catalog.apply(:sent(Sending { id, end: 7, time }))
+    catalog.admit(catalog.propose(u8(priority), 50))
+    catalog.mark_sent(Sending { id, end: 7, time })
+  }
+
+  for n in 0..24 {
+    confirmed = [Span { id: catalog.next_id - 1, offset: 2 * n + 1, size: 1 }]
+    _ = catalog.receive(Receipt { number: u32(n << 27), confirmed })
   }
 
   catalog
@@ -21,13 +27,17 @@ test "a checkpoint reads back" {
   catalog = crowded()
   restored = decode(bounds, encode(catalog).bytes)
   expect restored.observations == catalog.observations
+  expect restored.losses == catalog.losses and restored.receipts == catalog.receipts
   expect restored.next_id == catalog.next_id and restored.free_pages() == catalog.free_pages()
   expect restored.next_due() == catalog.next_due()
 }
 
-test "a crowded checkpoint is within the limit" {
-  limit = size_limit(tiny, 122)
-  expect encode(crowded()).bytes.size <= limit.fixed + limit.per_page * bounds.capacity()
+test "a crowded checkpoint is within the limit, and near it" {
+  limit = size_limit(tiny, 121)
+  most = limit.fixed + limit.per_page * bounds.capacity()
+
+  // It falls a little short, since its counts and ids don't need a number's full width.
+  expect most * 85 / 100 <= encode(crowded()).bytes.size <= most
 }
 
 test "a checkpoint with a wrong byte never causes a panic" (at: Size, byte: u8) {

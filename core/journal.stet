@@ -9,12 +9,14 @@ import ./fault { Fault }
 
 pub data Areas { entries: Area, slots: [Area; 2] }
 
+pub fn Areas.slots_fit(self, size: Size) -> Bool { @slots[0].fits(size) and @slots[1].fits(size) }
+
 pub type Journal { areas: Areas, generation: u64, pages_used: Size }
 
 pub data Recovered { journal: Journal, checkpoint: List<u8>, entries: List<List<u8>> }
 
 pub fn create(areas: Areas, checkpoint: [u8]) -> Journal {
-  require areas.slots.all(slot => slot.fits(checkpoint.size))
+  require areas.slots_fit(checkpoint.size)
 
   // What an earlier store left here could pass for part of this one.
   for page in 0..areas.entries.page_count { block.erase(areas.entries.after(page)) }
@@ -37,7 +39,7 @@ pub fn Journal.append(edit self, entry: [u8]) {
 }
 
 pub fn Journal.replace_with(edit self, checkpoint: [u8]) {
-  require @areas.slots.all(slot => slot.fits(checkpoint.size))
+  require @areas.slots_fit(checkpoint.size)
 
   generation = @generation + 1
   block.write(@areas.slots[generation % 2], generation, checkpoint)

@@ -1,7 +1,7 @@
 // A week in the life of a probe that's four light-hours away. For three days it gathers more than
 // it can send, over a link that drops frames, and its power fails now and then.
 
-import downlink { Frame, Id, Plan, Priority, Receipt, Store }
+import downlink { Fault, Frame, Plan, Priority, Receipt, Refusal, Store }
 import random { Rng }
 import downlink/device { Memory }
 import downlink/simulated { SimulatedMemory }
@@ -62,7 +62,7 @@ fn Mission.run_probe(edit self, edit store: Store, hour: Int) {
 
 fn Mission.observe(edit self, edit store: Store) {
   for instrument in Instrument.all {
-    id = store.record(instrument.priority, @rng.bytes(instrument.size)) catch :full {
+    id = store.record(instrument.priority, @rng.bytes(instrument.size)) catch Refusal.full {
       @tally.refused += 1
       continue
     }
@@ -98,7 +98,7 @@ fn main() {
     mission.run_earth(hour)
     with Memory = edit memory {
       if hour == 40 { promote_newest_picture(edit store) }
-      mission.run_probe(edit store, hour) catch :memory_failed { mission.tally.resets += 1 }
+      mission.run_probe(edit store, hour) catch Fault.memory_failed { mission.tally.resets += 1 }
     }
 
     if not memory.is_powered {

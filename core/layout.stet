@@ -35,7 +35,8 @@ pub fn Layout.of(plan: Plan, shape: Geometry) -> Layout? {
 
   // Each data page also costs room in both slots. Two pages are left over for rounding.
   limit = checkpoint.size_limit(plan, shape.page_count)
-  first_slot = 1 + Int(plan.journal_pages)
+  journal_pages = plan.journal_size(shape.page_count)
+  first_slot = 1 + Int(journal_pages)
   shared_pages = page_count - first_slot
   if shared_pages < 2 { return none }
   shared_bytes = (shared_pages - 2) * page_size - 2 * (block.header_size + limit.fixed)
@@ -47,7 +48,7 @@ pub fn Layout.of(plan: Plan, shape: Geometry) -> Layout? {
   pages = Range { start: first_slot + 2 * slot_pages, end: page_count }
   Layout {
     areas: Areas {
-      entries: Area { first_page: 1, page_count: plan.journal_pages, page_size },
+      entries: Area { first_page: 1, page_count: journal_pages, page_size },
       slots: [slot, Area { ..slot, first_page: first_slot + slot_pages }],
     },
     bounds: Bounds { plan, page_size, pages },
@@ -64,7 +65,7 @@ fn label(plan: Plan, shape: Geometry) -> List<u8> {
   bytes.put_le32(shape.page_size)
   bytes.put_le32(shape.page_count)
   bytes.put_le32(plan.largest_observation)
-  bytes.put_le32(plan.journal_pages)
+  bytes.put_le32(plan.journal_size(shape.page_count))
   bytes.put_le32(plan.max_losses)
   bytes.put_le32(plan.max_splits)
   bytes.put_le32(plan.max_receipt_gaps)
@@ -94,7 +95,7 @@ fn plan_in(bytes: [u8]) -> Plan? {
   if largest_observation == 0 { return none }
   Plan {
     largest_observation,
-    journal_pages: try bytes.le32(16),
+    journal_pages: some(try bytes.le32(16)),
     max_losses: try bytes.le32(20),
     max_splits: try bytes.le32(24),
     max_receipt_gaps: try bytes.le32(28),

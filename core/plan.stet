@@ -6,8 +6,9 @@ pub data Plan {
   // In bytes. This much is also kept spare, so that an observation can be written in full before
   // anything is given up for it.
   largest_observation: u32 where it >= 1,
-  // The most that recovery has to replay. A longer journal means fewer checkpoints.
-  journal_pages: u32 = 64,
+  // The most that recovery has to replay. Each saved change takes a page or more, and a checkpoint
+  // is written when they run out. The default is 1/256 of the memory, and at least 16 pages.
+  journal_pages: u32? = none,
   // How many losses can wait to be acknowledged. An eviction that wouldn't fit is refused, so allow
   // at least one for each page of the largest observation.
   max_losses: u32 = 4096,
@@ -17,6 +18,12 @@ pub data Plan {
   // How many gaps in the receipts' numbers are remembered. Past that, the oldest gap is closed, and
   // a receipt from it counts as a repeat.
   max_receipt_gaps: u32 = 256,
+}
+
+// Checkpoints grow with the memory, so the default does too. That keeps their cost to a few pages
+// for each change.
+pub fn Plan.journal_size(self, page_count: u32) -> u32 {
+  @journal_pages else max(page_count / 256, 16)
 }
 
 // What a plan comes to in a particular memory. `pages` are the ones for observations.

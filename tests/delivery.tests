@@ -4,7 +4,9 @@
 import random { Rng }
 import ../device { Memory }
 import ../downlink { Id, Loss, Plan, Priority, Receipt, Store }
-import ./helpers { new_memory, page_size, random_tear, sample, send, small_plan, span, start }
+import ./helpers {
+  journal_pages, new_memory, page_size, random_tear, sample, send, small_plan, span, start,
+}
 
 with Memory = new_memory()
 
@@ -105,5 +107,5 @@ test "recovery reads no more after a long mission than after a short one" {
   // The journal, the label and a nearly empty checkpoint.
   before = Memory.bytes_read
   _ = Store.open()
-  expect Memory.bytes_read - before <= (small_plan.journal_pages + 2) * page_size
+  expect Memory.bytes_read - before <= (journal_pages + 2) * page_size
 }

@@ -3,11 +3,12 @@ import ../downlink { Frame, Id, Plan, Range, Span, Store }
 import ../simulated { SimulatedMemory, Tear }
 
 pub const page_size = 64
+pub const journal_pages = 8
 pub const start = Moment.epoch()
 
 pub const small_plan = Plan {
   largest_observation: 4 * page_size,
-  journal_pages: 8,
+  journal_pages,
   max_losses: 6,
   max_splits: 8,
   max_receipt_gaps: 2,

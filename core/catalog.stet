@@ -31,6 +31,26 @@ pub type Catalog {
   by_value: SortedSet<Rank> = SortedSet.new(),
   to_send: SortedSet<Rank> = SortedSet.new(),
 }
+  // Only an eviction or a receipt can make the catalog let go of a byte. `apply` calls those two.
+  claim every pub method except [admit, receive, apply] {
+    every id: Id, n: Int {
+      if (old self).is_unconfirmed(id, n) { @is_unconfirmed(id, n) }
+    }
+  }
+
+  // Only an acknowledgment takes a loss off the log.
+  claim every pub method except [acknowledge_losses, apply] { @losses.starts_with(old @losses) }
+
+spec fn Catalog.is_unconfirmed(self, id: Id, n: Int) -> Bool {
+  @observations.get(id) is some(held) and held.unconfirmed.holds(n)
+}
+
+// Whether the log has this observation's priority and all of its unconfirmed bytes.
+spec fn is_logged(losses: [Loss], id: Id, held: Observation) -> Bool {
+  any loss in losses {
+    loss.id == id and loss.priority == held.priority and loss.lost == held.unconfirmed.ranges
+  }
+}
 
 pub fn Catalog.new(
   bounds: Bounds,
@@ -92,16 +112,40 @@ pub fn Catalog.apply(edit self, change: Change) {
 }
 
 pub fn Catalog.admit(edit self, admission: Admission) {
+  claim if succeeds {
+    every id, held in old @observations {
+      @observations.get(id) == held
+        or (held.priority < admission.priority and is_logged(@losses, id, held))
+    }
+  }
+
   Admission { priority, size, runs, victims } = admission
   if size == 0 { fail Inconsistent {} }
 
   id = @next_id
   @next_id = Id.of(id + 1) else fail Inconsistent {}
-  for victim in victims { @evict(victim, id, priority) }
+  for victim in victims {
+    invariant @losses.starts_with(old @losses)
+    invariant every other, held in old @observations {
+      @observations.get(other) == held
+        or (held.priority < priority and is_logged(@losses, other, held))
+    }
+
+    @evict(victim, id, priority)
+  }
+
   @insert(id, Parts.fresh(priority, size, runs))
 }
 
 fn Catalog.evict(edit self, id: Id, displaced_by: Id, displaced_by_priority: Priority) {
+  claim @losses.starts_with(old @losses)
+  claim if succeeds {
+    every other, before in old @observations {
+      @observations.get(other) == before
+        or (before.priority < displaced_by_priority and is_logged(@losses, other, before))
+    }
+  }
+
   held = @observations.get(id) else fail Inconsistent {}
   if held.priority >= displaced_by_priority { fail Inconsistent {} }
 
@@ -144,6 +188,8 @@ pub fn Catalog.acknowledge_losses(edit self, through: Size) -> Bool {
 
 // Adds an observation that's new, or that comes from a checkpoint.
 pub fn Catalog.insert(edit self, id: Id, take parts: Parts) {
+  claim every other, held in old @observations { @observations.get(other) == held }
+
   if id >= @next_id or @observations.has(id) { fail Inconsistent {} }
   if parts.size > @bounds.plan.largest_observation { fail Inconsistent {} }
 
@@ -179,6 +225,23 @@ pub fn Catalog.mark_sent(edit self, sending: Sending) {
 fn Catalog.may_split(self) -> Bool { @splits < @bounds.plan.max_splits }
 
 pub fn Catalog.receive(edit self, taken: Receipt) -> Outcome {
+  // A receipt is remembered for good, and once it is, it changes nothing.
+  claim if succeeds { @receipts.holds(taken.number) }
+  claim every n: Int {
+    if (old @receipts).holds(n) { @receipts.holds(n) }
+  }
+
+  claim if (old @receipts).holds(taken.number) {
+    succeeds and result == :repeated and identical(self, old self)
+  }
+
+  // Bytes that it doesn't confirm stay unconfirmed.
+  claim every id: Id, n: Int {
+    if (old self).is_unconfirmed(id, n) and not taken.confirmed.any(span => span.covers(id, n)) {
+      @is_unconfirmed(id, n)
+    }
+  }
+
   if @receipts.has(taken.number) { return :repeated }
 
   // A receipt for bytes that never existed is garbled, so none of it is believed.
@@ -190,10 +253,24 @@ pub fn Catalog.receive(edit self, taken: Receipt) -> Outcome {
 
   var skipped: Size = 0
   for span in taken.confirmed {
+    invariant every id: Id, n: Int {
+      if (old self).is_unconfirmed(id, n) and not taken.confirmed.any(each => each.covers(id, n)) {
+        @is_unconfirmed(id, n)
+      }
+    }
+
     if not @confirm(span) { skipped += 1 }
   }
 
-  for span in taken.missing { @requeue(span) }
+  spec after_confirming = self
+  for span in taken.missing {
+    invariant every id: Id, n: Int {
+      if after_confirming.is_unconfirmed(id, n) { @is_unconfirmed(id, n) }
+    }
+
+    @requeue(span)
+  }
+
   if skipped == 0 { :applied } else { :partly_applied(skipped) }
 }
 
@@ -207,6 +284,10 @@ fn Catalog.check_span(self, span: Span) {
 
 // Returns false if there's no room to remember it.
 fn Catalog.confirm(edit self, span: Span) -> Bool {
+  claim every id: Id, n: Int {
+    if (old self).is_unconfirmed(id, n) and not span.covers(id, n) { @is_unconfirmed(id, n) }
+  }
+
   held = @observations.get(span.id) else return true
   bytes = span.range() else return true
   if not @may_split() and held.would_split(bytes) { return false }

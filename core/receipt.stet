@@ -20,3 +20,7 @@ pub type Outcome =
 pub fn Span.range(self) -> Range? {
   if @size == 0 { none } else { Range { start: @offset, end: @offset + @size } }
 }
+
+pub spec fn Span.covers(self, id: Id, n: Int) -> Bool {
+  @id == id and @offset <= n < @offset + @size
+}

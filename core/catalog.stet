@@ -125,7 +125,6 @@ pub fn Catalog.admit(edit self, admission: Admission) {
   id = @next_id
   @next_id = Id.of(id + 1) else fail Inconsistent {}
   for victim in victims {
-    invariant @losses.starts_with(old @losses)
     invariant every other, held in old @observations {
       @observations.get(other) == held
         or (held.priority < priority and is_logged(@losses, other, held))

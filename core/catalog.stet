@@ -38,6 +38,13 @@ pub type Catalog {
     }
   }
 
+  // A receipt's number is never forgotten.
+  claim every pub method {
+    every n: Int {
+      if (old @receipts).holds(n) { @receipts.holds(n) }
+    }
+  }
+
   // Only an acknowledgment takes a loss off the log.
   claim every pub method except [acknowledge_losses, apply] { @losses.starts_with(old @losses) }
 
@@ -224,12 +231,8 @@ pub fn Catalog.mark_sent(edit self, sending: Sending) {
 fn Catalog.may_split(self) -> Bool { @splits < @bounds.plan.max_splits }
 
 pub fn Catalog.receive(edit self, taken: Receipt) -> Outcome {
-  // A receipt is remembered for good, and once it is, it changes nothing.
+  // A receipt is remembered, and once it is, it changes nothing.
   claim if succeeds { @receipts.holds(taken.number) }
-  claim every n: Int {
-    if (old @receipts).holds(n) { @receipts.holds(n) }
-  }
-
   claim if (old @receipts).holds(taken.number) {
     succeeds and result == :repeated and identical(self, old self)
   }

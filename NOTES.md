@@ -13,3 +13,15 @@
 5. A reset undoes no call that has returned, except that bytes may be sent again. A call that it interrupts happens completely or not at all.
 6. What is sent is exactly what was recorded, most valuable first.
 7. Recovery reads one checkpoint and a journal of fixed size, however long the mission has run.
+
+## Other rules
+- Among equal priorities, the oldest is sent first and the newest is evicted first. Within an observation, the lowest due offset goes first.
+- An observation is evicted whole. A less valuable one is spared if those that have to go anyway make enough room.
+- A new observation that can't displace enough is refused. That isn't logged as a loss, since the caller still has it.
+- An empty observation is refused.
+- A receipt that arrives after an eviction doesn't change the loss's record.
+- Earth is believed even about bytes that the store doesn't remember sending, since a reset may have forgotten that.
+- A receipt that names an id not yet given out, or bytes past a held observation's end, is refused whole, and its number isn't used up.
+- A new receipt that reports bytes missing makes them due, even if they were just sent again.
+- At `max_splits`, a confirmation that would split a range is skipped and counted in the outcome, and a report of missing bytes is widened to the neighboring range.
+- `resend_unanswered` goes by when any part of an observation was last sent.

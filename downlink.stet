@@ -50,6 +50,28 @@ pub unique type Store {
   // False while the catalog may be ahead of what's saved.
   is_sound: Bool = true,
 }
+  // Once a save has failed, nothing is changed or written.
+  claim every pub method {
+    if not old @is_sound {
+      fails Fault.needs_reopening and not @is_sound and Memory.write never called
+    }
+  }
+
+  claim every pub method {
+    if Store.save failed _ { fails and not @is_sound }
+  }
+
+  // No call returns as if all were well when the memory has failed it.
+  claim every pub method {
+    if succeeds {
+      every Memory.write(_, _) returned answer { answer == :done }
+    }
+  }
+
+  // A call that returns has saved whatever it changed, unless that's only what has been sent.
+  claim every pub method except [next_frame] {
+    if succeeds { identical(@catalog, old @catalog) or block.write returned _ }
+  }
 
 // Makes an empty store, and discards whatever the memory held. If receipts for an earlier store may
 // still arrive, give a `first_id` above all of that store's ids.
@@ -67,6 +89,11 @@ pub fn Store.format(wanted: Plan, first_id: Id = 0) -> Store fails Fault | Refus
 
 // Recovers the store after a reset. It writes nothing, and reads no observation's bytes.
 pub fn Store.open() -> Store fails Fault | Refusal uses device.Memory {
+  claim Memory.write never called
+
+  // A read that fails is never taken for a torn write, a blank memory or damage.
+  claim if block.read_bytes failed _ { fails Fault.memory_failed }
+
   Layout { areas, bounds } = layout.read_label()
   found = journal.recover(areas)
   {

@@ -22,6 +22,8 @@ pub fn Area.after(self, pages: Size) -> Area {
 }
 
 pub fn read_bytes(address: Size, edit bytes: [u8]) {
+  claim succeeds == Memory.read returned :done
+
   if Memory.read(address, edit bytes) is not :done { fail Fault.memory_failed }
 }
 
@@ -36,6 +38,16 @@ fn checksum(page: Size, block: [u8]) -> u32 {
 
 pub fn write(area: Area, generation: u64, payload: [u8]) {
   require area.fits(payload.size)
+
+  // It stays inside its area, and the write that has the header is of one page, and is the last.
+  claim before Memory.write(page, bytes) {
+    page >= area.first_page
+      and (page - area.first_page) * area.page_size + bytes.size <= area.page_count * area.page_size
+      and if page == area.first_page { bytes.size <= area.page_size }
+  }
+
+  claim before Memory.write(_, _) { not Memory.write(page: area.first_page) called }
+  claim if succeeds { Memory.write(page: area.first_page) returned :done }
 
   var block = List<u8>()
   block.reserve(header_size + payload.size)

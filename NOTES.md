@@ -4,6 +4,7 @@
 - **What kind of memory is it?** SPEC.md only says "page". The store assumes pages that can be rewritten one at a time, such as MRAM or flash behind a translation layer, and that a reset can ruin only the pages being written.
 - **What if the loss log fills?** Memory is finite, and every loss has to be recorded. The store then refuses to evict until operators acknowledge some losses, even though that turns away better data.
 - **What makes a receipt a repeat?** Its number, which Earth assigns. Contents alone can't tell an old report of missing bytes from a new report that they went missing again.
+- **Should a good copy of a refused receipt count?** It doesn't. It has the same number, so it's a repeat, and rule 4 comes first. The cost is that of a lost receipt: its bytes are sent again. Callers should drop receipts that fail the radio's checksum, since each garbled number is used up too, and takes one of `max_receipt_gaps`.
 
 ## Rules that must always hold
 1. Data that Earth hasn't confirmed is only given up for something of strictly higher priority.
@@ -21,7 +22,7 @@
 - An empty observation is refused.
 - A receipt that arrives after an eviction doesn't change the loss's record.
 - Earth is believed even about bytes that the store doesn't remember sending, since a reset may have forgotten that.
-- A receipt that names an id not yet given out, or bytes past a held observation's end, is refused whole, and its number isn't used up.
+- A receipt that names an id not yet given out, or bytes past a held observation's end, is refused whole, and its number is used up.
 - A new receipt that reports bytes missing makes them due, even if they were just sent again.
 - At `max_splits`, a confirmation that would split a range is skipped and counted in the outcome, and a report of missing bytes is widened to the neighboring range.
 - `resend_unanswered` goes by when any part of an observation was last sent.

@@ -68,9 +68,10 @@ pub unique type Store {
     }
   }
 
-  // A call that returns has saved whatever it changed, unless that's only what has been sent.
+  // A call that returns or is refused has saved whatever it changed. Only frames are left for
+  // later.
   claim every pub method except [next_frame] {
-    if succeeds { identical(@catalog, old @catalog) or block.write returned _ }
+    fails Fault or identical(@catalog, old @catalog) or block.write returned _
   }
 
 // Makes an empty store, and discards whatever the memory held. If receipts for an earlier store may
@@ -153,11 +154,15 @@ pub fn Store.next_frame(edit self, edit buffer: [u8], now: Moment) -> Frame? fai
 }
 
 // Applies a receipt from Earth. A page is freed once all its bytes are confirmed, and missing bytes
-// become due again.
+// become due again. One that's refused still uses up its number, so that a repeat changes nothing.
 pub fn Store.receive(edit self, taken: Receipt) -> Outcome fails Fault | Refusal
     uses device.Memory {
   @check_sound()
-  outcome = @catalog.receive(taken)
+  outcome = @catalog.receive(taken) catch refused {
+    @save(Change.received(Receipt { number: taken.number }))
+    fail refused
+  }
+
   if outcome != :repeated { @save(Change.received(taken)) }
   outcome
 }

@@ -231,8 +231,9 @@ pub fn Catalog.mark_sent(edit self, sending: Sending) {
 fn Catalog.may_split(self) -> Bool { @splits < @bounds.plan.max_splits }
 
 pub fn Catalog.receive(edit self, taken: Receipt) -> Outcome {
-  // A receipt is remembered, and once it is, it changes nothing.
-  claim if succeeds { @receipts.holds(taken.number) }
+  // A receipt is remembered even if it's refused, and once it is, it changes nothing.
+  claim @receipts.holds(taken.number)
+  claim if fails { identical(self, Catalog { ..old self, receipts: @receipts }) }
   claim if (old @receipts).holds(taken.number) {
     succeeds and result == :repeated and identical(self, old self)
   }
@@ -246,12 +247,13 @@ pub fn Catalog.receive(edit self, taken: Receipt) -> Outcome {
 
   if @receipts.has(taken.number) { return :repeated }
 
-  // A receipt for bytes that never existed is garbled, so none of it is believed.
-  for span in taken.confirmed { @check_span(span) }
-  for span in taken.missing { @check_span(span) }
-
   @receipts.add(Range { start: taken.number, end: Int(taken.number) + 1 })
   if @receipts.gap_count() > @bounds.plan.max_receipt_gaps { @receipts.close_gap(0) }
+
+  // A receipt for bytes that never existed is garbled, so none of it is believed. Its number has to
+  // be used up first, or a repeat could pass these checks when other observations are held.
+  for span in taken.confirmed { @check_span(span) }
+  for span in taken.missing { @check_span(span) }
 
   var skipped: Size = 0
   for span in taken.confirmed {

@@ -1,4 +1,5 @@
-// Why the store turned a call down. A call that's refused changes nothing.
+// Why the store turned a call down. A call that's refused changes nothing, except that a receipt
+// uses up its number.
 pub type Refusal =
   | unsuitable_memory
   | empty

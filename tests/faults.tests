@@ -41,7 +41,7 @@ test "open fails if any one of its reads does" {
   panic("open makes fewer reads than that")
 }
 
-type Call = record | flush | next_frame | receive | resend | set_priority | acknowledge
+type Call = record | flush | next_frame | receive | refuse | resend | set_priority | acknowledge
 
 fn make(call: Call, edit store: Store) {
   match call {
@@ -50,6 +50,9 @@ fn make(call: Call, edit store: Store) {
     :next_frame => { _ = send(edit store, 10) }
     :receive => {
       _ = store.receive(Receipt { number: 0, confirmed: [span(1, 0, 5)] })
+    }
+    :refuse => {
+      _ = store.receive(Receipt { number: 1, confirmed: [span(999, 0, 5)] })
     }
     :resend => { _ = store.resend_unanswered(start) }
     :set_priority => store.set_priority(1, 7)

@@ -26,7 +26,10 @@ type Call =
 fn random_spans(edit rng: Rng, expected: Model) -> List<Span> {
   var spans = List<Span>()
   for _ in 0..rng.below(4) {
-    if rng.choice(expected.losses) is some(loss) and rng.chance(0.1) {
+    if rng.chance(0.05) {
+      // This is garbled if its id is yet to come, or if it's too long.
+      spans.push(span(max(expected.next_id - rng.below(3), 0), 0, rng.below(4 * page_size)))
+    } else if rng.choice(expected.losses) is some(loss) and rng.chance(0.1) {
       spans.push(span(loss.id, 0, loss.size))
     } else if rng.choice(expected.items) is some(item) {
       // Stretching past both ends makes whole observations and their edges common.
@@ -75,10 +78,9 @@ fn make(call: Call, edit store: Store, edit expected: Model) {
       expect sent == frame
     }
     :receive(receipt) => {
-      is_repeat = expected.receipts.has(receipt.number)
-      expected.receive(receipt)
-      outcome = store.receive(receipt)
-      expect outcome == if is_repeat { :repeated } else { :applied }
+      outcome = expected.receive(receipt)
+      given = some(store.receive(receipt)) catch :no_such_observation(_) | :beyond_end(_) { none }
+      expect given == outcome
     }
     :resend(cutoff) => {
       expected.resend(cutoff)

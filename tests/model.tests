@@ -1,7 +1,7 @@
 // A slow, plain store, written from the rules and not from the code. It keeps a state for each
 // byte.
 
-import ../downlink { Frame, Id, Loss, Priority, Range, Receipt, Span, Status }
+import ../downlink { Frame, Id, Loss, Outcome, Priority, Range, Receipt, Span, Status }
 import ./helpers { page_size, range, small_plan }
 
 pub type State = due | awaiting | confirmed
@@ -88,12 +88,20 @@ fn Model.mark(edit self, span: Span, state: State) {
   }
 }
 
-pub fn Model.receive(edit self, receipt: Receipt) {
-  if @receipts.has(receipt.number) { return }
+fn Model.is_garbled(self, span: Span) -> Bool {
+  span.id >= @next_id
+    or @items.any(item => item.id == span.id and span.offset + span.size > item.bytes.size)
+}
+
+// Returns none if it's refused.
+pub fn Model.receive(edit self, receipt: Receipt) -> Outcome? {
+  if @receipts.has(receipt.number) { return :repeated }
   @receipts.push(receipt.number)
+  if (receipt.confirmed + receipt.missing).any(span => @is_garbled(span)) { return none }
   for span in receipt.missing { @mark(span, :due) }
   for span in receipt.confirmed { @mark(span, :confirmed) }
   @items.retain(item => item.pages() > 0)
+  :applied
 }
 
 pub fn Model.resend(edit self, cutoff: Moment) {

@@ -46,7 +46,7 @@ test "a receipt may be overtaken, until its gap is forgotten" {
   expect store.receive(Receipt { number: 1 }) == :repeated
 }
 
-test "a garbled receipt is refused whole, and a good copy still counts" {
+test "a garbled receipt is refused whole, and uses up its number" {
   var store = awaiting()
   good = span(0, 0, 10)
   huge = Span { id: 0, offset: 1 << 56, size: 1 << 56 }
@@ -56,16 +56,43 @@ test "a garbled receipt is refused whole, and a good copy still counts" {
   }) fails :no_such_observation(1)
 
   expect store.receive(Receipt {
-    number: 0,
+    number: 1,
     confirmed: [good],
     missing: [span(0, 0, 251)],
   }) fails :beyond_end(0)
 
-  expect store.receive(Receipt { number: 0, confirmed: [good, huge] }) fails :beyond_end(0)
+  expect store.receive(Receipt { number: 2, confirmed: [good, huge] }) fails :beyond_end(0)
+  for number in [u32(0), 1, 2] {
+    expect store.receive(Receipt { number, confirmed: [good] }) == :repeated
+  }
+
   expect store.status(0)?.unconfirmed == [range(0, 250)]
 
-  expect store.receive(Receipt { number: 0, confirmed: [good, span(0, 30, 30)] }) == :applied
+  expect store.receive(Receipt { number: 3, confirmed: [good, span(0, 30, 30)] }) == :applied
   expect store.status(0)?.unconfirmed == [range(10, 250)]
+}
+
+test "a receipt that was refused for an unknown id can't confirm it once it's recorded" {
+  var store = awaiting(Plan { ..small_plan, journal_pages: each(u32(0), 8) })
+  early = Receipt { number: 0, confirmed: [span(1, 0, 100)] }
+  expect store.receive(early) fails :no_such_observation(1)
+
+  if each(false, true) { store = Store.open() }
+  expect store.record(1, sample(1, 100)) == 1
+  expect store.receive(early) == :repeated
+  expect store.status(1)?.due == [range(0, 100)]
+}
+
+test "a receipt that ran past an observation's end isn't believed once that has gone" {
+  var store = awaiting()
+  _ = store.record(1, sample(1, 100))
+  garbled = Receipt { number: 0, confirmed: [span(0, 0, 251), span(1, 0, 100)] }
+  expect store.receive(garbled) fails :beyond_end(0)
+  expect store.receive(Receipt { number: 1, confirmed: [span(0, 0, 250)] }) == :applied
+
+  if each(false, true) { store = Store.open() }
+  expect store.receive(garbled) == :repeated
+  expect store.status(1)?.due == [range(0, 100)]
 }
 
 test "when ranges run out, bytes stay unconfirmed, and it says so" {

@@ -14,8 +14,12 @@
 5. A reset undoes no call that has returned, except that bytes may be sent again. A call that it interrupts happens completely or not at all.
 6. What is sent is exactly what was recorded, most valuable first.
 7. Recovery reads one checkpoint and a journal of fixed size, however long the mission has run.
+8. A store whose label is damaged doesn't pass for a blank memory, which a caller would format.
 
 ## Other rules
+- A reset during `format` leaves the old store, the new one, or a memory that's `:not_formatted`. If an earlier store couldn't be opened when it was formatted over, what's left of it can make that `:damaged`.
+- With no whole label, `open` reads up to the whole memory in search of records, and finding one makes it `:damaged`. It finds any that fits in a page, or that starts just after the label.
+- A `:damaged` store can be formatted. Its data then goes with no loss on record, and the caller has to choose a `first_id` that's above its ids.
 - Among equal priorities, the oldest is sent first and the newest is evicted first. Within an observation, the lowest due offset goes first.
 - An observation is evicted whole. A less valuable one is spared if those that have to go anyway make enough room.
 - A new observation that can't displace enough is refused. That isn't logged as a loss, since the caller still has it.

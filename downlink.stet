@@ -82,13 +82,24 @@ pub fn Store.format(wanted: Plan, first_id: Id = 0) -> Store fails Fault | Refus
   empty = Catalog.new(chosen.bounds, first_id)
 
   // There's no label in between, so a reset can't leave parts of two stores to be opened as one.
+  // There are no records then either, which is how `open` tells this from a damaged label.
+  discard_old_store()
   layout.erase_label()
-  started = journal.create(chosen.areas, checkpoint.encode(empty).bytes)
+  var started = journal.create(chosen.areas)
   layout.write_label(wanted)
+  started.replace_with(checkpoint.encode(empty).bytes)
   Store { catalog: empty, journal: started }
 }
 
-// Recovers the store after a reset. It writes nothing, and reads no observation's bytes.
+fn discard_old_store() {
+  // Formatting is the way out for a store that can't be opened, so that mustn't stop it.
+  var found = journal.recover(layout.read_label().areas) catch _ { return }
+  found.journal.discard()
+}
+
+// Recovers the store after a reset. It writes nothing, and reads only the store's own records. If
+// there's no label, it looks through the memory for those, to tell `:damaged` from
+// `:not_formatted`.
 pub fn Store.open() -> Store fails Fault | Refusal uses device.Memory {
   claim Memory.write never called
 
@@ -97,6 +108,7 @@ pub fn Store.open() -> Store fails Fault | Refusal uses device.Memory {
 
   Layout { areas, bounds } = layout.read_label()
   found = journal.recover(areas)
+  if found.checkpoint.is_empty() { fail Fault.not_formatted }  // A reset cut `format` short.
   {
     var restored = checkpoint.decode(bounds, found.checkpoint)
     for entry in found.entries {

@@ -15,16 +15,25 @@ pub type Journal { areas: Areas, generation: u64, pages_used: Size }
 
 pub data Recovered { journal: Journal, checkpoint: List<u8>, entries: List<List<u8>> }
 
-pub fn create(areas: Areas, checkpoint: [u8]) -> Journal {
-  require areas.slots_fit(checkpoint.size)
+// Starts a journal whose checkpoint is empty.
+pub fn create(areas: Areas) -> Journal {
+  journal = Journal { areas, generation: 0, pages_used: 0 }
 
   // What an earlier store left here could pass for part of this one.
-  for page in 0..areas.entries.page_count { block.erase(areas.entries.after(page)) }
-  for slot in areas.slots { block.erase(slot) }
-
-  var journal = Journal { areas, generation: 0, pages_used: 0 }
-  journal.replace_with(checkpoint)
+  journal.erase_all_but_checkpoint()
+  block.write(areas.slots[0], 0, [])
   journal
+}
+
+// Gives up the state in one write, of an empty checkpoint, and then erases its records.
+pub fn Journal.discard(edit self) {
+  @replace_with([])
+  @erase_all_but_checkpoint()
+}
+
+fn Journal.erase_all_but_checkpoint(self) {
+  for page in 0..@areas.entries.page_count { block.erase(@areas.entries.after(page)) }
+  block.erase(@areas.slots[1 - @generation % 2])
 }
 
 fn Journal.unused(self) -> Area { @areas.entries.after(@pages_used) }

@@ -21,7 +21,7 @@ type Writes = List<Write> where it.size <= 20
 fn Recovered.state(self) -> List<u8> { @checkpoint + @entries.flatten() }
 
 test "a power cut keeps every finished entry, and all or none of its own" (writes: Writes) {
-  var journal = create(areas, []), state = List<u8>()
+  var journal = create(areas), state = List<u8>()
   for number, write in writes {
     entry = List.filled(write.size, u8(number))
     if write.cut_after is some(count) { Memory.cut_power_after(count, write.tear) }
@@ -46,16 +46,20 @@ test "a power cut keeps every finished entry, and all or none of its own" (write
 }
 
 test "a new journal takes nothing from an old one" {
-  var journal = create(areas, "old")
-  for _ in 0..each(0..4) { journal.replace_with("older") }
+  var journal = create(areas)
+  for _ in 0..each(0..5) { journal.replace_with("old") }
   journal.append("stale")
 
-  _ = create(areas, "new")
+  journal = create(areas)
+  expect recover(areas).state() == []
+
+  journal.replace_with("new")
   expect recover(areas).state() == "new".bytes
 }
 
 test "damage to anything but the last write is reported" {
-  var journal = create(areas, "first")
+  var journal = create(areas)
+  journal.replace_with("first")
   journal.replace_with("second")
   journal.append("one")
   journal.append("two")

@@ -82,12 +82,29 @@ pub fn write_label(plan: Plan) {
 // Finds the layout that the memory was formatted with.
 pub fn read_label() -> Layout {
   shape = Memory.geometry()
-  bytes = block.read_header(label_area(shape)).payload() else fail Fault.not_formatted
+  bytes = block.read_header(label_area(shape)).payload() else {
+    // A caller formats a memory that isn't formatted, so that mustn't be said of a store.
+    fail if holds_records(shape) { Fault.damaged } else { Fault.not_formatted }
+  }
+
   plan = plan_in(bytes) else fail Fault.damaged
 
   // This also turns down another version's label, or one for a memory of another shape.
   if bytes != label(plan, shape) { fail Fault.damaged }
   Layout.of(plan, shape) else fail Fault.damaged
+}
+
+// Looks for a checkpoint or a journal entry that has something in it. Without the label, one could
+// be anywhere. Only the page after the label is trusted to start a long one, since observations'
+// bytes can look like headers, and following each of those could read the memory many times over.
+fn holds_records(shape: Geometry) -> Bool {
+  for first_page in 1..Int(shape.page_count) {
+    page_count = if first_page == 1 { shape.page_count - 1 } else { 1 }
+    header = block.read_header(Area { first_page, page_count, page_size: shape.page_size })
+    if header.payload() is some(record) and not record.is_empty() { return true }
+  }
+
+  false
 }
 
 fn plan_in(bytes: [u8]) -> Plan? {

@@ -1,7 +1,10 @@
+import random
 import ../device { Memory }
-import ../downlink { Frame, Plan, Store }
+import ../downlink { Frame, Id, Plan, Store }
 import ../simulated { Tear }
-import ./helpers { new_memory, page_size, range, sample, send, send_all, small_plan, start }
+import ./helpers {
+  new_memory, page_size, random_tear, range, sample, send, send_all, small_plan, start,
+}
 
 with Memory = new_memory()
 
@@ -55,15 +58,41 @@ test "a bad page holds nothing else up" {
 }
 
 test "a reset during formatting leaves the old store, none, or the new one" {
-  var store = Store.format(small_plan)
+  var store = Store.format(Plan { ..small_plan, journal_pages: each(u32(0), 3, 8) })
   for id in 0..10 { _ = store.record(1, sample(id, 10)) }
 
-  Memory.cut_power_after(each(0..16), each(Tear.untouched, :finished, :mixed(1), :mixed(2)))
-  _ = Store.format(small_plan, first_id: 100) catch :memory_failed {}
+  writes = each(0..=24)
+  Memory.cut_power_after(writes, each(Tear.untouched, :finished, :mixed(1), :mixed(2), :mixed(3)))
+  _ = Store.format(small_plan, first_id: 100) catch :memory_failed { expect writes < 24 }
   Memory.restore_power()
   store = Store.open() catch :not_formatted { return }
   held = store.ids().size
   expect [(10, 10), (0, 100)].has((held, Int(store.record(1, "new"))))
+}
+
+test "resets during one format after another never look like damage" (seed: u32) {
+  var rng = random.new(seed), held = List<Id>()
+  for _ in 0..20 {
+    Memory.cut_power_after(rng.below(28), random_tear(edit rng))
+    _ = Store.format(Plan {
+      ..small_plan,
+      journal_pages: u32(rng.below(9)),
+    }) catch :memory_failed {}
+
+    Memory.restore_power()
+
+    var store = Store.open() catch :not_formatted {
+      held = []
+      continue
+    }
+
+    expect store.ids() == held or store.ids() == []
+    for _ in 0..rng.below(10) {
+      _ = store.record(1, "data") catch :full {}
+    }
+
+    held = store.ids()
+  }
 }
 
 test "a plan that doesn't fit is refused before anything is erased" {

@@ -1,0 +1,69 @@
+// What `open` makes of a memory whose records have rotted, or that never held a store.
+
+import random
+import ../core/layout
+import ../device { Memory }
+import ../downlink { Id, Loss, Plan, Status, Store }
+import ./helpers { new_memory, page_size, sample, small_plan }
+
+with Memory = new_memory()
+
+fn store_with(observations: Size, journal_pages: u32) -> Store {
+  var store = Store.format(Plan { ..small_plan, journal_pages, max_losses: 8 })
+  for id in 0..observations { _ = store.record(u8(id), sample(id, 200)) }
+  store
+}
+
+test "a flipped bit in the label is damage, and doesn't pass for a blank memory" {
+  ids = store_with(each(0, 1, 9), journal_pages: each(u32(0), 8)).ids()
+  for bit in 0..52 * 8 {
+    Memory.contents[bit / 8] ^= u8(1) << (bit % 8)
+    expect Store.open() fails :damaged
+    Memory.contents[bit / 8] ^= u8(1) << (bit % 8)
+  }
+
+  expect Store.open().ids() == ids
+}
+
+test "a label that's wiped is damage, even if the next page has gone too" {
+  _ = store_with(each(0, 1, 9), journal_pages: 8)
+  Memory.contents[..each(1, 2) * page_size].fill(each(u8(0), 0xff))
+  expect Store.open() fails :damaged
+
+  _ = Store.format(small_plan, first_id: 100)
+  expect Store.open().record(1, "new") == 100
+}
+
+test "a memory that never held a store isn't formatted, whatever is in it" {
+  var rng = random.new(1)
+  size = Memory.contents.size
+  Memory.contents = each(List.filled(size, u8(0)), List.filled(size, u8(0xff)), rng.bytes(size))
+  expect Store.open() fails :not_formatted
+}
+
+test "a store can be formatted over even if it can't be read" {
+  _ = store_with(3, journal_pages: 8)
+  Memory.read.answer_next(:failed)
+  _ = Store.format(small_plan)
+  expect Store.open().ids() == []
+}
+
+data Holdings { statuses: List<(Id, Status?)>, losses: List<Loss> }
+
+fn holdings(store: Store) -> Holdings {
+  Holdings { statuses: store.ids().map(id => (id, store.status(id))), losses: store.losses() }
+}
+
+test "a wrong byte in any record is reported, is harmless, or undoes just the last change" {
+  var store = store_with(each(1..=6), journal_pages: each(u32(0), 3))
+  before = holdings(store)
+  _ = store.record(99, sample(0, 200))
+  after = holdings(store)
+
+  for address in 0..layout.read_label().bounds.pages.start * page_size {
+    Memory.contents[address] ^= 0x10
+    found = some(holdings(Store.open())) catch :damaged { none }
+    expect found is none or found == after or found == before
+    Memory.contents[address] ^= 0x10
+  }
+}

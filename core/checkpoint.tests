@@ -40,6 +40,47 @@ test "a crowded checkpoint is within the limit, and near it" {
   expect most * 85 / 100 <= encode(crowded()).bytes.size <= most
 }
 
+// Reaches every limit, with ranges that are long and far apart so that their numbers are wide.
+fn crowded_widely(plan: Plan, pages: Range) -> Catalog {
+  size = Int(plan.largest_observation)
+  var catalog = Catalog.new(Bounds { plan, page_size: size, pages }, 1 << 55, first_loss: 1 << 55)
+  step = size / (2 * (Int(plan.max_splits) + 2))
+  for priority in 0..pages.size() - 1 + plan.max_losses {
+    id = catalog.next_id
+    catalog.admit(catalog.propose(u8(priority), size))
+    catalog.mark_sent(Sending { id, end: step, time: Moment.from_seconds(500_000_000_000) })
+
+    // Each asks for every split, so there would be too many if a loss gave its splits back.
+    confirmed =
+      List.filled_by(plan.max_splits + 1, n => Span { id, offset: 2 * n * step, size: step })
+    _ = catalog.receive(Receipt { number: u32(priority << 24), confirmed })
+  }
+
+  catalog
+}
+
+test "a checkpoint is within the limit, whichever part of it is large" {
+  // One part at a time, so that what another has to spare can't hide a limit that's too low.
+  (observations, losses, splits, gaps) =
+    each((100, 0, 0, 0), (1, 100, 0, 0), (1, 0, 60, 0), (1, 20, 60, 0), (1, 100, 0, 100))
+  largest_observation = each(u32(127), (1 << 14) - 1, (1 << 21) - 1, (1 << 28) - 1, 0xffff_ffff)
+  page_count = each(127, 1 << 22)
+  plan = Plan {
+    largest_observation,
+    max_losses: u32(losses),
+    max_splits: u32(splits),
+    max_receipt_gaps: u32(gaps),
+  }
+
+  catalog = crowded_widely(plan, Range { start: page_count - observations - 1, end: page_count })
+  expect catalog.observations.size == observations and catalog.losses.size == losses
+
+  bytes = encode(catalog).bytes
+  limit = size_limit(plan, u32(page_count))
+  expect bytes.size <= limit.fixed + limit.per_page * observations
+  expect encode(decode(catalog.bounds, bytes)).bytes == bytes
+}
+
 test "a checkpoint with a wrong byte never causes a panic" (at: Size, byte: u8) {
   var bytes = copy encode(crowded()).bytes
   bytes[at % bytes.size] = byte

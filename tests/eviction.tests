@@ -78,6 +78,24 @@ test "eviction waits for room in the loss log" {
   expect Store.open().losses().map(loss => (loss.number, loss.id)) == [(1, 1), (2, 0)]
 }
 
+test "a loss's ranges count toward max_splits until it's acknowledged" {
+  plan = Plan { ..small_plan, max_splits: 2, journal_pages: each(u32(0), 8) }
+  var store = full_store([(1, 1)], plan)
+  is_reset = each(false, true)
+  confirmed = [span(0, 10, 20), span(0, 30, 40)]
+  expect store.receive(Receipt { number: 0, confirmed }) == :applied
+  winner = add(edit store, 2, 1)
+
+  if is_reset { store = Store.open() }
+  expect store.receive(Receipt { number: 1, confirmed: [span(winner, 1, 2)] }) == :partly_applied(1)
+
+  store.acknowledge_losses(0)
+  if is_reset { store = Store.open() }
+  three = [span(winner, 1, 2), span(winner, 3, 4), span(winner, 5, 6)]
+  expect store.receive(Receipt { number: 2, confirmed: three }) == :partly_applied(1)
+  expect store.status(winner)?.unconfirmed == [range(0, 1), range(2, 3), range(4, 64)]
+}
+
 test "a reset can't evict for an observation that then isn't stored" {
   var store = full_store([(1, 2), (1, 2)], Plan { ..small_plan, journal_pages: each(u32(0), 8) })
   before = store.ids()

@@ -50,6 +50,17 @@ pub unique type Store {
   // False while the catalog may be ahead of what's saved.
   is_sound: Bool = true,
 }
+  // Only these two can let go of an unconfirmed byte, and each claims which.
+  claim every pub method except [record, receive] {
+    every id: Id, n: Int {
+      if (old @catalog).is_unconfirmed(id, n) { @catalog.is_unconfirmed(id, n) }
+    }
+  }
+
+  claim every pub method except [acknowledge_losses] {
+    @catalog.losses.starts_with(old @catalog.losses)
+  }
+
   // Once a save has failed, nothing is changed or written.
   claim every pub method {
     if not old @is_sound {
@@ -126,6 +137,19 @@ pub fn Store.open() -> Store fails Fault | Refusal uses device.Memory {
 // priority and adds them to `losses`. If that wouldn't make room, it's refused as `:full`.
 pub fn Store.record(edit self, priority: Priority, bytes: [u8]) -> Id fails Fault | Refusal
     uses device.Memory {
+  claim if succeeds {
+    result == old @catalog.next_id and @catalog.holds_whole(result, priority, bytes.size)
+  }
+
+  claim every id, held in old @catalog.observations {
+    @catalog.observations.get(id) == held
+      or (held.priority < priority and catalog.is_logged(@catalog.losses, id, held))
+  }
+
+  // Nothing is given up for an observation that's refused, or whose bytes aren't in the memory yet.
+  claim if fails Refusal(_) { identical(self, old self) and Memory.write never called }
+  claim before Catalog.admit(_, _) { block.write_pages never failed }
+
   @check_sound()
   admission = @catalog.propose(priority, bytes.size)
   var rest = bytes
@@ -169,6 +193,17 @@ pub fn Store.next_frame(edit self, edit buffer: [u8], now: Moment) -> Frame? fai
 // become due again. One that's refused still uses up its number, so that a repeat changes nothing.
 pub fn Store.receive(edit self, taken: Receipt) -> Outcome fails Fault | Refusal
     uses device.Memory {
+  claim every id: Id, n: Int {
+    if (old @catalog).is_unconfirmed(id, n) and not taken.confirms(id, n) {
+      @catalog.is_unconfirmed(id, n)
+    }
+  }
+
+  claim if old @is_sound { @catalog.receipts.holds(taken.number) }
+  claim if (old @catalog).receipts.holds(taken.number) {
+    identical(self, old self) and Memory.write never called
+  }
+
   @check_sound()
   outcome = @catalog.receive(taken) catch refused {
     @save(Change.received(Receipt { number: taken.number }))
@@ -205,6 +240,10 @@ pub fn Store.losses(self) -> [Loss] fails Fault {
 
 // Forgets the losses up to and including this number, once Earth knows of them.
 pub fn Store.acknowledge_losses(edit self, through: Size) fails Fault | Refusal uses device.Memory {
+  claim every loss in old @catalog.losses {
+    if loss.number > through { @catalog.losses.has(loss) }
+  }
+
   @check_sound()
   if @catalog.acknowledge_losses(through) { @save(Change.losses_acknowledged(through)) }
 }
@@ -257,6 +296,12 @@ fn Store.note_sent(edit self, sending: Sending) {
 
 // Saves the unsaved frames and then a change, all of which the catalog already has.
 fn Store.save(edit self, latest: Change?) {
+  claim identical(@catalog, old @catalog)
+  claim if fails { not @is_sound }
+  claim if succeeds {
+    block.write returned _ and every Memory.write(_, _) returned answer { answer == :done }
+  }
+
   var entry = Writer.new()
   for sending in @unsaved { Change.sent(sending).encode(edit entry) }
   if latest is some(made) { made.encode(edit entry) }

@@ -31,7 +31,15 @@ pub type Catalog {
   by_value: SortedSet<Rank> = SortedSet.new(),
   to_send: SortedSet<Rank> = SortedSet.new(),
 }
-  // Only an eviction or a receipt can make the catalog let go of a byte. `apply` calls those two.
+  // No id is given out twice.
+  claim every id, _ in @observations { id < @next_id }
+  claim every pub method { @next_id >= old @next_id }
+
+  // Losses are numbered in order, with none left out.
+  claim every at, loss in @losses { loss.number == @first_loss + at }
+
+  // Only an eviction or a receipt can make the catalog let go of a byte. The three that are left
+  // out each claim which bytes that may be.
   claim every pub method except [admit, receive, apply] {
     every id: Id, n: Int {
       if (old self).is_unconfirmed(id, n) { @is_unconfirmed(id, n) }
@@ -48,15 +56,25 @@ pub type Catalog {
   // Only an acknowledgment takes a loss off the log.
   claim every pub method except [acknowledge_losses, apply] { @losses.starts_with(old @losses) }
 
-spec fn Catalog.is_unconfirmed(self, id: Id, n: Int) -> Bool {
+pub spec fn Catalog.is_unconfirmed(self, id: Id, n: Int) -> Bool {
   @observations.get(id) is some(held) and held.unconfirmed.holds(n)
 }
 
 // Whether the log has this observation's priority and all of its unconfirmed bytes.
-spec fn is_logged(losses: [Loss], id: Id, held: Observation) -> Bool {
+pub spec fn is_logged(losses: [Loss], id: Id, held: Observation) -> Bool {
   any loss in losses {
     loss.id == id and loss.priority == held.priority and loss.lost == held.unconfirmed.ranges
   }
+}
+
+// Whether it holds an observation that has yet to have any of its bytes confirmed.
+pub spec fn Catalog.holds_whole(self, id: Id, priority: Priority, size: Size) -> Bool {
+  @observations.get(id) is some(held)
+    and held.priority == priority
+    and held.size == size
+    and held.unconfirmed.ranges is [whole]
+    and whole.start == 0
+    and whole.end == size
 }
 
 pub fn Catalog.new(
@@ -105,6 +123,32 @@ fn Catalog.victims(self, priority: Priority, needed: Size) -> List<Id> {
 
 // Replays a change from the journal. If that fails, the catalog has to be thrown away.
 pub fn Catalog.apply(edit self, change: Change) {
+  // A replay lets go of a byte only as the call that it repeats would.
+  claim if succeeds {
+    every id, held in old @observations {
+      every n: Int {
+        if held.unconfirmed.holds(n) and not @is_unconfirmed(id, n) {
+          match change {
+            :received(taken) => taken.confirms(id, n)
+            :admitted(admission) =>
+              held.priority < admission.priority and is_logged(@losses, id, held)
+            else => false
+          }
+        }
+      }
+    }
+  }
+
+  claim every loss in old @losses {
+    @losses.has(loss) or (change is :losses_acknowledged(through) and loss.number <= through)
+  }
+
+  claim if succeeds and change is :admitted(admission) {
+    @holds_whole(old @next_id, admission.priority, admission.size)
+  }
+
+  claim if change is :received(taken) { @receipts.holds(taken.number) }
+
   match change {
     :admitted(admission) => @admit(admission)
     :sent(sending) => {
@@ -119,6 +163,10 @@ pub fn Catalog.apply(edit self, change: Change) {
 }
 
 pub fn Catalog.admit(edit self, admission: Admission) {
+  claim if succeeds {
+    @holds_whole(old @next_id, admission.priority, admission.size)
+  }
+
   claim if succeeds {
     every id, held in old @observations {
       @observations.get(id) == held
@@ -171,6 +219,9 @@ fn Catalog.evict(edit self, id: Id, displaced_by: Id, displaced_by_priority: Pri
 
 // Adds a loss that's new, or that comes from a checkpoint.
 pub fn Catalog.log(edit self, take loss: Loss) {
+  claim if succeeds { @losses == old @losses + [loss] }
+
+  if loss.number != @next_loss() { fail Inconsistent {} }
   if @losses.size >= @bounds.plan.max_losses or Size.of(loss.number + 1) is none {
     fail Inconsistent {}
   }
@@ -181,6 +232,14 @@ pub fn Catalog.log(edit self, take loss: Loss) {
 
 // Forgets the losses up to and including this number. Returns false if that was done already.
 pub fn Catalog.acknowledge_losses(edit self, through: Size) -> Bool {
+  claim every loss in old @losses {
+    if loss.number > through { @losses.has(loss) }
+  }
+
+  claim if succeeds {
+    every loss in @losses { loss.number > through }
+  }
+
   // Accepting it would let a repeat of the command wipe out losses that nobody has seen.
   if through >= @next_loss() { fail Refusal.no_such_loss(through) }
   if through < @first_loss { return false }
@@ -195,6 +254,12 @@ pub fn Catalog.acknowledge_losses(edit self, through: Size) -> Bool {
 // Adds an observation that's new, or that comes from a checkpoint.
 pub fn Catalog.insert(edit self, id: Id, take parts: Parts) {
   claim every other, held in old @observations { @observations.get(other) == held }
+  claim if succeeds {
+    @observations.get(id) is some(held)
+      and held.priority == parts.priority
+      and held.size == parts.size
+      and held.unconfirmed == parts.unconfirmed
+  }
 
   if id >= @next_id or @observations.has(id) { fail Inconsistent {} }
   if parts.size > @bounds.plan.largest_observation { fail Inconsistent {} }
@@ -240,9 +305,7 @@ pub fn Catalog.receive(edit self, taken: Receipt) -> Outcome {
 
   // Bytes that it doesn't confirm stay unconfirmed.
   claim every id: Id, n: Int {
-    if (old self).is_unconfirmed(id, n) and not taken.confirmed.any(span => span.covers(id, n)) {
-      @is_unconfirmed(id, n)
-    }
+    if (old self).is_unconfirmed(id, n) and not taken.confirms(id, n) { @is_unconfirmed(id, n) }
   }
 
   if @receipts.has(taken.number) { return :repeated }
@@ -258,9 +321,7 @@ pub fn Catalog.receive(edit self, taken: Receipt) -> Outcome {
   var skipped: Size = 0
   for span in taken.confirmed {
     invariant every id: Id, n: Int {
-      if (old self).is_unconfirmed(id, n) and not taken.confirmed.any(each => each.covers(id, n)) {
-        @is_unconfirmed(id, n)
-      }
+      if (old self).is_unconfirmed(id, n) and not taken.confirms(id, n) { @is_unconfirmed(id, n) }
     }
 
     if not @confirm(span) { skipped += 1 }

@@ -45,6 +45,12 @@ pub fn Parts.fresh(priority: Priority, size: Size, take runs: List<Range>) -> Pa
 
 // Returns none unless the runs are exactly enough to hold the unconfirmed bytes.
 pub fn Observation.of(take parts: Parts, page_size: Size) -> Observation? {
+  claim if result is some(made) {
+    made.priority == parts.priority
+      and made.size == parts.size
+      and made.unconfirmed == parts.unconfirmed
+  }
+
   Parts { priority, size, unconfirmed, queued, last_sent, runs } = take parts
   if unconfirmed.is_empty() or unconfirmed.first_from(size) is not none { return none }
   if queued.first_from(size) is not none { return none }

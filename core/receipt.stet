@@ -24,3 +24,7 @@ pub fn Span.range(self) -> Range? {
 pub spec fn Span.covers(self, id: Id, n: Int) -> Bool {
   @id == id and @offset <= n < @offset + @size
 }
+
+pub spec fn Receipt.confirms(self, id: Id, n: Int) -> Bool {
+  any span in @confirmed { span.covers(id, n) }
+}

@@ -38,6 +38,16 @@ pub type Catalog {
   // Losses are numbered in order, with none left out.
   claim every at, loss in @losses { loss.number == @first_loss + at }
 
+  // The plan's limits are kept, and `splits` counts every range that a checkpoint would have to
+  // save.
+  claim @splits
+    == @observations.values()
+        .sum(held => extra(held.unconfirmed.ranges) + extra(held.queued.ranges))
+      + @losses.sum(loss => extra(loss.lost))
+  claim @splits <= @bounds.plan.max_splits
+  claim @losses.size <= @bounds.plan.max_losses
+  claim extra(@receipts.ranges) <= @bounds.plan.max_receipt_gaps
+
   // Only an eviction or a receipt can make the catalog let go of a byte. The three that are left
   // out each claim which bytes that may be.
   claim every pub method except [admit, receive, apply] {
@@ -55,6 +65,8 @@ pub type Catalog {
 
   // Only an acknowledgment takes a loss off the log.
   claim every pub method except [acknowledge_losses, apply] { @losses.starts_with(old @losses) }
+
+spec fn extra(ranges: [Range]) -> Int { max(ranges.size - 1, 0) }
 
 pub spec fn Catalog.is_unconfirmed(self, id: Id, n: Int) -> Bool {
   @observations.get(id) is some(held) and held.unconfirmed.holds(n)
@@ -83,6 +95,8 @@ pub fn Catalog.new(
   take receipts: RangeSet = RangeSet.new(),
   first_loss: Size = 0,
 ) -> Catalog {
+  require receipts.gap_count() <= bounds.plan.max_receipt_gaps
+
   Catalog { bounds, next_id, receipts, first_loss, pool: Pool.new(bounds.pages) }
 }
 
@@ -226,6 +240,8 @@ pub fn Catalog.log(edit self, take loss: Loss) {
     fail Inconsistent {}
   }
 
+  if @splits + loss.splits() > @bounds.plan.max_splits { fail Inconsistent {} }
+
   @splits += loss.splits()
   @losses.push(loss)
 }
@@ -245,7 +261,7 @@ pub fn Catalog.acknowledge_losses(edit self, through: Size) -> Bool {
   if through < @first_loss { return false }
 
   count = through + 1 - @first_loss
-  for loss in @losses[..count] { @splits -= loss.splits() }
+  @splits -= @losses[..count].sum(loss => loss.splits())
   @losses.remove_range(0, count)
   @first_loss = through + 1
   true
@@ -269,8 +285,11 @@ pub fn Catalog.insert(edit self, id: Id, take parts: Parts) {
     if not @pool.occupy(extent.pages) { fail Inconsistent {} }
   }
 
+  if @free_pages() < 0 or @splits + added.splits() > @bounds.plan.max_splits {
+    fail Inconsistent {}
+  }
+
   @splits += added.splits()
-  if @free_pages() < 0 or @splits > @bounds.plan.max_splits { fail Inconsistent {} }
   _ = @by_value.add(rank(id, added.priority))
   if added.has_due() { _ = @to_send.add(rank(id, added.priority)) }
   @observations.put(id, added)

@@ -41,8 +41,11 @@ pub fn encode(catalog: Catalog) -> Writer {
 
 pub fn decode(bounds: Bounds, bytes: [u8]) -> Catalog {
   var input = Reader.new(bytes)
-  var catalog =
-    Catalog.new(bounds, next_id: input.number(), receipts: input.set(), first_loss: input.number())
+  next_id = input.number()
+  receipts = input.set()
+  if receipts.gap_count() > bounds.plan.max_receipt_gaps { fail Inconsistent {} }
+
+  var catalog = Catalog.new(bounds, next_id, receipts, first_loss: input.number())
   for _ in 0..input.number() { catalog.log(get_loss(edit input, catalog.next_loss())) }
   for _ in 0..input.number() { catalog.insert(input.number(), get_parts(edit input)) }
   if not input.is_at_end() { fail Inconsistent {} }

@@ -105,6 +105,8 @@ pub fn Observation.locate(self, offset: Size, page_size: Size) -> Range {
 
 // Notes that every due byte before `end` has been sent.
 pub fn Observation.mark_sent(edit self, end: Size, now: Moment) {
+  claim @queued.ranges.size <= old @queued.ranges.size
+
   @queued.remove(Range { start: 0, end })
   @last_sent = now
   @skip_confirmed()
@@ -112,6 +114,7 @@ pub fn Observation.mark_sent(edit self, end: Size, now: Moment) {
 
 fn Observation.skip_confirmed(edit self) {
   claim @unconfirmed == old @unconfirmed
+  claim @queued.ranges.size <= old @queued.ranges.size
 
   while @queued.ranges.first() is some(first) {
     next = @unconfirmed.first_from(first.start)?.start else @size
@@ -122,6 +125,8 @@ fn Observation.skip_confirmed(edit self) {
 
 // Whether confirming these bytes would cut an unconfirmed range in two.
 pub fn Observation.would_split(self, bytes: Range) -> Bool {
+  claim result == @unconfirmed.surrounds(bytes)
+
   around = @unconfirmed.ranges.get(@unconfirmed.position(bytes.start)) else return false
   around.start < bytes.start and bytes.end < around.end
 }
@@ -131,6 +136,8 @@ pub fn Observation.confirm(edit self, bytes: Range, page_size: Size) -> List<Ran
   claim every n: Int {
     @unconfirmed.holds(n) == ((old @unconfirmed).holds(n) and not bytes.start <= n < bytes.end)
   }
+
+  claim @splits() <= (old self).splits() + if (old @unconfirmed).surrounds(bytes) { 1 } else { 0 }
 
   @unconfirmed.remove(bytes)
   @skip_confirmed()
@@ -177,6 +184,8 @@ fn cut_out(edit extents: List<Extent>, indexes: Range) -> List<Range> {
 // Makes the unconfirmed part of these bytes due again. If that would take another range and
 // `may_split` is false, it also takes in the bytes up to a neighboring range.
 pub fn Observation.requeue(edit self, bytes: Range, may_split: Bool) {
+  claim @splits() <= (old self).splits() + if may_split { 1 } else { 0 }
+
   first = @unconfirmed.first_from(bytes.start) else return
   if first.start >= bytes.end { return }
 

@@ -19,6 +19,10 @@ pub spec fn RangeSet.holds(self, n: Int) -> Bool {
   any range in @ranges { range.start <= n < range.end }
 }
 
+pub spec fn RangeSet.surrounds(self, inner: Range) -> Bool {
+  any range in @ranges { range.start < inner.start and inner.end < range.end }
+}
+
 pub fn RangeSet.is_empty(self) -> Bool { @ranges.is_empty() }
 
 // Counts the gaps between the ranges.
@@ -44,6 +48,8 @@ pub fn RangeSet.add(edit self, added: Range) {
     @holds(n) == ((old self).holds(n) or added.start <= n < added.end)
   }
 
+  claim 1 <= @ranges.size <= old @ranges.size + 1
+
   first = @ranges.partition_point(range => range.end < added.start)
   after = @ranges.partition_point(range => range.start <= added.end)
   if first == after {
@@ -61,6 +67,9 @@ pub fn RangeSet.remove(edit self, removed: Range) {
   claim every n: Int {
     @holds(n) == ((old self).holds(n) and not removed.start <= n < removed.end)
   }
+
+  // Only a removal from the middle of a range adds one.
+  claim @ranges.size <= old @ranges.size + if (old self).surrounds(removed) { 1 } else { 0 }
 
   var first = @position(removed.start)
   var after = @ranges.partition_point(range => range.start < removed.end)
@@ -102,5 +111,7 @@ pub fn RangeSet.overlap(self, other: RangeSet) -> List<Range> {
 
 // Adds the numbers between the range at this position and the next.
 pub fn RangeSet.close_gap(edit self, position: Size) {
+  claim @ranges.size == old @ranges.size - 1
+
   @add(Range { start: @ranges[position].end, end: @ranges[position + 1].start })
 }

@@ -30,8 +30,8 @@ pub fn Change.encode(self, edit out: Writer) {
       out.byte('A')
       out.byte(admission.priority)
       out.number(admission.size)
-      out.list(admission.runs, (edit to, run) => to.run(run))
-      out.list(admission.victims, (edit to, id) => to.number(id))
+      out.runs(admission.runs)
+      out.numbers(admission.victims)
     }
     :sent(sending) => {
       out.byte('S')
@@ -56,7 +56,7 @@ pub fn Change.encode(self, edit out: Writer) {
     }
     :timed_out(ids) => {
       out.byte('T')
-      out.list(ids, (edit to, id) => to.number(id))
+      out.numbers(ids)
     }
   }
 }
@@ -66,8 +66,8 @@ pub fn decode(edit input: Reader) -> Change {
     'A' => :admitted(Admission {
       priority: input.byte(),
       size: input.number(),
-      runs: input.list((edit from) => from.run()),
-      victims: input.list((edit from) => from.number()),
+      runs: input.runs(),
+      victims: input.numbers(),
     })
     'S' => :sent(Sending {
       id: input.number(),
@@ -81,7 +81,7 @@ pub fn decode(edit input: Reader) -> Change {
     })
     'L' => :losses_acknowledged(input.number())
     'P' => :revised(input.number(), input.byte())
-    'T' => :timed_out(input.list((edit from) => from.number()))
+    'T' => :timed_out(input.numbers())
     else => fail Inconsistent {}
   }
 }

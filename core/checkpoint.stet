@@ -68,7 +68,7 @@ fn get_parts(edit input: Reader) -> Parts {
     unconfirmed: input.set(),
     queued: input.set(),
     last_sent: input.time(),
-    runs: input.list((edit from) => from.run()),
+    runs: input.runs(),
   }
 }
 

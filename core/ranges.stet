@@ -7,9 +7,13 @@ pub fn Range.size(self) -> Size { @end - @start }
 
 // The ranges never touch, so each set has just one form, which is its shortest.
 pub type RangeSet { pub readonly ranges: List<Range> = [] }
-  claim every i in 0..@ranges.size {
-    every j in 0..i { @ranges[j].end < @ranges[i].start }
+  claim are_apart(@ranges)
+
+pub spec fn are_apart(ranges: [Range]) -> Bool {
+  every i in 0..ranges.size {
+    every j in 0..i { ranges[j].end < ranges[i].start }
   }
+}
 
 pub fn RangeSet.new() -> RangeSet { RangeSet {} }
 
@@ -49,6 +53,7 @@ pub fn RangeSet.add(edit self, added: Range) {
   }
 
   claim 1 <= @ranges.size <= old @ranges.size + 1
+  claim if (old @ranges).all(range => range.end < added.start) { @ranges == old @ranges + [added] }
 
   first = @ranges.partition_point(range => range.end < added.start)
   after = @ranges.partition_point(range => range.start <= added.end)

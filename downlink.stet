@@ -8,7 +8,7 @@ pub module
 
 import ./core/block
 import ./core/catalog { Catalog }
-import ./core/change { Change, Sending }
+import ./core/change { Change, Sending, change_bytes }
 import ./core/checkpoint
 import ./core/eviction
 import ./core/fault { Inconsistent }
@@ -19,7 +19,7 @@ import ./core/plan
 import ./core/ranges
 import ./core/receipt
 import ./core/refusal
-import ./core/wire { Reader, Writer }
+import ./core/wire { Writer }
 import ./device { Memory }
 
 pub type Fault = fault.Fault
@@ -55,6 +55,11 @@ pub unique type Store {
     every id: Id, n: Int {
       if (old @catalog).is_unconfirmed(id, n) { @catalog.is_unconfirmed(id, n) }
     }
+  }
+
+  // Nor does any other put a change in the journal that would let go of one after a reset.
+  claim every pub method except [record, receive] {
+    before Store.save(_, latest) { latest is not some(:admitted(_) | :received(_)) }
   }
 
   claim every pub method except [acknowledge_losses] {
@@ -122,11 +127,7 @@ pub fn Store.open() -> Store fails Fault | Refusal uses device.Memory {
   if found.checkpoint.is_empty() { fail Fault.not_formatted }  // A reset cut `format` short.
   {
     var restored = checkpoint.decode(bounds, found.checkpoint)
-    for entry in found.entries {
-      var input = Reader.new(entry)
-      while not input.is_at_end() { restored.apply(change.decode(edit input)) }
-    }
-
+    for entry in found.entries { catalog.replay(edit restored, entry) }
     Store { catalog: restored, journal: found.journal }
   } catch _ {
     fail Fault.damaged
@@ -149,6 +150,9 @@ pub fn Store.record(edit self, priority: Priority, bytes: [u8]) -> Id fails Faul
   // Nothing is given up for an observation that's refused, or whose bytes aren't in the memory yet.
   claim if fails Refusal(_) { identical(self, old self) and Memory.write never called }
   claim before Catalog.admit(_, _) { block.write_pages never failed }
+  claim before Store.save(_, latest) {
+    latest is some(:admitted(saved)) and Catalog.admit(admission: saved) returned _
+  }
 
   @check_sound()
   admission = @catalog.propose(priority, bytes.size)
@@ -196,6 +200,12 @@ pub fn Store.receive(edit self, taken: Receipt) -> Outcome fails Fault | Refusal
   claim every id: Id, n: Int {
     if (old @catalog).is_unconfirmed(id, n) and not taken.confirms(id, n) {
       @catalog.is_unconfirmed(id, n)
+    }
+  }
+
+  claim before Store.save(_, latest) {
+    latest is some(:received(saved)) and saved.number == taken.number and every id: Id, n: Int {
+      if saved.confirms(id, n) { taken.confirms(id, n) }
     }
   }
 
@@ -298,12 +308,23 @@ fn Store.note_sent(edit self, sending: Sending) {
 fn Store.save(edit self, latest: Change?) {
   claim identical(@catalog, old @catalog)
   claim if fails { not @is_sound }
+  claim before Journal.append(_, entry) {
+    entry
+      == (old @unsaved).flat_map(sending => change_bytes(:sent(sending)))
+        + if latest is some(made) { change_bytes(made) } else { [] }
+  }
+
   claim if succeeds {
     block.write returned _ and every Memory.write(_, _) returned answer { answer == :done }
   }
 
   var entry = Writer.new()
-  for sending in @unsaved { Change.sent(sending).encode(edit entry) }
+  for i, sending in @unsaved {
+    invariant entry.bytes == @unsaved[..i].flat_map(each => change_bytes(:sent(each)))
+
+    Change.sent(sending).encode(edit entry)
+  }
+
   if latest is some(made) { made.encode(edit entry) }
 
   @is_sound = false

@@ -1,7 +1,7 @@
 // All that the store knows about its observations. It never touches the memory.
 
 import sorted { SortedSet }
-import ./change { Admission, Change, Sending }
+import ./change { Admission, Change, Sending, change_bytes, decode }
 import ./eviction { Candidate, Loss }
 import ./fault { Inconsistent }
 import ./observation { Id, Observation, Parts, Priority }
@@ -10,6 +10,7 @@ import ./pool { Pool }
 import ./ranges { Range, RangeSet }
 import ./receipt { Outcome, Receipt, Span }
 import ./refusal { Refusal }
+import ./wire { Reader }
 
 // Sorts the most valuable first: by priority, and then the oldest.
 type Rank = (u8, Id)
@@ -135,19 +136,56 @@ fn Catalog.victims(self, priority: Priority, needed: Size) -> List<Id> {
   chosen.map(victim => victim.id)
 }
 
-// Replays a change from the journal. If that fails, the catalog has to be thrown away.
+// Replays an entry from the journal. If that fails, the catalog has to be thrown away.
+pub fn replay(edit catalog: Catalog, entry: [u8]) {
+  claim every changes: List<Change> {
+    if succeeds and entry == changes.flat_map(change_bytes) {
+      has_replayed(old catalog, changes, catalog)
+    }
+  }
+
+  var input = Reader.new(entry)
+  spec var done = 0
+  while not input.is_at_end() {
+    invariant every changes: List<Change> {
+      if entry == changes.flat_map(change_bytes) {
+        0 <= done <= changes.size
+          and input.rest == changes[done..].flat_map(change_bytes)
+          and has_replayed(old catalog, changes[..done], catalog)
+      }
+    }
+
+    catalog.apply(decode(edit input))
+    spec done += 1
+  }
+}
+
+// No byte was let go but by one of the changes, and no receipt's number was missed or forgotten.
+spec fn has_replayed(before: Catalog, changes: [Change], after: Catalog) -> Bool {
+  (every id: Id, n: Int {
+    if before.is_unconfirmed(id, n) {
+      after.is_unconfirmed(id, n) or any change in changes { change.lets_go_of(id, n) }
+    }
+  })
+    and (every n: Int {
+      if before.receipts.holds(n) { after.receipts.holds(n) }
+    })
+    and every change in changes {
+      if change is :received(taken) { after.receipts.holds(taken.number) }
+    }
+}
+
+// Replays one change.
 pub fn Catalog.apply(edit self, change: Change) {
   // A replay lets go of a byte only as the call that it repeats would.
   claim if succeeds {
     every id, held in old @observations {
       every n: Int {
         if held.unconfirmed.holds(n) and not @is_unconfirmed(id, n) {
-          match change {
-            :received(taken) => taken.confirms(id, n)
-            :admitted(admission) =>
+          change.lets_go_of(id, n)
+            and if change is :admitted(admission) {
               held.priority < admission.priority and is_logged(@losses, id, held)
-            else => false
-          }
+            }
         }
       }
     }
@@ -188,12 +226,20 @@ pub fn Catalog.admit(edit self, admission: Admission) {
     }
   }
 
+  claim every id, held in old @observations {
+    admission.victims.has(id) or @observations.get(id) == held
+  }
+
   Admission { priority, size, runs, victims } = admission
   if size == 0 { fail Inconsistent {} }
 
   id = @next_id
   @next_id = Id.of(id + 1) else fail Inconsistent {}
   for victim in victims {
+    invariant every other, held in old @observations {
+      victims.has(other) or @observations.get(other) == held
+    }
+
     invariant every other, held in old @observations {
       @observations.get(other) == held
         or (held.priority < priority and is_logged(@losses, other, held))
@@ -207,6 +253,10 @@ pub fn Catalog.admit(edit self, admission: Admission) {
 
 fn Catalog.evict(edit self, id: Id, displaced_by: Id, displaced_by_priority: Priority) {
   claim @losses.starts_with(old @losses)
+  claim every other, before in old @observations {
+    other == id or @observations.get(other) == before
+  }
+
   claim if succeeds {
     every other, before in old @observations {
       @observations.get(other) == before

@@ -4,7 +4,7 @@ import ./fault { Inconsistent }
 import ./observation { Id, Priority }
 import ./ranges { Range }
 import ./receipt { Receipt, Span }
-import ./wire { Reader, Writer }
+import ./wire { Reader, Writer, number_bytes, numbers_bytes, runs_bytes, time_bytes }
 
 // A new observation, whose bytes are already in the pages of `runs`. It gets the next id.
 // Its victims are evicted in the same change, so a reset can't leave them lost for nothing.
@@ -24,7 +24,29 @@ pub type Change =
   | revised(Id, Priority)
   | timed_out(List<Id>)
 
+// Whether it's a receipt that confirms this byte, or an eviction of its observation.
+pub spec fn Change.lets_go_of(self, id: Id, n: Int) -> Bool {
+  (self is :received(taken) and taken.confirms(id, n))
+    or (self is :admitted(admission) and admission.victims.has(id))
+}
+
+pub spec fn change_bytes(change: Change) -> List<u8> {
+  match change {
+    :admitted(Admission { priority, size, runs, victims }) =>
+      ['A', priority] + number_bytes(size) + runs_bytes(runs) + numbers_bytes(victims)
+    :sent(Sending { id, end, time }) =>
+      ['S'] + number_bytes(id) + number_bytes(end) + time_bytes(time)
+    :received(Receipt { number, confirmed, missing }) =>
+      ['R'] + number_bytes(number) + spans_bytes(confirmed) + spans_bytes(missing)
+    :losses_acknowledged(through) => ['L'] + number_bytes(through)
+    :revised(id, priority) => ['P'] + number_bytes(id) + [priority]
+    :timed_out(ids) => ['T'] + numbers_bytes(ids)
+  }
+}
+
 pub fn Change.encode(self, edit out: Writer) {
+  claim out.bytes == old out.bytes + change_bytes(self)
+
   match self {
     :admitted(admission) => {
       out.byte('A')
@@ -42,8 +64,8 @@ pub fn Change.encode(self, edit out: Writer) {
     :received(taken) => {
       out.byte('R')
       out.number(taken.number)
-      out.list(taken.confirmed, put_span)
-      out.list(taken.missing, put_span)
+      put_spans(edit out, taken.confirmed)
+      put_spans(edit out, taken.missing)
     }
     :losses_acknowledged(through) => {
       out.byte('L')
@@ -62,6 +84,12 @@ pub fn Change.encode(self, edit out: Writer) {
 }
 
 pub fn decode(edit input: Reader) -> Change {
+  claim every change: Change {
+    if (old input.rest).starts_with(change_bytes(change)) {
+      succeeds and result == change and old input.rest == change_bytes(change) + input.rest
+    }
+  }
+
   match input.byte() {
     'A' => :admitted(Admission {
       priority: input.byte(),
@@ -76,8 +104,8 @@ pub fn decode(edit input: Reader) -> Change {
     })
     'R' => :received(Receipt {
       number: u32.of(input.number()) else fail Inconsistent {},
-      confirmed: input.list(get_span),
-      missing: input.list(get_span),
+      confirmed: get_spans(edit input),
+      missing: get_spans(edit input),
     })
     'L' => :losses_acknowledged(input.number())
     'P' => :revised(input.number(), input.byte())
@@ -86,12 +114,58 @@ pub fn decode(edit input: Reader) -> Change {
   }
 }
 
-fn put_span(edit out: Writer, span: Span) {
-  out.number(span.id)
-  out.number(span.offset)
-  out.number(span.size)
+spec fn span_bytes(span: Span) -> List<u8> {
+  number_bytes(span.id) + number_bytes(span.offset) + number_bytes(span.size)
+}
+
+spec fn spans_bytes(spans: [Span]) -> List<u8> {
+  number_bytes(spans.size) + spans.flat_map(span_bytes)
+}
+
+fn put_spans(edit out: Writer, spans: [Span]) {
+  claim out.bytes == old out.bytes + spans_bytes(spans)
+
+  out.number(spans.size)
+  for i, span in spans {
+    invariant out.bytes
+      == old out.bytes + number_bytes(spans.size) + spans[..i].flat_map(span_bytes)
+
+    out.number(span.id)
+    out.number(span.offset)
+    out.number(span.size)
+  }
 }
 
 fn get_span(edit input: Reader) -> Span {
+  claim every span: Span {
+    if (old input.rest).starts_with(span_bytes(span)) {
+      succeeds and result == span and old input.rest == span_bytes(span) + input.rest
+    }
+  }
+
   Span { id: input.number(), offset: input.number(), size: input.number() }
+}
+
+fn get_spans(edit input: Reader) -> List<Span> {
+  claim every spans: List<Span> {
+    if (old input.rest).starts_with(spans_bytes(spans)) {
+      succeeds and result == spans and old input.rest == spans_bytes(spans) + input.rest
+    }
+  }
+
+  count = input.number()
+  var found = List<Span>()
+  for i in 0..count {
+    invariant every spans: List<Span> {
+      if (old input.rest).starts_with(spans_bytes(spans)) {
+        count == spans.size
+          and found == spans[..i]
+          and old input.rest == number_bytes(count) + spans[..i].flat_map(span_bytes) + input.rest
+      }
+    }
+
+    found.push(get_span(edit input))
+  }
+
+  found
 }

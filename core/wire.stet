@@ -256,9 +256,3 @@ pub fn Reader.set(edit self) -> RangeSet {
 
   found
 }
-
-pub fn Reader.list<T: Owned>(edit self, get: fn(edit Reader) -> T fails Inconsistent) -> List<T> {
-  var items = List<T>()
-  for _ in 0..@number() { items.push(get(edit self)) }
-  items
-}

@@ -7,7 +7,7 @@ import ./fault { Inconsistent }
 import ./observation { Id, Observation, Parts, Priority }
 import ./plan { Bounds }
 import ./pool { Pool }
-import ./ranges { Range, RangeSet }
+import ./ranges { Range, RangeSet, are_apart }
 import ./receipt { Outcome, Receipt, Span }
 import ./refusal { Refusal }
 import ./wire { Reader }
@@ -38,6 +38,7 @@ pub type Catalog {
 
   // Losses are numbered in order, with none left out.
   claim every at, loss in @losses { loss.number == @first_loss + at }
+  claim every loss in @losses { are_apart(loss.lost) }
 
   // The plan's limits are kept, and `splits` counts every range that a checkpoint would have to
   // save.
@@ -283,6 +284,8 @@ fn Catalog.evict(edit self, id: Id, displaced_by: Id, displaced_by_priority: Pri
 
 // Adds a loss that's new, or that comes from a checkpoint.
 pub fn Catalog.log(edit self, take loss: Loss) {
+  proved require are_apart(loss.lost)
+
   claim if succeeds { @losses == old @losses + [loss] }
 
   if loss.number != @next_loss() { fail Inconsistent {} }
@@ -325,6 +328,7 @@ pub fn Catalog.insert(edit self, id: Id, take parts: Parts) {
       and held.priority == parts.priority
       and held.size == parts.size
       and held.unconfirmed == parts.unconfirmed
+      and @observations.size == old @observations.size + 1
   }
 
   if id >= @next_id or @observations.has(id) { fail Inconsistent {} }

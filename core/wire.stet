@@ -105,11 +105,6 @@ pub fn Writer.set(edit self, sorted: [Range]) {
   }
 }
 
-pub fn Writer.list<T>(edit self, items: [T], put: fn(edit Writer, T)) {
-  @number(items.size)
-  for item in items { put(edit self, item) }
-}
-
 pub type Reader { pub readonly rest: [u8] }
 
 pub fn Reader.new(bytes: [u8]) -> Reader { Reader { rest: bytes } }

@@ -84,6 +84,10 @@ pub unique type Store {
     }
   }
 
+  claim every pub method {
+    if succeeds { block.read_bytes never failed }
+  }
+
   // A call that returns or is refused has saved whatever it changed. Only frames are left for
   // later.
   claim every pub method except [next_frame] {

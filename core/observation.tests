@@ -76,6 +76,17 @@ test "with no room for another range, more is sent again, and never less" {
   expect observation.due() == [range(2, 21)]
 }
 
+test "with no room for another range, a report is joined to its own neighbor" {
+  var observation = sample()
+  observation.mark_sent(size, Moment.epoch())
+  for start in [2, 10] {
+    observation.requeue(range(start, start + 2), may_split: true)
+  }
+
+  observation.requeue(range(20, 21), may_split: false)
+  expect observation.due() == [range(2, 4), range(10, 21)]
+}
+
 test "runs that are too few or too many are refused" {
   expect Observation.of(Parts.fresh(1, 9, [range(0, each(2, 4))]), page_size) is none
 }

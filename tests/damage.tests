@@ -1,10 +1,14 @@
 // What `open` makes of a memory whose records have rotted, or that never held a store.
 
 import random
+import ../core/block { Area }
+import ../core/change { Admission, Change, Sending }
+import ../core/journal
 import ../core/layout
+import ../core/wire { Writer }
 import ../device { Memory }
-import ../downlink { Id, Loss, Plan, Status, Store }
-import ./helpers { new_memory, page_size, sample, small_plan }
+import ../downlink { Id, Loss, Plan, Receipt, Status, Store }
+import ./helpers { new_memory, page_size, range, sample, small_plan, span, start }
 
 with Memory = new_memory()
 
@@ -66,4 +70,38 @@ test "a wrong byte in any record is reported, is harmless, or undoes just the la
     expect found is none or found == after or found == before
     Memory.contents[address] ^= 0x10
   }
+}
+
+test "a whole label for another version, or another shape of memory, isn't believed" {
+  _ = store_with(1, journal_pages: 8)
+  area = Area { first_page: 0, page_count: 1, page_size }
+  var label = block.read_header(area).payload() else panic("it was formatted")
+  label[each(3, 4, 8)] += 1  // The version, the size of a page, or the count of pages.
+  block.write(area, 0, label)
+  expect Store.open() fails :damaged
+}
+
+test "a whole entry that the store could never have made is damage, and isn't skipped" {
+  _ = store_with(1, journal_pages: 8)
+  var entry = Writer.new()
+  impossible = each(
+    Change.sent(Sending { id: 1, end: 10, time: start }),
+    :sent(Sending { id: 0, end: 0, time: start }),
+    :revised(1, 5),
+    :losses_acknowledged(0),
+    :received(Receipt { number: 0, confirmed: [span(1, 0, 10)] }),
+    :admitted(Admission { priority: 9, size: 300, runs: [range(49, 54)], victims: [] }),
+  )
+
+  impossible.encode(edit entry)
+  var found = journal.recover(layout.read_label().areas)
+  found.journal.append(entry.bytes)
+  expect Store.open() fails :damaged
+}
+
+test "a whole checkpoint with bytes left over is damage" {
+  _ = store_with(0, journal_pages: 8)
+  var found = journal.recover(layout.read_label().areas)
+  found.journal.replace_with(found.checkpoint + [0])
+  expect Store.open() fails :damaged
 }

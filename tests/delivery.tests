@@ -2,6 +2,9 @@
 // and reorders. The plan is so tight that its limits are reached all the time.
 
 import random { Rng }
+import ../core/block
+import ../core/journal
+import ../core/layout
 import ../device { Memory }
 import ../downlink { Id, Loss, Plan, Priority, Receipt, Store }
 import ./helpers {
@@ -10,6 +13,7 @@ import ./helpers {
 
 with Memory = new_memory()
 
+const label_size = 32
 const tight_plan = Plan { ..small_plan, max_losses: 4, max_splits: 2, max_receipt_gaps: 1 }
 
 // What really happened to an observation.
@@ -108,4 +112,18 @@ test "recovery reads no more after a long mission than after a short one" {
   before = Memory.bytes_read
   _ = Store.open()
   expect Memory.bytes_read - before <= (journal_pages + 2) * page_size
+}
+
+test "recovery reads the label, one checkpoint, its entries and a header for each other place" {
+  var store = Store.format(small_plan)
+  for id in 0..40 {
+    _ = store.record(u8(id), sample(id, 10))
+    if store.losses().last()?.number is some(last) { store.acknowledge_losses(last) }
+
+    found = journal.recover(layout.read_label().areas)
+    payloads = label_size + found.checkpoint.size + found.entries.sum(entry => entry.size)
+    before = Memory.bytes_read
+    _ = Store.open()
+    expect Memory.bytes_read - before <= payloads + (3 + journal_pages) * block.header_size
+  }
 }

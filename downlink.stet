@@ -180,6 +180,13 @@ pub fn Store.next_frame(edit self, edit buffer: [u8], now: Moment) -> Frame? fai
     uses device.Memory {
   require buffer.size > 0
 
+  claim if succeeds {
+    match result {
+      some(frame) => (old @catalog).is_next_to_send(frame.id)
+      none => every _, held in old @catalog.observations { not held.has_due() }
+    }
+  }
+
   @check_sound()
   (id, due) = try @catalog.next_due()
   size = min(due.size(), buffer.size)

@@ -1,6 +1,6 @@
 // All that the store knows about its observations. It never touches the memory.
 
-import sorted { SortedSet }
+import sorted { SortedMap, SortedSet }
 import ./change { Admission, Change, Sending, change_bytes, decode }
 import ./eviction { Candidate, Loss }
 import ./fault { Inconsistent }
@@ -30,7 +30,7 @@ pub type Catalog {
   pool: Pool,
   splits: Size = 0,
   by_value: SortedSet<Rank> = SortedSet.new(),
-  to_send: SortedSet<Rank> = SortedSet.new(),
+  to_send: SortedMap<Rank, ()> = SortedMap.new(),  // Proofs can't see into a SortedSet.
 }
   // No id is given out twice.
   claim every id, _ in @observations { id < @next_id }
@@ -49,6 +49,19 @@ pub type Catalog {
   claim @splits <= @bounds.plan.max_splits
   claim @losses.size <= @bounds.plan.max_losses
   claim extra(@receipts.ranges) <= @bounds.plan.max_receipt_gaps
+
+  // `to_send` has just the observations that have bytes due.
+  claim @to_send.is_valid()
+  claim every id, held in @observations {
+    if held.has_due() { @to_send.has(rank(id, held.priority)) }
+  }
+  claim every key: Rank {
+    if @to_send.has(key) {
+      @observations.get(key.1) is some(held)
+        and held.has_due()
+        and key == rank(key.1, held.priority)
+    }
+  }
 
   // Only an eviction or a receipt can make the catalog let go of a byte. The three that are left
   // out each claim which bytes that may be.
@@ -91,6 +104,15 @@ pub spec fn Catalog.holds_whole(self, id: Id, priority: Priority, size: Size) ->
     and whole.end == size
 }
 
+// Whether no observation with bytes due has a higher priority, or an equal one and is older.
+pub spec fn Catalog.is_next_to_send(self, id: Id) -> Bool {
+  @observations.get(id) is some(next) and next.has_due() and every other, held in @observations {
+    if held.has_due() {
+      held.priority < next.priority or (held.priority == next.priority and other >= id)
+    }
+  }
+}
+
 pub fn Catalog.new(
   bounds: Bounds,
   next_id: Id,
@@ -108,7 +130,13 @@ pub fn Catalog.next_loss(self) -> Size { @first_loss + @losses.size }
 
 // Returns the first due bytes of the most valuable observation that has any.
 pub fn Catalog.next_due(self) -> (Id, Range)? {
-  (_, id) = try @to_send.first()
+  claim if result is none {
+    every _, held in @observations { not held.has_due() }
+  }
+
+  claim if result is some((chosen, _)) { @is_next_to_send(chosen) }
+
+  (_, id) = (try @to_send.first()).key
   (id, @observations[id].next_due() else panic("to_send only has observations with due bytes"))
 }
 
@@ -345,7 +373,7 @@ pub fn Catalog.insert(edit self, id: Id, take parts: Parts) {
 
   @splits += added.splits()
   _ = @by_value.add(rank(id, added.priority))
-  if added.has_due() { _ = @to_send.add(rank(id, added.priority)) }
+  if added.has_due() { _ = @to_send.put(rank(id, added.priority), ()) }
   @observations.put(id, added)
 }
 
@@ -358,7 +386,7 @@ fn Catalog.update(edit self, id: Id, change: fn(edit Observation)) {
   @splits += held.splits()
   if held.has_due() != had_due {
     key = rank(id, held.priority)
-    _ = if had_due { @to_send.remove(key) } else { @to_send.add(key) }
+    _ = if had_due { @to_send.remove(key) } else { @to_send.put(key, ()) }
   }
 }
 
@@ -464,7 +492,7 @@ pub fn Catalog.set_priority(edit self, id: Id, priority: Priority) -> Bool {
   before = rank(id, held.priority)
   held.priority = priority
   if @by_value.remove(before) { _ = @by_value.add(rank(id, priority)) }
-  if @to_send.remove(before) { _ = @to_send.add(rank(id, priority)) }
+  if @to_send.remove(before) is not none { _ = @to_send.put(rank(id, priority), ()) }
   true
 }
 

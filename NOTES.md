@@ -24,6 +24,7 @@
 - An observation is evicted whole. A less valuable one is spared if those that have to go anyway make enough room.
 - A new observation that can't displace enough is refused. That isn't logged as a loss, since the caller still has it.
 - An empty observation is refused.
+- Once ids run out, at 2^56, an observation is refused as `:full`.
 - A receipt that arrives after an eviction doesn't change the loss's record.
 - Earth is believed even about bytes that the store doesn't remember sending, since a reset may have forgotten that.
 - A receipt that names an id not yet given out, or bytes past a held observation's end, is refused whole, and its number is used up.

@@ -144,6 +144,7 @@ pub fn Catalog.next_due(self) -> (Id, Range)? {
 pub fn Catalog.propose(edit self, priority: Priority, size: Size) -> Admission {
   if size == 0 { fail Refusal.empty }
   if size > @bounds.plan.largest_observation { fail Refusal.too_large }
+  if Id.of(@next_id + 1) is none { fail Refusal.full }
 
   pages = @bounds.pages_for(size)
   victims = if pages > @free_pages() { @victims(priority, pages - @free_pages()) } else { [] }

@@ -111,3 +111,13 @@ test "a revised priority takes effect at the next frame" {
   if each(false, true) { store = Store.open() }
   expect send_all(edit store, 10).map(frame => frame.id) == [1, 1, 0]
 }
+
+test "the last ids work like any others, and then the store is full" {
+  last = (1 << 56) - 1
+  var store = Store.format(small_plan, first_id: last)
+  expect store.record(1, "last") == last
+
+  store = Store.open()
+  expect store.record(9, "more") fails :full
+  expect store.ids() == [last]
+}

@@ -330,12 +330,7 @@ fn Store.save(edit self, latest: Change?) {
   }
 
   var entry = Writer.new()
-  for i, sending in @unsaved {
-    invariant entry.bytes == @unsaved[..i].flat_map(each => change_bytes(:sent(each)))
-
-    Change.sent(sending).encode(edit entry)
-  }
-
+  for sending in @unsaved { Change.sent(sending).encode(edit entry) }
   if latest is some(made) { made.encode(edit entry) }
 
   @is_sound = false

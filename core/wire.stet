@@ -59,12 +59,7 @@ pub fn Writer.numbers(edit self, numbers: [Size]) {
   claim @bytes == old @bytes + numbers_bytes(numbers)
 
   @number(numbers.size)
-  for i, n in numbers {
-    invariant @bytes
-      == old @bytes + number_bytes(numbers.size) + numbers[..i].flat_map(each => number_bytes(each))
-
-    @number(n)
-  }
+  for n in numbers { @number(n) }
 }
 
 pub fn Writer.time(edit self, time: Moment?) {
@@ -84,12 +79,7 @@ pub fn Writer.runs(edit self, runs: [Range]) {
   claim @bytes == old @bytes + runs_bytes(runs)
 
   @number(runs.size)
-  for i, run in runs {
-    invariant @bytes
-      == old @bytes + number_bytes(runs.size) + runs[..i].flat_map(each => run_bytes(each, 0))
-
-    @run(run)
-  }
+  for run in runs { @run(run) }
 }
 
 pub fn Writer.set(edit self, sorted: [Range]) {
@@ -97,9 +87,7 @@ pub fn Writer.set(edit self, sorted: [Range]) {
 
   @number(sorted.size)
   var end: Size = 0
-  for i, range in sorted {
-    invariant @bytes + ranges_bytes(sorted[i..], end) == old @bytes + set_bytes(sorted)
-
+  for range in sorted {
     @run(range, end)
     end = range.end
   }

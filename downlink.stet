@@ -151,9 +151,12 @@ pub fn Store.record(edit self, priority: Priority, bytes: [u8]) -> Id fails Faul
       or (held.priority < priority and catalog.is_logged(@catalog.losses, id, held))
   }
 
-  // Nothing is given up for an observation that's refused, or whose bytes aren't in the memory yet.
+  // Nothing is given up for an observation that's refused, or whose bytes couldn't be written.
   claim if fails Refusal(_) { identical(self, old self) and Memory.write never called }
   claim before Catalog.admit(_, _) { block.write_pages never failed }
+
+  // What's saved is what was admitted, and no write is left for after that.
+  claim before block.write_pages(_, _) { not Store.save returned _ }
   claim before Store.save(_, latest) {
     latest is some(:admitted(saved)) and Catalog.admit(admission: saved) returned _
   }

@@ -78,7 +78,7 @@ pub type Catalog {
     }
   }
 
-  // Only an acknowledgment takes a loss off the log.
+  // Only an acknowledgment takes a loss off the log. The two that are left out each claim which.
   claim every pub method except [acknowledge_losses, apply] { @losses.starts_with(old @losses) }
 
 spec fn extra(ranges: [Range]) -> Int { max(ranges.size - 1, 0) }

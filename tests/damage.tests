@@ -7,8 +7,8 @@ import ../core/journal
 import ../core/layout
 import ../core/wire { Writer }
 import ../device { Memory }
-import ../downlink { Id, Loss, Plan, Receipt, Status, Store }
-import ./helpers { new_memory, page_size, range, sample, small_plan, span, start }
+import ../downlink { Plan, Receipt, Store }
+import ./helpers { holdings, new_memory, page_size, range, sample, small_plan, span, start }
 
 with Memory = new_memory()
 
@@ -50,12 +50,6 @@ test "a store can be formatted over even if it can't be read" {
   Memory.read.answer_next(:failed)
   _ = Store.format(small_plan)
   expect Store.open().ids() == []
-}
-
-data Holdings { statuses: List<(Id, Status?)>, losses: List<Loss> }
-
-fn holdings(store: Store) -> Holdings {
-  Holdings { statuses: store.ids().map(id => (id, store.status(id))), losses: store.losses() }
 }
 
 test "a wrong byte in any record is reported, is harmless, or undoes just the last change" {

@@ -1,5 +1,5 @@
 import random { Rng }
-import ../downlink { Frame, Id, Plan, Range, Span, Store }
+import ../downlink { Frame, Id, Loss, Plan, Range, Span, Status, Store }
 import ../simulated { SimulatedMemory, Tear }
 
 pub const page_size = 64
@@ -41,4 +41,14 @@ pub fn send_all(edit store: Store, limit: Size = 1000, now: Moment = start) -> L
   var frames = List<Frame>()
   while send(edit store, limit, now) is some(frame) { frames.push(frame) }
   frames
+}
+
+pub data Holdings { statuses: List<(Id, Status?)>, losses: List<Loss>, free_bytes: Size }
+
+pub fn holdings(store: Store) -> Holdings {
+  Holdings {
+    statuses: store.ids().map(id => (id, store.status(id))),
+    losses: store.losses(),
+    free_bytes: store.free_bytes(),
+  }
 }

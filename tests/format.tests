@@ -1,7 +1,7 @@
 import crc
 import ../device { Memory }
 import ../downlink { Receipt, Store }
-import ./helpers { new_memory, sample, send_all, small_plan, span, start }
+import ./helpers { new_memory, range, sample, send_all, small_plan, span, start }
 
 // If this fails, stores that are already in flight may no longer open. A change to the format needs
 // a new version in the label, and a way to read the old one.
@@ -15,4 +15,20 @@ test "the saved format hasn't changed" with Memory = new_memory() {
   store.acknowledge_losses(0)
 
   expect crc.crc32c(0, Memory.contents) == 680432790
+}
+
+// The memory of a store that the first version left. It must never be written again.
+const in_flight: [u8] = embed "dlk1.bin"
+
+test "a store that's already in flight opens, and carries on" with Memory = new_memory() {
+  Memory.contents = copy in_flight
+  var store = Store.open()
+  expect store.ids() == [3, 4] and store.free_bytes() == 256
+  expect store.losses().map(loss => (loss.number, loss.id, loss.lost, loss.displaced_by))
+    == [(1, 1, [range(0, 200)], 3), (2, 2, [range(0, 200)], 4)]
+
+  expect store.receive(Receipt { number: 5 }) == :repeated
+  expect store.record(2, sample(5, 10)) == 5
+  expect send_all(edit store).map(frame => frame.span())
+    == [span(3, 0, 200), span(5, 0, 10), span(4, 0, 9), span(4, 140, 200)]
 }

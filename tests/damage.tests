@@ -99,3 +99,14 @@ test "a whole checkpoint with bytes left over is damage" {
   found.journal.replace_with(found.checkpoint + [0])
   expect Store.open() fails :damaged
 }
+
+test "a damaged store that was formatted over doesn't haunt a later format" {
+  _ = store_with(6, journal_pages: 8)
+  Memory.contents[5] ^= 1
+  _ = Store.format(Plan { ..small_plan, journal_pages: 1 })
+
+  Memory.cut_power_after(4, :untouched)
+  expect Store.format(small_plan) fails :memory_failed
+  Memory.restore_power()
+  expect Store.open() fails :not_formatted
+}

@@ -8,7 +8,9 @@ import ../core/layout
 import ../core/wire { Writer }
 import ../device { Memory }
 import ../downlink { Plan, Receipt, Store }
-import ./helpers { holdings, new_memory, page_size, range, sample, small_plan, span, start }
+import ./helpers {
+  holdings, new_memory, page_size, random_tear, range, sample, small_plan, span, start,
+}
 
 with Memory = new_memory()
 
@@ -109,4 +111,24 @@ test "a damaged store that was formatted over doesn't haunt a later format" {
   expect Store.format(small_plan) fails :memory_failed
   Memory.restore_power()
   expect Store.open() fails :not_formatted
+}
+
+test "once a format has finished, a reset during the next never looks like damage" (seed: u32) {
+  var rng = random.new(seed)
+  for _ in 0..3 {
+    _ = store_with(rng.below(10), journal_pages: u32(rng.below(9)))
+    for _ in 0..rng.below(4) { Memory.contents[rng.below(12) * page_size] ^= 1 }
+  }
+
+  held = store_with(rng.below(3), journal_pages: u32(rng.below(9))).ids()
+  whole = copy Memory.contents
+  for writes in 0..24 {
+    Memory.contents = whole
+    Memory.cut_power_after(writes, random_tear(edit rng))
+    _ = Store.format(small_plan) catch :memory_failed {}
+    Memory.restore_power()
+
+    found = Store.open().ids() catch :not_formatted { continue }
+    expect found == held or found == []
+  }
 }

@@ -105,6 +105,7 @@ pub fn Store.format(wanted: Plan, first_id: Id = 0) -> Store fails Fault | Refus
   // There are no records then either, which is how `open` tells this from a damaged label.
   discard_old_store()
   layout.erase_label()
+  layout.erase_records()  // Those of a store that couldn't be opened, and so wasn't discarded.
   var started = journal.create(chosen.areas)
   layout.write_label(wanted)
   started.replace_with(checkpoint.encode(empty).bytes)

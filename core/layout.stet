@@ -84,7 +84,7 @@ pub fn read_label() -> Layout {
   shape = Memory.geometry()
   bytes = block.read_header(label_area(shape)).payload() else {
     // A caller formats a memory that isn't formatted, so that mustn't be said of a store.
-    fail if holds_records(shape) { Fault.damaged } else { Fault.not_formatted }
+    fail if find_records(shape).is_empty() { Fault.not_formatted } else { Fault.damaged }
   }
 
   plan = plan_in(bytes) else fail Fault.damaged
@@ -94,17 +94,28 @@ pub fn read_label() -> Layout {
   Layout.of(plan, shape) else fail Fault.damaged
 }
 
-// Looks for a checkpoint or a journal entry that has something in it. Without the label, one could
-// be anywhere. Only the page after the label is trusted to start a long one, since observations'
-// bytes can look like headers, and following each of those could read the memory many times over.
-fn holds_records(shape: Geometry) -> Bool {
+// Erases whatever would make a memory with no label pass for a damaged store.
+pub fn erase_records() {
+  // Formatting is the way out for a memory that can't be read, so that mustn't stop it.
+  found = find_records(Memory.geometry()) catch :memory_failed { return }
+  for area in found { block.erase(area) }
+}
+
+// Finds the checkpoints and journal entries that have something in them. Without the label, one
+// could be anywhere. Only the page after the label is trusted to start a long one, since
+// observations' bytes can look like headers, and following each of those could read the memory many
+// times over.
+fn find_records(shape: Geometry) -> List<Area> {
+  var found = List<Area>()
   for first_page in 1..Int(shape.page_count) {
     page_count = if first_page == 1 { shape.page_count - 1 } else { 1 }
-    header = block.read_header(Area { first_page, page_count, page_size: shape.page_size })
-    if header.payload() is some(record) and not record.is_empty() { return true }
+    area = Area { first_page, page_count, page_size: shape.page_size }
+    if block.read_header(area).payload() is some(record) and not record.is_empty() {
+      found.push(area)
+    }
   }
 
-  false
+  found
 }
 
 fn plan_in(bytes: [u8]) -> Plan? {

@@ -132,3 +132,10 @@ test "once a format has finished, a reset during the next never looks like damag
     expect found == held or found == []
   }
 }
+
+test "a store whose first pages are wiped doesn't pass for a blank memory" {
+  // Both checkpoints are longer than a page by now, and both are still whole.
+  _ = store_with(6, journal_pages: 2)
+  Memory.contents[..3 * page_size].fill(0xff)
+  expect Store.open() fails :damaged
+}

@@ -139,3 +139,33 @@ test "a store whose first pages are wiped doesn't pass for a blank memory" {
   Memory.contents[..3 * page_size].fill(0xff)
   expect Store.open() fails :damaged
 }
+
+test "with no label, it's damage just if any record is whole, and one pass tells" (seed: u32) {
+  var rng = random.new(seed)
+  page_count = Memory.contents.size / page_size
+  areas = List.filled_by(page_count - 1, n => Area {
+    first_page: n + 1,
+    page_count: page_count - n - 1,
+    page_size,
+  })
+
+  // Blocks of any length, which overwrite one another. Most are spoiled, and so just look like one.
+  for _ in 0..rng.below(30) {
+    area = areas[rng.below(areas.size)]
+    size = rng.below(area.page_count * page_size - block.header_size + 1)
+    block.write(area, rng.next(), rng.bytes(size))
+    if rng.chance(0.7) {
+      Memory.contents[area.first_page * page_size + rng.below(block.header_size + size)] ^= 1
+    }
+  }
+
+  has_record = areas.any(area => (block.read_header(area).payload()?.size else 0) > 0)
+  before = Memory.bytes_read
+  if has_record {
+    expect Store.open() fails :damaged
+  } else {
+    expect Store.open() fails :not_formatted
+  }
+
+  expect Memory.bytes_read - before <= page_count * (page_size + block.header_size)
+}

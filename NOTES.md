@@ -18,7 +18,7 @@
 
 ## Other rules
 - A reset during `format` leaves the old store, the new one, or a memory that's `:not_formatted`. If the old store was damaged, or a read failed during this `format` or the last, it can also leave one that's `:damaged`.
-- With no whole label, `open` reads up to the whole memory in search of records, and finding one makes it `:damaged`. It finds any that fits in a page, or that starts just after the label. `format` makes the same search, and erases what it finds.
+- With no whole label, `open` reads through the memory once in search of records, and any that's whole makes it `:damaged`. `format` makes the same search, and erases what it finds.
 - A `:damaged` store can be formatted. Its data then goes with no loss on record, and the caller has to choose a `first_id` that's above its ids.
 - Among equal priorities, the oldest is sent first and the newest is evicted first. Within an observation, the lowest due offset goes first.
 - An observation is evicted whole. A less valuable one is spared if those that have to go anyway make enough room.

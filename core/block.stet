@@ -74,17 +74,25 @@ pub fn read_header(area: Area) -> Header {
   Header { area, bytes }
 }
 
+pub fn Header.stated_sum(self) -> u32 { @bytes.load_le32(0) }
+
+pub fn Header.sum_before_payload(self) -> u32 { checksum(@area.first_page, @bytes) }
+
 pub fn Header.generation(self) -> u64 { @bytes.load_le64(4) }
+
+// Returns none if the block would run past its area.
+pub fn Header.payload_size(self) -> Size? {
+  size = try Size.of(@bytes.load_le64(12))
+  if @area.fits(size) { size } else { none }
+}
 
 // Reads the rest of the block. Returns none unless it's whole.
 pub fn Header.payload(self) -> List<u8>? {
-  size = try Size.of(@bytes.load_le64(12))
-  if not @area.fits(size) { return none }
-
+  size = try @payload_size()
   var block = List.filled(header_size + size, u8(0))
   block[..header_size].copy_from(@bytes)
   read_bytes(@area.first_page * @area.page_size + header_size, edit block[header_size..])
-  if checksum(@area.first_page, block) != @bytes.load_le32(0) { return none }
+  if checksum(@area.first_page, block) != @stated_sum() { return none }
 
   block.remove_range(0, header_size)
   block

@@ -8,6 +8,7 @@ import ./journal { Areas }
 import ./plan { Bounds, Plan }
 import ./ranges { Range }
 import ./refusal { Refusal }
+import ./search
 
 // The label has to fit in one page.
 const smallest_page = 64
@@ -102,20 +103,10 @@ pub fn erase_records() {
 }
 
 // Finds the checkpoints and journal entries that have something in them. Without the label, one
-// could be anywhere. Only the page after the label is trusted to start a long one, since
-// observations' bytes can look like headers, and following each of those could read the memory many
-// times over.
+// could be anywhere.
 fn find_records(shape: Geometry) -> List<Area> {
-  var found = List<Area>()
-  for first_page in 1..Int(shape.page_count) {
-    page_count = if first_page == 1 { shape.page_count - 1 } else { 1 }
-    area = Area { first_page, page_count, page_size: shape.page_size }
-    if block.read_header(area).payload() is some(record) and not record.is_empty() {
-      found.push(area)
-    }
-  }
-
-  found
+  whole = Area { first_page: 0, page_count: shape.page_count, page_size: shape.page_size }
+  search.find_blocks(whole.after(1))
 }
 
 fn plan_in(bytes: [u8]) -> Plan? {

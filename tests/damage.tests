@@ -9,7 +9,7 @@ import ../core/wire { Writer }
 import ../device { Memory }
 import ../downlink { Plan, Receipt, Store }
 import ./helpers {
-  holdings, new_memory, page_size, random_tear, range, sample, small_plan, span, start,
+  holdings, new_memory, page_size, random_tear, range, sample, send, small_plan, span, start,
 }
 
 with Memory = new_memory()
@@ -168,4 +168,15 @@ test "with no label, it's damage just if any record is whole, and one pass tells
   }
 
   expect Memory.bytes_read - before <= page_count * (page_size + block.header_size)
+}
+
+test "a receipt for an observation whose record rotted can't confirm the next one" {
+  var store = store_with(1, journal_pages: 8)
+  frame = send(edit store, 200) else panic("it's due")
+  Memory.contents[page_size + block.header_size] ^= 1
+
+  store = Store.open() catch :damaged { return }
+  id = store.record(200, sample(1, 200))
+  _ = store.receive(Receipt { number: 0, confirmed: [frame.span()] })
+  expect store.status(id)?.unconfirmed == [range(0, 200)]
 }

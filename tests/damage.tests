@@ -7,7 +7,7 @@ import ../core/journal
 import ../core/layout
 import ../core/wire { Writer }
 import ../device { Memory }
-import ../downlink { Plan, Receipt, Store }
+import ../downlink { Id, Plan, Receipt, Store }
 import ./helpers {
   holdings, new_memory, page_size, random_tear, range, sample, send, small_plan, span, start,
 }
@@ -179,4 +179,39 @@ test "a receipt for an observation whose record rotted can't confirm the next on
   id = store.record(200, sample(1, 200))
   _ = store.receive(Receipt { number: 0, confirmed: [frame.span()] })
   expect store.status(id)?.unconfirmed == [range(0, 200)]
+}
+
+// Returns the id that a new observation gets after a reset, or none if the store is `:damaged`.
+fn id_after_reset() -> Id? {
+  var store = Store.open() catch :damaged { return none }
+  if store.losses().last()?.number is some(last) { store.acknowledge_losses(last) }
+  some(store.record(255, "new"))
+}
+
+test "whichever record rots, an id that Earth has seen is never given out again" (seed: u32) {
+  set_time_limit(120s)
+  var rng = random.new(seed), store = store_with(0, journal_pages: u32(rng.below(5)))
+  var recorded = 0, highest_sent = -1
+  for number in 0..20 {
+    match rng.below(8) {
+      0..=2 => {
+        _ = store.record(u8(number), sample(recorded, 1 + rng.below(200))) catch :loss_log_full {
+          continue
+        }
+
+        recorded += 1
+      }
+      3..=5 => highest_sent = max(highest_sent, send(edit store, 100)?.id else -1)
+      6 => { _ = store.receive(Receipt { number: u32(number) }) }
+      else => store = Store.open()
+    }
+
+    if highest_sent < 0 { continue }
+    whole = copy Memory.contents
+    for page in 0..layout.read_label().bounds.pages.start {
+      Memory.contents[page * page_size] ^= 1
+      if id_after_reset() is some(id) { expect id > highest_sent }
+      Memory.contents = whole
+    }
+  }
 }

@@ -15,12 +15,14 @@
 6. What is sent is exactly what was recorded, most valuable first.
 7. Recovery reads one checkpoint and a journal of fixed size, however long the mission has run.
 8. A store whose label is damaged doesn't pass for a blank memory, which a caller would format.
+9. An id that Earth has seen isn't given out again, even if one of the store's records is damaged.
 
 ## Other rules
 - A reset during `format` leaves the old store, the new one, or a memory that's `:not_formatted`. If the old store was damaged, or a read failed during this `format` or the last, it can also leave one that's `:damaged`.
 - With no whole label, `open` reads through the memory once in search of records, and any that's whole makes it `:damaged`. `format` makes the same search, and erases what it finds.
 - A `:damaged` store can be formatted. Its data then goes with no loss on record, and the caller has to choose a `first_id` that's above its ids.
 - Among equal priorities, the oldest is sent first and the newest is evicted first. Within an observation, the lowest due offset goes first.
+- The first frame of the newest observation costs a journal page, for rule 9, and isn't given out if that can't be written.
 - An observation is evicted whole. A less valuable one is spared if those that have to go anyway make enough room.
 - A new observation that can't displace enough is refused. That isn't logged as a loss, since the caller still has it.
 - An empty observation is refused.

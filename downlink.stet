@@ -193,6 +193,7 @@ pub fn Store.next_frame(edit self, edit buffer: [u8], now: Moment) -> Frame? fai
 
   @check_sound()
   (id, due) = try @catalog.next_due()
+  @secure_id(id)
   size = min(due.size(), buffer.size)
   @note_sent(Sending { id, end: due.start + size, time: now })
 
@@ -306,6 +307,13 @@ pub fn Store.free_bytes(self) -> Size fails Fault {
 
 fn Store.check_sound(self) {
   if not @is_sound { fail Fault.needs_reopening }
+}
+
+// Damage to the last write looks like a reset, and undoes it. If that freed an id that Earth had
+// seen, a receipt for it would confirm the next observation. So before the newest one is first
+// sent, another write follows the one that recorded it, even if there's nothing to save.
+fn Store.secure_id(edit self, id: Id) {
+  if id == @catalog.next_id - 1 and @catalog.observations[id].last_sent is none { @save(none) }
 }
 
 fn Store.note_sent(edit self, sending: Sending) {

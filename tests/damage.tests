@@ -173,7 +173,7 @@ test "with no label, it's damage just if any record is whole, and one pass tells
 test "a receipt for an observation whose record rotted can't confirm the next one" {
   var store = store_with(1, journal_pages: 8)
   frame = send(edit store, 200) else panic("it's due")
-  Memory.contents[page_size + block.header_size] ^= 1
+  Memory.contents[each(1, 2) * page_size] ^= 1  // Its entry, or the one after.
 
   store = Store.open() catch :damaged { return }
   id = store.record(200, sample(1, 200))

@@ -14,7 +14,7 @@ test "the saved format hasn't changed" with Memory = new_memory() {
   _ = store.resend_unanswered(start + 1h)
   store.acknowledge_losses(0)
 
-  expect crc.crc32c(0, Memory.contents) == 680432790
+  expect crc.crc32c(0, Memory.contents) == 3745368573
 }
 
 // The memory of a store that the first version left. It must never be written again.

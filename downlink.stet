@@ -66,6 +66,18 @@ pub unique type Store {
     @catalog.losses.starts_with(old @catalog.losses)
   }
 
+  // A priority decides what's evicted, so only an operator may change one.
+  claim every pub method except [set_priority] { catalog.keeps_priorities(old @catalog, @catalog) }
+
+  // No other call can revise a priority, or clear a loss, by way of the journal.
+  claim every pub method except [set_priority] {
+    before Store.save(_, latest) { latest is not some(:revised(_, _)) }
+  }
+
+  claim every pub method except [acknowledge_losses] {
+    before Store.save(_, latest) { latest is not some(:losses_acknowledged(_)) }
+  }
+
   // Once a save has failed, nothing is changed or written.
   claim every pub method {
     if not old @is_sound {
@@ -254,6 +266,13 @@ pub fn Store.resend_unanswered(edit self, cutoff: Moment) -> Size fails Fault us
 // Revises how soon an observation is sent, and how late it's evicted.
 pub fn Store.set_priority(edit self, id: Id, priority: Priority) fails Fault | Refusal
     uses device.Memory {
+  claim if succeeds { @catalog.observations.get(id)?.priority == priority }
+  claim every other, held in old @catalog.observations {
+    other == id or @catalog.observations.get(other) == held
+  }
+
+  claim before Store.save(_, latest) { latest == Change.revised(id, priority) }
+
   @check_sound()
   if @catalog.set_priority(id, priority) { @save(Change.revised(id, priority)) }
 }
@@ -269,6 +288,8 @@ pub fn Store.acknowledge_losses(edit self, through: Size) fails Fault | Refusal 
   claim every loss in old @catalog.losses {
     if loss.number > through { @catalog.losses.has(loss) }
   }
+
+  claim before Store.save(_, latest) { latest == Change.losses_acknowledged(through) }
 
   @check_sound()
   if @catalog.acknowledge_losses(through) { @save(Change.losses_acknowledged(through)) }

@@ -71,6 +71,8 @@ pub type Catalog {
     }
   }
 
+  claim every pub method except [set_priority, apply] { keeps_priorities(old self, self) }
+
   // A receipt's number is never forgotten.
   claim every pub method {
     every n: Int {
@@ -85,6 +87,18 @@ spec fn extra(ranges: [Range]) -> Int { max(ranges.size - 1, 0) }
 
 pub spec fn Catalog.is_unconfirmed(self, id: Id, n: Int) -> Bool {
   @observations.get(id) is some(held) and held.unconfirmed.holds(n)
+}
+
+// Whether each observation that's in both has the same priority in both.
+pub spec fn keeps_priorities(before: Catalog, after: Catalog) -> Bool {
+  every id, held in before.observations {
+    if after.observations.get(id) is some(now) { now.priority == held.priority }
+  }
+}
+
+// The same, and none is new. Unlike that, it holds of two steps if it holds of each.
+spec fn adds_and_revises_none(before: Catalog, after: Catalog) -> Bool {
+  every id, held in after.observations { before.observations.get(id)?.priority == held.priority }
 }
 
 // Whether the log has this observation's priority and all of its unconfirmed bytes.
@@ -230,6 +244,10 @@ pub fn Catalog.apply(edit self, change: Change) {
   }
 
   claim if change is :received(taken) { @receipts.holds(taken.number) }
+  claim match change {
+    :revised(id, priority) => if succeeds { @observations.get(id)?.priority == priority }
+    else => keeps_priorities(old self, self)
+  }
 
   match change {
     :admitted(admission) => @admit(admission)
@@ -266,6 +284,7 @@ pub fn Catalog.admit(edit self, admission: Admission) {
   id = @next_id
   @next_id = Id.of(id + 1) else fail Inconsistent {}
   for victim in victims {
+    invariant adds_and_revises_none(old self, self)
     invariant every other, held in old @observations {
       victims.has(other) or @observations.get(other) == held
     }
@@ -283,6 +302,7 @@ pub fn Catalog.admit(edit self, admission: Admission) {
 
 fn Catalog.evict(edit self, id: Id, displaced_by: Id, displaced_by_priority: Priority) {
   claim @losses.starts_with(old @losses)
+  claim adds_and_revises_none(old self, self)
   claim every other, before in old @observations {
     other == id or @observations.get(other) == before
   }
@@ -351,6 +371,10 @@ pub fn Catalog.acknowledge_losses(edit self, through: Size) -> Bool {
 
 // Adds an observation that's new, or that comes from a checkpoint.
 pub fn Catalog.insert(edit self, id: Id, take parts: Parts) {
+  claim every other: Id {
+    other == id or @observations.get(other) == (old @observations).get(other)
+  }
+
   claim every other, held in old @observations { @observations.get(other) == held }
   claim if succeeds {
     @observations.get(id) is some(held)
@@ -422,6 +446,7 @@ pub fn Catalog.receive(edit self, taken: Receipt) -> Outcome {
 
   var skipped: Size = 0
   for span in taken.confirmed {
+    invariant adds_and_revises_none(old self, self)
     invariant every id: Id, n: Int {
       if (old self).is_unconfirmed(id, n) and not taken.confirms(id, n) { @is_unconfirmed(id, n) }
     }
@@ -431,6 +456,7 @@ pub fn Catalog.receive(edit self, taken: Receipt) -> Outcome {
 
   spec after_confirming = self
   for span in taken.missing {
+    invariant adds_and_revises_none(old self, self)
     invariant every id: Id, n: Int {
       if after_confirming.is_unconfirmed(id, n) { @is_unconfirmed(id, n) }
     }
@@ -451,6 +477,7 @@ fn Catalog.check_span(self, span: Span) {
 
 // Returns false if there's no room to remember it.
 fn Catalog.confirm(edit self, span: Span) -> Bool {
+  claim adds_and_revises_none(old self, self)
   claim every id: Id, n: Int {
     if (old self).is_unconfirmed(id, n) and not span.covers(id, n) { @is_unconfirmed(id, n) }
   }
@@ -468,6 +495,8 @@ fn Catalog.confirm(edit self, span: Span) -> Bool {
 }
 
 fn Catalog.requeue(edit self, span: Span) {
+  claim adds_and_revises_none(old self, self)
+
   if not @observations.has(span.id) { return }
   bytes = span.range() else return
   may_split = @may_split()

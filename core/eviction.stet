@@ -26,6 +26,7 @@ pub data Candidate { id: Id, pages: Size }
 pub fn choose(candidates: [Candidate], needed: Size) -> List<Candidate> {
   require candidates.sum(each => each.pages) >= needed
 
+  claim every victim in result { candidates.has(victim) }
   claim result.sum(each => each.pages) >= needed
   claim every victim in result { result.sum(each => each.pages) - victim.pages < needed }
 

@@ -231,6 +231,14 @@ pub fn Store.receive(edit self, taken: Receipt) -> Outcome fails Fault | Refusal
     }
   }
 
+  claim if succeeds and result == :applied {
+    every id: Id, n: Int {
+      if taken.confirms(id, n) { not @catalog.is_unconfirmed(id, n) }
+    }
+  }
+
+  claim if succeeds and result == :repeated { (old @catalog).receipts.holds(taken.number) }
+
   claim before Store.save(_, latest) {
     latest is some(:received(saved)) and saved.number == taken.number and every id: Id, n: Int {
       if saved.confirms(id, n) { taken.confirms(id, n) }

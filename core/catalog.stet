@@ -434,6 +434,21 @@ pub fn Catalog.receive(edit self, taken: Receipt) -> Outcome {
     if (old self).is_unconfirmed(id, n) and not taken.confirms(id, n) { @is_unconfirmed(id, n) }
   }
 
+  // A new one is never taken for a repeat, and `:applied` means that all it confirms is confirmed.
+  claim if succeeds and result == :repeated { (old @receipts).holds(taken.number) }
+  claim if succeeds and result == :applied {
+    every id: Id, n: Int {
+      if taken.confirms(id, n) { not @is_unconfirmed(id, n) }
+    }
+  }
+
+  // It uses up no other number until the gaps run out.
+  claim if (old @receipts).gap_count() < @bounds.plan.max_receipt_gaps {
+    every n: Int {
+      if @receipts.holds(n) { n == taken.number or (old @receipts).holds(n) }
+    }
+  }
+
   if @receipts.has(taken.number) { return :repeated }
 
   @receipts.add(Range { start: taken.number, end: Int(taken.number) + 1 })
@@ -445,7 +460,15 @@ pub fn Catalog.receive(edit self, taken: Receipt) -> Outcome {
   for span in taken.missing { @check_span(span) }
 
   var skipped: Size = 0
-  for span in taken.confirmed {
+  for at, span in taken.confirmed {
+    invariant if skipped == 0 {
+      every id: Id, n: Int {
+        if @is_unconfirmed(id, n) {
+          every done in taken.confirmed[..at] { not done.covers(id, n) }
+        }
+      }
+    }
+
     invariant adds_and_revises_none(old self, self)
     invariant every id: Id, n: Int {
       if (old self).is_unconfirmed(id, n) and not taken.confirms(id, n) { @is_unconfirmed(id, n) }
@@ -458,7 +481,7 @@ pub fn Catalog.receive(edit self, taken: Receipt) -> Outcome {
   for span in taken.missing {
     invariant adds_and_revises_none(old self, self)
     invariant every id: Id, n: Int {
-      if after_confirming.is_unconfirmed(id, n) { @is_unconfirmed(id, n) }
+      after_confirming.is_unconfirmed(id, n) == @is_unconfirmed(id, n)
     }
 
     @requeue(span)
@@ -480,6 +503,12 @@ fn Catalog.confirm(edit self, span: Span) -> Bool {
   claim adds_and_revises_none(old self, self)
   claim every id: Id, n: Int {
     if (old self).is_unconfirmed(id, n) and not span.covers(id, n) { @is_unconfirmed(id, n) }
+  }
+
+  claim every id: Id, n: Int {
+    if @is_unconfirmed(id, n) {
+      (old self).is_unconfirmed(id, n) and not (result and span.covers(id, n))
+    }
   }
 
   held = @observations.get(span.id) else return true

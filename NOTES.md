@@ -1,10 +1,13 @@
 # Notes
 
 ## Open questions
+- **Can a garbled receipt reach the store?** It assumes not. Each garbled number takes one of `max_receipt_gaps` for good, even if its receipt is refused. One more than that, 257 by default, closes the gap that Earth's real numbers are in, and every receipt is then a repeat until Earth skips past a garbled number. The alternative is to forget refused numbers, which would let a repeat of one take effect and so break rule 4.
+- **Can a page go bad for good?** The store assumes that the memory remaps those, and retires none itself. One unreadable page in the journal or a slot's header fails every `open`. An unreadable data page fails each frame that touches it, so good bytes in the same frame only get out through a smaller buffer. An unwritable one fails each `record` that's given it, and `open` starts again from the first free page. The alternative is a saved list of bad pages, and a second copy of the records.
+- **Must a call that has returned survive damage, as well as resets?** Damage to the last write undoes it silently, and that can lose an observation that hasn't been sent. The alternative is to follow every save with a second write, which doubles the journal's wear.
 - **What kind of memory is it?** SPEC.md only says "page". The store assumes pages that can be rewritten one at a time, such as MRAM or flash behind a translation layer, and that a reset can ruin only the pages being written.
 - **What if the loss log fills?** Memory is finite, and every loss has to be recorded. The store then refuses to evict until operators acknowledge some losses, even though that turns away better data.
 - **What makes a receipt a repeat?** Its number, which Earth assigns. Contents alone can't tell an old report of missing bytes from a new report that they went missing again.
-- **Should a good copy of a refused receipt count?** It doesn't. It has the same number, so it's a repeat, and rule 4 comes first. The cost is that of a lost receipt: its bytes are sent again. Callers should drop receipts that fail the radio's checksum, since each garbled number is used up too, and takes one of `max_receipt_gaps`.
+- **Should a good copy of a refused receipt count?** It doesn't. It has the same number, so it's a repeat, and rule 4 comes first. The cost is that of a lost receipt: its bytes are sent again.
 
 ## Rules that must always hold
 1. Data that Earth hasn't confirmed is only given up for something of strictly higher priority.
@@ -14,7 +17,7 @@
 5. A reset undoes no call that has returned, except that bytes may be sent again. A call that it interrupts happens completely or not at all.
 6. What is sent is exactly what was recorded, most valuable first.
 7. Recovery reads one checkpoint and a journal of fixed size, however long the mission has run.
-8. A store whose label is damaged doesn't pass for a blank memory, which a caller would format.
+8. A store whose label is damaged doesn't pass for a blank memory, which a caller would format, while any of its records is whole.
 9. An id that Earth has seen isn't given out again, even if one of the store's records is damaged.
 
 ## Other rules

@@ -15,7 +15,7 @@ pub data Plan {
   // How many times, in all, receipts may split the lists of ranges. Past that, the store remembers
   // less and sends more again.
   max_splits: u32 = 4096,
-  // How many gaps in the receipts' numbers are remembered. Past that, the oldest gap is closed, and
+  // How many gaps in the receipts' numbers are remembered. Past that, the lowest gap is closed, and
   // a receipt from it counts as a repeat.
   max_receipt_gaps: u32 = 256,
 }

@@ -46,6 +46,21 @@ test "a receipt may be overtaken, until its gap is forgotten" {
   expect store.receive(Receipt { number: 1 }) == :repeated
 }
 
+// NOTES.md asks the owner about this.
+test "once garbled numbers outnumber the gaps, Earth has to skip past one of them" {
+  var store = awaiting()
+  expect store.receive(Receipt { number: 0 }) == :applied
+  for number in [u32(1000), 2000, 3000] {
+    expect store.receive(Receipt { number, confirmed: [span(9, 0, 1)] }) fails :no_such_observation(
+      9
+    )
+  }
+
+  confirmed = [span(0, 0, 250)]
+  expect store.receive(Receipt { number: each(u32(1), 999), confirmed }) == :repeated
+  expect store.receive(Receipt { number: 1001, confirmed }) == :applied
+}
+
 test "a garbled receipt is refused whole, and uses up its number" {
   var store = awaiting()
   good = span(0, 0, 10)

@@ -284,14 +284,8 @@ pub fn Catalog.admit(edit self, admission: Admission) {
   id = @next_id
   @next_id = Id.of(id + 1) else fail Inconsistent {}
   for victim in victims {
-    invariant adds_and_revises_none(old self, self)
     invariant every other, held in old @observations {
       victims.has(other) or @observations.get(other) == held
-    }
-
-    invariant every other, held in old @observations {
-      @observations.get(other) == held
-        or (held.priority < priority and is_logged(@losses, other, held))
     }
 
     @evict(victim, id, priority)

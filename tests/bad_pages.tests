@@ -1,0 +1,68 @@
+// What the store does when data pages go bad for good.
+
+import ../device { Memory }
+import ../downlink { Plan, Store }
+import ./helpers { sample, send_all, span }
+import ./worn { WornMemory }
+
+// With this plan, the data pages are 117 to 1,023, and 16 of them are spare.
+with Memory = WornMemory.new(4096, 1024)
+
+const plan = Plan { largest_observation: 65_536 }
+
+test "a page that won't take a write doesn't stop a caller that reopens after each record" {
+  var store = Store.format(plan)
+  free = store.free_bytes()
+  Memory.unwritable.add(120)
+  for id in 0..100 {
+    expect store.record(1, sample(id, 4096)) == id
+    store = Store.open()
+  }
+
+  expect store.free_bytes() == free - 409_600
+  expect send_all(edit store, 4096).map(frame => frame.span())
+    == List.filled_by(100, id => span(id, 0, 4096))
+}
+
+test "a full store gets round a bad page by its spare ones, and evicts no more for it" {
+  set_time_limit(120s)
+  var store = Store.format(plan)
+  Memory.unwritable.add(120)
+  for id in 0..891 { expect store.record(1, sample(id, 4096)) == id }
+  expect store.record(1, sample(891, 4096)) fails :full
+
+  for id in 891..991 { expect store.record(255, sample(id, 20_000)) == id }
+  expect store.losses().size == 500
+
+  expect store.record(255, sample(991, 65_536)) fails :memory_failed
+  expect store.losses().size == 500
+
+  expect store.record(255, sample(991, 61_440)) == 991
+  expect store.losses().size == 515
+  expect send_all(edit store, 65_536).sum(frame => frame.size) == 376 * 4096 + 2_000_000 + 61_440
+}
+
+test "record gives up once 256 pages have failed, and the store stays open" {
+  var store = Store.format(plan)
+  for page in 117..1024 { Memory.unwritable.add(page) }
+  expect store.record(1, sample(0, 10)) fails :memory_failed
+  expect Memory.failed_writes.size == 256 and Set.of(Memory.failed_writes).size == 256
+
+  Memory.unwritable.clear()
+  expect store.record(1, sample(0, 10)) == 0
+}
+
+test "the limit counts bad pages, and not the good ones that shared a write with them" {
+  var store = Store.format(plan)
+  bad = each(255, 256)
+
+  // Only the first 15 pages among them are good, so the observation has to get past them all.
+  for page in 117..132 + bad {
+    if page > 146 or page % 2 == 0 { Memory.unwritable.add(page) }
+  }
+
+  expect Memory.unwritable.size == bad
+  id = some(store.record(1, sample(0, 65_536))) catch :memory_failed { none }
+  expect id == if bad == 255 { some(0) } else { none }
+  expect send_all(edit store, 65_536).size == store.ids().size
+}

@@ -1,15 +1,16 @@
-// Runs random missions on the store and on the model, with power cuts in the middle of writes.
+// Runs random missions on the store and on the model, with power cuts in the middle of writes,
+// and with data pages that go bad.
 
 import random { Rng }
 import ../core/journal
 import ../core/layout
 import ../device { Memory }
-import ../downlink { Id, Plan, Priority, Receipt, Span, Status, Store }
-import ../simulated { SimulatedMemory }
+import ../downlink { Id, Plan, Priority, Range, Receipt, Span, Status, Store }
 import ./helpers { page_size, random_tear, sample, send, small_plan, span, start }
-import ./model { Model }
+import ./model { Model, Recorded, Wear }
+import ./worn { WornMemory }
 
-with Memory = SimulatedMemory.new(page_size, 90)
+with Memory = WornMemory.new(page_size, 90)
 
 // The model has no limit on ranges or gaps, so these are more than a mission can use.
 const roomy_plan = Plan { ..small_plan, max_splits: 200, max_receipt_gaps: 40 }
@@ -64,13 +65,20 @@ fn random_call(edit rng: Rng, expected: Model, now: Moment) -> Call {
 }
 
 // The model goes first, so that it has the whole change even if the store's power is cut.
-fn make(call: Call, edit store: Store, edit expected: Model) {
+fn make(call: Call, edit store: Store, edit expected: Model, wear: Wear) {
   match call {
     :record(priority, size) => {
       bytes = sample(expected.next_id, size)
-      id = expected.record(priority, size)
-      given = some(store.record(priority, bytes)) catch :full | :loss_log_full { none }
-      expect given == id
+      outcome = expected.record(priority, size, wear)
+      given = Recorded.stored(store.record(priority, bytes)) catch problem {
+        match problem {
+          :full | :loss_log_full => :refused
+          :memory_failed if Memory.chip.is_powered => :memory_failed
+          else => fail problem
+        }
+      }
+
+      expect given == outcome
     }
     :send(limit, now) => {
       frame = expected.send(limit, now)
@@ -111,19 +119,52 @@ fn saved_records() -> (List<u8>, List<List<u8>>) {
   (found.checkpoint, found.entries)
 }
 
+// Makes a few pages go bad, side by side, and now and then makes them all good again.
+fn wear_out(edit bad: Set<Int>, edit rng: Rng, pages: Range) {
+  if rng.chance(0.1) { bad.clear() }
+  first = pages.start + rng.below(pages.size())
+  for page in first..min(first + 1 + rng.below(3), pages.end) { bad.add(page) }
+}
+
+// `homes` has the pages that each observation was written to.
+fn wear_on(pages: Range, expected: Model, homes: Map<Id, List<Int>>) -> Wear {
+  var taken = copy Memory.unwritable
+  for item in expected.items {
+    for index, is_owed in item.pages_owed() {
+      if is_owed { taken.add(homes[item.id][index]) }
+    }
+  }
+
+  Wear { good_free_pages: pages.size() - taken.size }
+}
+
 test "a mission agrees with the model, and a reset only forgets frames" (seed: u32) {
   set_time_limit(120s)
+  chance_of_wear = each(0.0, 0.1)
   var rng = random.new(seed), store = Store.format(roomy_plan)
   var expected = Model { capacity: store.free_bytes() / page_size }
-  var saved = copy expected
+  var saved = copy expected, homes = Map<Id, List<Int>>()
+  data_pages = layout.read_label().bounds.pages
   for minute in 0..120 {
     call = random_call(edit rng, expected, start + 1m * minute)
     before = copy expected
     records = saved_records()
-    if rng.chance(0.15) { Memory.cut_power_after(rng.below(3), random_tear(edit rng)) }
-    make(call, edit store, edit expected) catch :memory_failed { expect not Memory.is_powered }
-    was_cut = not Memory.is_powered
-    Memory.restore_power()
+    if rng.chance(chance_of_wear) { wear_out(edit Memory.unwritable, edit rng, data_pages) }
+    if rng.chance(0.15) {
+      // Working round a bad page takes more writes, and any of them may be cut.
+      writes = rng.below(if Memory.unwritable.is_empty() { 3 } else { 8 })
+      Memory.chip.cut_power_after(writes, random_tear(edit rng))
+    }
+
+    Memory.written.clear()
+    wear = wear_on(data_pages, expected, homes)
+    make(call, edit store, edit expected, wear) catch :memory_failed {
+      expect not Memory.chip.is_powered
+    }
+
+    homes[before.next_id] = Memory.written.filter(page => page >= data_pages.start)
+    was_cut = not Memory.chip.is_powered
+    Memory.chip.restore_power()
 
     // A call that returns owes a saved change. Sending a frame saves at most the earlier ones.
     did_save = saved_records() != records

@@ -8,6 +8,14 @@ pub type State = due | awaiting | confirmed
 
 pub data Item { id: Id, priority: Priority, bytes: List<State>, last_sent: Moment? = none }
 
+// What the memory's bad pages come to just now.
+pub data Wear {
+  // How many pages would take a write, and hold no unconfirmed byte.
+  good_free_pages: Int,
+}
+
+pub type Recorded = stored(Id) | refused | memory_failed
+
 pub data Model {
   capacity: Int,
   next_id: Id = 0,
@@ -17,9 +25,12 @@ pub data Model {
   receipts: List<u32> = [],
 }
 
-fn Item.pages(self) -> Int {
-  @bytes.chunks(page_size).list().count(page => page.any(state => state != :confirmed))
+// Says for each of its pages whether that has an unconfirmed byte.
+pub fn Item.pages_owed(self) -> List<Bool> {
+  @bytes.chunks(page_size).map(page => page.any(state => state != :confirmed))
 }
+
+fn Item.pages(self) -> Int { @pages_owed().count(is_owed => is_owed) }
 
 fn Item.runs(self, wanted: [State]) -> List<Range> {
   var found = List<Range>()
@@ -39,17 +50,17 @@ pub fn Item.status(self) -> Status {
 
 pub fn Model.free_pages(self) -> Int { @capacity - @items.sum(item => item.pages()) }
 
-// Returns none if it's refused.
-pub fn Model.record(edit self, priority: Priority, size: Size) -> Id? {
+pub fn Model.record(edit self, priority: Priority, size: Size, wear: Wear) -> Recorded {
   needed = size.ceil_div(page_size) - @free_pages()
   var victims = @items.filter(item => item.priority < priority)
   victims.sort_by(item => (item.priority, -item.id))
-  if victims.sum(item => item.pages()) < needed { return none }
+  if victims.sum(item => item.pages()) < needed { return :refused }
   for at in reverse 0..victims.size {
     if victims.sum(item => item.pages()) - victims[at].pages() >= needed { victims.remove(at) }
   }
 
-  if @losses.size + victims.size > small_plan.max_losses { return none }
+  if @losses.size + victims.size > small_plan.max_losses { return :refused }
+  if wear.good_free_pages < size.ceil_div(page_size) { return :memory_failed }
   for victim in victims {
     @items.retain(item => item.id != victim.id)
     @losses.push(Loss {
@@ -67,7 +78,7 @@ pub fn Model.record(edit self, priority: Priority, size: Size) -> Id? {
 
   @items.push(Item { id: @next_id, priority, bytes: List.filled(size, State.due) })
   @next_id += 1
-  @next_id - 1
+  :stored(@next_id - 1)
 }
 
 pub fn Model.send(edit self, limit: Size, now: Moment) -> Frame? {

@@ -11,6 +11,8 @@ pub data WornMemory {
   unreadable: Set<Int> = Set(),
   // The first page of each write that touched a bad one.
   failed_writes: List<Int> = [],
+  // Each page of the other writes, in order.
+  written: List<Int> = [],
 }
 
 pub fn WornMemory.new(page_size: u32, page_count: u32) -> WornMemory {
@@ -45,6 +47,7 @@ pub WornMemory is Memory {
       return :failed
     }
 
+    for n in 0..bytes.size.ceil_div(@shape.page_size) { @written.push(page + n) }
     with Memory = edit @chip { Memory.write(page, bytes) }
   }
 }

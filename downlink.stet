@@ -10,6 +10,7 @@ import ./core/block
 import ./core/catalog { Catalog }
 import ./core/change { Change, Sending, change_bytes }
 import ./core/checkpoint
+import ./core/data_pages
 import ./core/eviction
 import ./core/fault { Inconsistent }
 import ./core/journal { Journal }
@@ -89,8 +90,9 @@ pub unique type Store {
     if Store.save failed _ { fails and not @is_sound }
   }
 
-  // No call returns as if all were well when the memory has failed it.
-  claim every pub method {
+  // No call returns as if all were well when the memory has failed it. The one that's left out
+  // claims which failures it may work round.
+  claim every pub method except [record] {
     if succeeds {
       every Memory.write(_, _) returned answer { answer == :done }
     }
@@ -153,6 +155,9 @@ pub fn Store.open() -> Store fails Fault | Refusal uses device.Memory {
 
 // Stores an observation, and returns its id. If there's no room, it evicts observations of lower
 // priority and adds them to `losses`. If that wouldn't make room, it's refused as `:full`.
+//
+// It works round data pages that won't take a write. If too few of the unused ones do, or 256 have
+// failed, it fails with `:memory_failed`, and the store is as it was and stays open.
 pub fn Store.record(edit self, priority: Priority, bytes: [u8]) -> Id fails Fault | Refusal
     uses device.Memory {
   claim if succeeds {
@@ -166,22 +171,29 @@ pub fn Store.record(edit self, priority: Priority, bytes: [u8]) -> Id fails Faul
 
   // Nothing is given up for an observation that's refused, or whose bytes couldn't be written.
   claim if fails Refusal(_) { identical(self, old self) and Memory.write never called }
-  claim before Catalog.admit(_, _) { block.write_pages never failed }
+  claim before data_pages.write(bytes: given) { given == bytes }
+  claim before Catalog.admit(_, admission) { data_pages.write returned admission.runs }
+  claim if data_pages.write failed _ {
+    fails Fault.memory_failed
+      and @is_sound
+      and @catalog.next_id == old @catalog.next_id
+      and @catalog.observations == old @catalog.observations
+      and @catalog.losses == old @catalog.losses
+      and Store.save never called
+  }
+
+  // Only the writing of its bytes can carry on after a failure.
+  claim never uses Memory.write except [data_pages.write, Store.save]
 
   // What's saved is what was admitted, and no write is left for after that.
-  claim before block.write_pages(_, _) { not Store.save returned _ }
+  claim before Memory.write(_, _) { not Store.save returned _ }
   claim before Store.save(_, latest) {
     latest is some(:admitted(saved)) and Catalog.admit(admission: saved) returned _
   }
 
   @check_sound()
-  admission = @catalog.propose(priority, bytes.size)
-  var rest = bytes
-  for run in admission.runs {
-    part = rest.first_items(run.size() * @catalog.bounds.page_size)
-    block.write_pages(run.start, part)
-    rest = rest[part.size..]
-  }
+  var admission = @catalog.propose(priority, bytes.size)
+  admission.runs = data_pages.write(edit @catalog, admission.runs, bytes)
 
   id = @catalog.next_id
   @catalog.admit(admission) catch Inconsistent {} { panic("what was proposed can be admitted") }

@@ -140,6 +140,9 @@ pub fn Catalog.new(
 
 pub fn Catalog.free_pages(self) -> Int { @bounds.capacity() - @pool.used }
 
+// Unlike `free_pages`, this counts the spare ones.
+pub fn Catalog.unused_pages(self) -> Int { @bounds.pages.size() - @pool.used }
+
 pub fn Catalog.next_loss(self) -> Size { @first_loss + @losses.size }
 
 // Returns the first due bytes of the most valuable observation that has any.
@@ -164,6 +167,9 @@ pub fn Catalog.propose(edit self, priority: Priority, size: Size) -> Admission {
   victims = if pages > @free_pages() { @victims(priority, pages - @free_pages()) } else { [] }
   Admission { priority, size, runs: @pool.find(pages), victims }
 }
+
+// Returns the unused page after the last that was proposed. None comes up twice until all have.
+pub fn Catalog.propose_another_page(edit self) -> Size { @pool.find(1)[0].start }
 
 fn Catalog.victims(self, priority: Priority, needed: Size) -> List<Id> {
   var candidates = List<Candidate>(), found = 0

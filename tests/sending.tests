@@ -48,8 +48,7 @@ test "after a failed save, nothing works until the store is opened again" {
 test "a bad page holds nothing else up" {
   var store = Store.format(small_plan)
   Memory.write.answer_next(:failed)
-  expect store.record(1, sample(0, 10)) fails :memory_failed
-  for id in 0..2 { _ = store.record(1, sample(id, 10)) }
+  for id in 0..2 { expect store.record(1, sample(id, 10)) == id }
 
   Memory.read.answer_next(:failed)
   expect send(edit store, 10) fails :unreadable(0)

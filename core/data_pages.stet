@@ -1,0 +1,85 @@
+// Moves observations' bytes to and from the data pages, any of which may have gone bad.
+
+import ../device { Memory }
+import ./catalog { Catalog }
+import ./fault { Fault }
+import ./ranges { Range }
+
+// If this many pages fail in one call, the whole memory may have, so it stops trying.
+const most_bad_pages = 256
+
+// Writes the bytes to the proposed runs, and takes another free page for each one that fails.
+// Returns the pages that have the bytes, in order. They're still free.
+pub fn write(edit catalog: Catalog, take proposed: List<Range>, bytes: [u8]) -> List<Range> {
+  require proposed.sum(run => run.size()) == catalog.bounds.pages_for(bytes.size)
+
+  // Each byte went into a write that succeeded, and each page that's returned took such a write.
+  claim if succeeds { bytes_written() == bytes }
+  claim if succeeds { all_took_writes(result, catalog.bounds.page_size) }
+
+  page_size = catalog.bounds.page_size
+  var untried = proposed, written = List<Range>(), rest = bytes, bad_pages = 0
+  untried.reverse()  // The next is at the end.
+  while untried.pop() is some(run) {
+    invariant untried.sum(each => each.size()) == rest.size.ceil_div(page_size)
+    invariant bytes_written() + rest == bytes
+    invariant all_took_writes(written, page_size)
+
+    part = rest.first_items(run.size() * page_size)
+    proof takes_whole_pages(rest.size, run.size(), page_size)
+    if Memory.write(run.start, part) is :done {
+      append(edit written, run)
+      rest = rest[part.size..]
+    } else if run.size() > 1 {
+      // The memory doesn't say which page failed, and any of them may be spoiled.
+      for page in reverse run.start..run.end { untried.push(single(page)) }
+    } else {
+      bad_pages += 1
+      to_spare = catalog.unused_pages() - catalog.bounds.pages_for(bytes.size)
+      if bad_pages > to_spare or bad_pages == most_bad_pages { fail Fault.memory_failed }
+      untried.insert(0, single(catalog.propose_another_page()))
+    }
+  }
+
+  written
+}
+
+spec fn bytes_written() -> List<u8> {
+  Memory.write.calls.filter(call => call.result == :done).flat_map(call => call.args.bytes)
+}
+
+spec fn has_page(runs: [Range], page: Int) -> Bool {
+  any run in runs { run.start <= page < run.end }
+}
+
+spec fn all_took_writes(runs: [Range], page_size: Size) -> Bool {
+  every page: Int {
+    if has_page(runs, page) {
+      any Memory.write(first, part) returned :done {
+        first <= page < first + part.size.ceil_div(page_size)
+      }
+    }
+  }
+}
+
+proof fn takes_whole_pages(size: Size, pages: Size, page_size: Size) {
+  require page_size >= 1, 1 <= pages <= size.ceil_div(page_size)
+
+  spec taken = min(size, pages * page_size)
+  claim taken.ceil_div(page_size) == pages
+  claim (size - taken).ceil_div(page_size) == size.ceil_div(page_size) - pages
+}
+
+fn single(page: Size) -> Range { Range { start: page, end: page + 1 } }
+
+fn append(edit runs: List<Range>, run: Range) {
+  claim every page: Int {
+    if has_page(runs, page) { has_page(old runs, page) or run.start <= page < run.end }
+  }
+
+  if edit runs.last() is some(last) and last.end == run.start {
+    last = Range { ..last, end: run.end }
+  } else {
+    runs.push(run)
+  }
+}

@@ -1,8 +1,8 @@
 // What the store does when data pages go bad for good.
 
 import ../device { Memory }
-import ../downlink { Plan, Store }
-import ./helpers { sample, send_all, span }
+import ../downlink { Plan, Receipt, Store }
+import ./helpers { range, sample, send, send_all, span, start }
 import ./worn { WornMemory }
 
 // With this plan, the data pages are 117 to 1,023, and 16 of them are spare.
@@ -65,4 +65,43 @@ test "the limit counts bad pages, and not the good ones that shared a write with
   id = some(store.record(1, sample(0, 65_536))) catch :memory_failed { none }
   expect id == if bad == 255 { some(0) } else { none }
   expect send_all(edit store, 65_536).size == store.ids().size
+}
+
+// An observation of 16 pages, whose sixth is at `sixth_page`.
+fn store_with_largest() -> Store {
+  var store = Store.format(plan)
+  _ = store.record(1, sample(0, 65_536))
+  store
+}
+
+const sixth_page = 122
+
+test "a page that can't be read holds back only its own bytes, until it can be" {
+  var store = store_with_largest()
+  Memory.unreadable.add(sixth_page)
+  confirmed = [span(0, 0, 20_480), span(0, 24_576, 65_536)]
+  expect send(edit store, 65_536)?.span() == confirmed[0]
+  expect send(edit store, 65_536) fails :unreadable(0)
+  expect send(edit store, 65_536)?.span() == confirmed[1]
+  expect send(edit store, 65_536) is none
+
+  expect store.receive(Receipt { number: 0, confirmed }) == :applied
+  expect store.status(0)?.unconfirmed == [range(20_480, 24_576)]
+  expect store.status(0)?.due == [] and store.losses() == []
+
+  Memory.unreadable.clear()
+  expect store.resend_unanswered(start) == 1
+  expect send_all(edit store, 65_536).map(frame => frame.span()) == [span(0, 20_480, 24_576)]
+}
+
+test "small frames stop just before a page that can't be read, and start again just after it" {
+  var store = store_with_largest()
+  Memory.unreadable.add(sixth_page)
+  for n in 0..18 {
+    expect send(edit store, 1115)?.span() == span(0, n * 1115, (n + 1) * 1115)
+  }
+
+  expect send(edit store, 1115)?.span() == span(0, 20_070, 20_480)
+  for _ in 0..4 { expect send(edit store, 1115) fails :unreadable(0) }
+  expect send(edit store, 1115)?.span() == span(0, 24_576, 24_576 + 1115)
 }

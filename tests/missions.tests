@@ -7,7 +7,7 @@ import ../core/layout
 import ../device { Memory }
 import ../downlink { Id, Plan, Priority, Range, Receipt, Span, Status, Store }
 import ./helpers { page_size, random_tear, sample, send, small_plan, span, start }
-import ./model { Model, Recorded, Wear }
+import ./model { Model, Recorded, Sent, Wear }
 import ./worn { WornMemory }
 
 with Memory = WornMemory.new(page_size, 90)
@@ -81,9 +81,13 @@ fn make(call: Call, edit store: Store, edit expected: Model, wear: Wear) {
       expect given == outcome
     }
     :send(limit, now) => {
-      frame = expected.send(limit, now)
-      sent = send(edit store, limit, now)
-      expect sent == frame
+      outcome = expected.send(limit, now, wear)
+      given = (send(edit store, limit, now).map(frame => Sent.frame(frame))
+          else :nothing) catch :unreadable(id) {
+        Sent.unreadable(id)
+      }
+
+      expect given == outcome
     }
     :receive(receipt) => {
       outcome = expected.receive(receipt)
@@ -128,14 +132,16 @@ fn wear_out(edit bad: Set<Int>, edit rng: Rng, pages: Range) {
 
 // `homes` has the pages that each observation was written to.
 fn wear_on(pages: Range, expected: Model, homes: Map<Id, List<Int>>) -> Wear {
-  var taken = copy Memory.unwritable
+  var taken = copy Memory.unwritable, unreadable = Set<(Id, Int)>()
   for item in expected.items {
     for index, is_owed in item.pages_owed() {
-      if is_owed { taken.add(homes[item.id][index]) }
+      page = homes[item.id][index]
+      if is_owed { taken.add(page) }
+      if Memory.unreadable.has(page) { unreadable.add((item.id, index)) }
     }
   }
 
-  Wear { good_free_pages: pages.size() - taken.size }
+  Wear { good_free_pages: pages.size() - taken.size, unreadable }
 }
 
 test "a mission agrees with the model, and a reset only forgets frames" (seed: u32) {
@@ -150,6 +156,7 @@ test "a mission agrees with the model, and a reset only forgets frames" (seed: u
     before = copy expected
     records = saved_records()
     if rng.chance(chance_of_wear) { wear_out(edit Memory.unwritable, edit rng, data_pages) }
+    if rng.chance(chance_of_wear) { wear_out(edit Memory.unreadable, edit rng, data_pages) }
     if rng.chance(0.15) {
       // Working round a bad page takes more writes, and any of them may be cut.
       writes = rng.below(if Memory.unwritable.is_empty() { 3 } else { 8 })

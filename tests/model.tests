@@ -12,9 +12,13 @@ pub data Item { id: Id, priority: Priority, bytes: List<State>, last_sent: Momen
 pub data Wear {
   // How many pages would take a write, and hold no unconfirmed byte.
   good_free_pages: Int,
+  // The pages that can't be read, each by its observation and its place in that.
+  unreadable: Set<(Id, Int)>,
 }
 
 pub type Recorded = stored(Id) | refused | memory_failed
+
+pub type Sent = frame(Frame) | unreadable(Id) | nothing
 
 pub data Model {
   capacity: Int,
@@ -81,15 +85,23 @@ pub fn Model.record(edit self, priority: Priority, size: Size, wear: Wear) -> Re
   :stored(@next_id - 1)
 }
 
-pub fn Model.send(edit self, limit: Size, now: Moment) -> Frame? {
+pub fn Model.send(edit self, limit: Size, now: Moment, wear: Wear) -> Sent {
   waiting = @items.filter(item => item.bytes.has(:due))
-  id = try waiting.min_by(item => (-Int(item.priority), item.id))?.id
-  edit item = try @items.first_where(each => each.id == id)
-  first = item.runs([:due])[0]
-  size = min(first.end - first.start, limit)
-  item.bytes[first.start..first.start + size].fill(:awaiting)
+  id = waiting.min_by(item => (-Int(item.priority), item.id))?.id else return :nothing
+  edit item = @items.first_where(each => each.id == id) else panic("it's held")
+  offset = item.runs([:due])[0].start
+  is_unreadable = wear.unreadable.has((id, offset / page_size))
+  var size = 0
+  while size < limit and item.bytes.get(offset + size) == :due {
+    page = (offset + size) / page_size
+    if page > offset / page_size and (is_unreadable or wear.unreadable.has((id, page))) { break }
+    item.bytes[offset + size] = :awaiting
+    size += 1
+  }
+
   item.last_sent = now
-  Frame { id, offset: first.start, size, total: item.bytes.size }
+  if is_unreadable { return :unreadable(id) }
+  :frame(Frame { id, offset, size, total: item.bytes.size })
 }
 
 fn Model.mark(edit self, span: Span, state: State) {

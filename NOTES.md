@@ -2,7 +2,7 @@
 
 ## Open questions
 - **Can a garbled receipt reach the store?** It assumes not. Each garbled number takes one of `max_receipt_gaps` for good, even if its receipt is refused. One more than that, 257 by default, closes the gap that Earth's real numbers are in, and every receipt is then a repeat until Earth skips past a garbled number. The alternative is to forget refused numbers, which would let a repeat of one take effect and so break rule 4.
-- **Can a page go bad for good?** The store assumes that the memory remaps those, and retires none itself. One unreadable page in the journal or a slot's header fails every `open`. An unreadable data page fails each frame that touches it, so good bytes in the same frame only get out through a smaller buffer. The alternative is a saved list of bad pages, and a second copy of the records.
+- **Can a page go bad for good?** The store assumes that the memory remaps those, and retires none itself. One unreadable page in the journal or a slot's header fails every `open`. The alternative is a saved list of bad pages, and a second copy of the records.
 - **Must a call that has returned survive damage, as well as resets?** Damage to the last write undoes it silently, and that can lose an observation that hasn't been sent. The alternative is to follow every save with a second write, which doubles the journal's wear.
 - **What kind of memory is it?** SPEC.md only says "page". The store assumes pages that can be rewritten one at a time, such as MRAM or flash behind a translation layer, and that a reset can ruin only the pages being written.
 - **What if the loss log fills?** Memory is finite, and every loss has to be recorded. The store then refuses to evict until operators acknowledge some losses, even though that turns away better data.
@@ -19,8 +19,9 @@
 7. Recovery reads one checkpoint and a journal of fixed size, however long the mission has run.
 8. A store whose label is damaged doesn't pass for a blank memory, which a caller would format, while any of its records is whole.
 9. An id that Earth has seen isn't given out again, even if one of the store's records is damaged.
-10. An observation is stored only if all its bytes went into writes that succeeded.
+10. An observation is stored only if all its bytes went into writes that succeeded, and a frame has only bytes from reads that succeeded.
 11. A reset while `record` is working round a bad page leaves that call done completely or not at all.
+12. A bad data page costs no unconfirmed byte on any other page, and never keeps one from being sent.
 
 ## Other rules
 - A reset during `format` leaves the old store, the new one, or a memory that's `:not_formatted`. If the old store was damaged, or a read failed during this `format` or the last, it can also leave one that's `:damaged`.
@@ -30,7 +31,7 @@
 - The first frame of the newest observation costs a journal page, for rule 9, and isn't given out if that can't be written.
 - An observation is evicted whole. A less valuable one is spared if those that have to go anyway make enough room.
 - A new observation that can't displace enough is refused. That isn't logged as a loss, since the caller still has it.
-- A failed write of several data pages is tried again a page at a time. Only a page that fails by itself counts toward `record`'s 256.
+- A failed read or write of several data pages is tried again a page at a time. Only a page that fails by itself ends a frame, or counts toward `record`'s 256.
 - An empty observation is refused.
 - Once ids run out, at 2^56, an observation is refused as `:full`.
 - A receipt that arrives after an eviction doesn't change the loss's record.

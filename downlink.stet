@@ -90,15 +90,15 @@ pub unique type Store {
     if Store.save failed _ { fails and not @is_sound }
   }
 
-  // No call returns as if all were well when the memory has failed it. The one that's left out
-  // claims which failures it may work round.
+  // No call returns as if all were well when the memory has failed it. The two that are left out
+  // each claim which failures it may work round.
   claim every pub method except [record] {
     if succeeds {
       every Memory.write(_, _) returned answer { answer == :done }
     }
   }
 
-  claim every pub method {
+  claim every pub method except [next_frame] {
     if succeeds { block.read_bytes never failed }
   }
 
@@ -202,8 +202,11 @@ pub fn Store.record(edit self, priority: Priority, bytes: [u8]) -> Id fails Faul
 }
 
 // Copies the most valuable due bytes to the start of `buffer`, and counts them as sent at `now`.
-// Returns none if nothing is due. A frame that's `:unreadable` counts as sent too, so that one bad
-// page can't hold up everything behind it.
+// Returns none if nothing is due.
+//
+// A frame ends just before a page that can't be read. One that would begin on such a page fails
+// with `:unreadable`, and what it would have taken from that page counts as sent, so that the page
+// can't hold up everything behind it.
 pub fn Store.next_frame(edit self, edit buffer: [u8], now: Moment) -> Frame? fails Fault
     uses device.Memory {
   require buffer.size > 0
@@ -215,22 +218,34 @@ pub fn Store.next_frame(edit self, edit buffer: [u8], now: Moment) -> Frame? fai
     }
   }
 
+  // A frame has just the bytes that could be read, and they're the ones that count as sent.
+  claim never uses Memory.read except [data_pages.read]
+  claim if succeeds and result is some(frame) {
+    frame.size > 0
+      and (any data_pages.read(offset: from, buffer: filled) returned size {
+        from == frame.offset and size == frame.size and filled[..size] == buffer[..size]
+      })
+      and every Catalog.mark_sent(_, sending) returned _ {
+        sending.id == frame.id and sending.end == frame.offset + frame.size
+      }
+  }
+
   @check_sound()
   (id, due) = try @catalog.next_due()
   @secure_id(id)
-  size = min(due.size(), buffer.size)
-  @note_sent(Sending { id, end: due.start + size, time: now })
-
   held = @catalog.observations[id]
-  var done = 0
-  while done < size {
-    addresses = held.locate(due.start + done, @catalog.bounds.page_size)
-    end = min(done + addresses.size(), size)
-    block.read_bytes(addresses.start, edit buffer[done..end]) catch _ { fail Fault.unreadable(id) }
-    done = end
+  page_size = @catalog.bounds.page_size
+  wanted = min(due.size(), buffer.size)
+  size = data_pages.read(held, due.start, edit buffer[..wanted], page_size)
+  total = held.size
+  if size == 0 {
+    end_of_page = (due.start + 1).round_up(page_size)
+    @note_sent(Sending { id, end: min(due.start + wanted, end_of_page), time: now })
+    fail Fault.unreadable(id)
   }
 
-  Frame { id, offset: due.start, size, total: held.size }
+  @note_sent(Sending { id, end: due.start + size, time: now })
+  Frame { id, offset: due.start, size, total }
 }
 
 // Applies a receipt from Earth. A page is freed once all its bytes are confirmed, and missing bytes

@@ -3,6 +3,7 @@
 import ../device { Memory }
 import ./catalog { Catalog }
 import ./fault { Fault }
+import ./observation { Observation }
 import ./ranges { Range }
 
 // If this many pages fail in one call, the whole memory may have, so it stops trying.
@@ -81,5 +82,42 @@ fn append(edit runs: List<Range>, run: Range) {
     last = Range { ..last, end: run.end }
   } else {
     runs.push(run)
+  }
+}
+
+// Fills the buffer with the observation's bytes from `offset` on, up to the first page that can't
+// be read. Returns how many bytes that is. The rest of the buffer may be left holding anything.
+pub fn read(held: Observation, offset: Size, edit buffer: [u8], page_size: Size) -> Size {
+  claim result <= buffer.size and all_were_read(buffer[..result])
+
+  var done: Size = 0, has_failed = false
+  while done < buffer.size {
+    invariant done <= buffer.size and all_were_read(buffer[..done])
+
+    addresses = held.locate(offset + done, page_size)
+    left_in_page = page_size - addresses.start % page_size
+
+    // The memory doesn't say which page failed, so after a failure they're read one at a time.
+    size = min(if has_failed { left_in_page } else { addresses.size() }, buffer.size - done)
+    if Memory.read(addresses.start, edit buffer[done..done + size]) is :done {
+      done += size
+    } else if size > left_in_page {
+      has_failed = true
+    } else {
+      break
+    }
+  }
+
+  done
+}
+
+// Whether each byte is where a read that succeeded put it.
+spec fn all_were_read(bytes: [u8]) -> Bool {
+  every n in 0..bytes.size {
+    any Memory.read(_, part) returned :done {
+      any at in 0..=n {
+        n < at + part.size and at + part.size <= bytes.size and bytes[at..at + part.size] == part
+      }
+    }
   }
 }

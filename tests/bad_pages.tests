@@ -105,3 +105,24 @@ test "small frames stop just before a page that can't be read, and start again j
   for _ in 0..4 { expect send(edit store, 1115) fails :unreadable(0) }
   expect send(edit store, 1115)?.span() == span(0, 24_576, 24_576 + 1115)
 }
+
+test "a bad page that Earth keeps asking for doesn't keep a lost frame from being sent again" {
+  var store = store_with_largest()
+  Memory.unreadable.add(sixth_page)
+  for _ in 0..16 {
+    _ = send(edit store, 4096) catch :unreadable(_) {}
+  }
+
+  // The last frame never arrived, so Earth doesn't know to ask for it.
+  confirmed = [span(0, 0, 20_480), span(0, 24_576, 61_440)]
+  for hour in 1..=10 {
+    missing = [span(0, 20_480, 24_576)]
+    _ = store.receive(Receipt { number: u32(hour), confirmed, missing })
+    expect send(edit store, 4096, start + 1h * hour) fails :unreadable(0)
+  }
+
+  store.flush()
+  if each(false, true) { store = Store.open() }
+  expect store.resend_unanswered(start) == 1
+  expect store.status(0)?.due == [range(20_480, 24_576), range(61_440, 65_536)]
+}

@@ -1,8 +1,10 @@
 // What the store does when data pages go bad for good.
 
+import random
+import ../core/ranges { RangeSet }
 import ../device { Memory }
-import ../downlink { Plan, Receipt, Store }
-import ./helpers { range, sample, send, send_all, span, start }
+import ../downlink { Id, Plan, Range, Receipt, Span, Store }
+import ./helpers { page_size, range, sample, send, send_all, small_plan, span, start }
 import ./worn { WornMemory }
 
 // With this plan, the data pages are 117 to 1,023, and 16 of them are spare.
@@ -125,4 +127,57 @@ test "a bad page that Earth keeps asking for doesn't keep a lost frame from bein
   if each(false, true) { store = Store.open() }
   expect store.resend_unanswered(start) == 1
   expect store.status(0)?.due == [range(20_480, 24_576), range(61_440, 65_536)]
+}
+
+// The runs of bytes that Earth lacks, below the last that it has.
+fn gaps(id: Id, heard: RangeSet) -> List<Span> {
+  var found = List<Span>(), from: Size = 0
+  for run in heard.ranges {
+    if run.start > from { found.push(span(id, from, run.start)) }
+    from = run.end
+  }
+
+  found
+}
+
+test "every good page gets through a bad link, however often Earth asks for the bad ones" (
+  seed: u32,
+) with Memory = WornMemory.new(page_size, 90) {
+  set_time_limit(120s)
+  var rng = random.new(seed), store = Store.format(Plan { ..small_plan, max_splits: 200 })
+  var heard = List<RangeSet>(), stuck = List<List<Range>>()
+  for id in 0..3 {
+    Memory.written.clear()
+    _ = store.record(u8(rng.below(2)), sample(id, 4 * page_size))
+    var bad = RangeSet.new()
+    for index, page in copy Memory.written[..4] {
+      if not rng.chance(0.3) { continue }
+      Memory.unreadable.add(page)
+      bad.add(range(index * page_size, (index + 1) * page_size))
+    }
+
+    heard.push(RangeSet.new())
+    stuck.push(bad.ranges)
+  }
+
+  // The link drops frames and receipts for 20 hours, and then gets better.
+  for hour in 0..30 {
+    now = start + 1h * hour
+    chance_of_loss = if hour < 20 { 0.6 } else { 0.0 }
+    _ = store.resend_unanswered(now - 3h)
+    var receipt = Receipt { number: u32(hour) }
+    loop {
+      next = send(edit store, 20 + rng.below(200), now) catch :unreadable(_) { continue }
+      frame = next else break
+      if rng.chance(chance_of_loss) { continue }
+      heard[frame.id].add(range(frame.offset, frame.offset + frame.size))
+      receipt.confirmed.push(frame.span())
+    }
+
+    for id, bytes in heard { receipt.missing.append(gaps(id, bytes)) }
+    if not rng.chance(chance_of_loss) { _ = store.receive(receipt) }
+  }
+
+  for id, bytes in stuck { expect (store.status(id)?.unconfirmed else []) == bytes }
+  expect store.losses() == []
 }

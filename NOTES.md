@@ -39,4 +39,4 @@
 - A receipt that names an id not yet given out, or bytes past a held observation's end, is refused whole, and its number is used up.
 - A new receipt that reports bytes missing makes them due, even if they were just sent again.
 - At `max_splits`, a confirmation that would split a range is skipped and counted in the outcome, and a report of missing bytes is widened to the neighboring range.
-- `resend_unanswered` goes by when any part of an observation was last sent.
+- `resend_unanswered` goes by when any part of an observation was last sent. An `:unreadable` frame counts for that, unless it's in a gap, with later bytes that are confirmed or await a receipt, and some of the observation awaits a receipt already. That's for rule 12.

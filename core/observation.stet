@@ -93,8 +93,10 @@ pub fn Observation.next_due(self) -> Range? {
 
 // Whether some bytes await a receipt, and nothing has been sent since `cutoff`.
 pub fn Observation.is_overdue(self, cutoff: Moment) -> Bool {
-  @last_sent is some(time) and time <= cutoff and @due() != @unconfirmed.ranges
+  @last_sent is some(time) and time <= cutoff and @awaits_receipt()
 }
+
+pub fn Observation.awaits_receipt(self) -> Bool { @due() != @unconfirmed.ranges }
 
 // Returns the addresses from an unconfirmed byte to the end of its extent.
 pub fn Observation.locate(self, offset: Size, page_size: Size) -> Range {

@@ -181,3 +181,20 @@ test "every good page gets through a bad link, however often Earth asks for the 
   for id, bytes in stuck { expect (store.status(id)?.unconfirmed else []) == bytes }
   expect store.losses() == []
 }
+
+test "the bytes of a page that can't be read come due again when any others would" {
+  var store = store_with_largest()
+  Memory.unreadable.add(sixth_page)
+  _ = send(edit store, 65_536)
+  expect send(edit store, 65_536, start + 1h) fails :unreadable(0)
+  expect store.resend_unanswered(start + 1h - 1us) == 0
+
+  // The same goes for a gap, once nothing else awaits a receipt.
+  _ = send(edit store, 65_536, start + 1h)
+  whole = span(0, 0, 65_536)
+  confirmed = [span(0, 0, 20_480), span(0, 24_576, 65_536)]
+  _ = store.receive(Receipt { number: 0, confirmed, missing: [whole] })
+  expect send(edit store, 65_536, start + 2h) fails :unreadable(0)
+  expect store.resend_unanswered(start + 2h - 1us) == 0
+  expect store.resend_unanswered(start + 2h) == 1
+}

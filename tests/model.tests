@@ -91,6 +91,9 @@ pub fn Model.send(edit self, limit: Size, now: Moment, wear: Wear) -> Sent {
   edit item = @items.first_where(each => each.id == id) else panic("it's held")
   offset = item.runs([:due])[0].start
   is_unreadable = wear.unreadable.has((id, offset / page_size))
+  is_gap = item.bytes[offset..].any(state => state != :due)
+  if not (is_unreadable and is_gap and item.bytes.has(:awaiting)) { item.last_sent = now }
+
   var size = 0
   while size < limit and item.bytes.get(offset + size) == :due {
     page = (offset + size) / page_size
@@ -99,7 +102,6 @@ pub fn Model.send(edit self, limit: Size, now: Moment, wear: Wear) -> Sent {
     size += 1
   }
 
-  item.last_sent = now
   if is_unreadable { return :unreadable(id) }
   :frame(Frame { id, offset, size, total: item.bytes.size })
 }

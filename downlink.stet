@@ -281,6 +281,11 @@ pub fn Store.receive(edit self, taken: Receipt) -> Outcome fails Fault | Refusal
     }
   }
 
+  // A receipt that's accepted is saved whole.
+  claim before Store.save(_, latest) {
+    Catalog.receive failed _ or latest == Change.received(taken)
+  }
+
   claim if old @is_sound { @catalog.receipts.holds(taken.number) }
   claim if (old @catalog).receipts.holds(taken.number) {
     identical(self, old self) and Memory.write never called
@@ -300,6 +305,11 @@ pub fn Store.receive(edit self, taken: Receipt) -> Outcome fails Fault | Refusal
 // before `cutoff`. Call it now and then, since frames and receipts can both vanish without a trace.
 // Returns how many observations that was.
 pub fn Store.resend_unanswered(edit self, cutoff: Moment) -> Size fails Fault uses device.Memory {
+  claim before Store.save(_, latest) {
+    latest is some(:timed_out(saved))
+      and every Catalog.requeue_whole(_, ids) returned _ { ids == saved }
+  }
+
   @check_sound()
   ids = @catalog.overdue(cutoff)
   @catalog.requeue_whole(ids)

@@ -4,16 +4,13 @@ import random
 import ../core/ranges { RangeSet }
 import ../device { Memory }
 import ../downlink { Id, Plan, Range, Receipt, Span, Store }
-import ./helpers { page_size, range, sample, send, send_all, small_plan, span, start }
+import ./helpers { large_plan, page_size, range, sample, send, send_all, small_plan, span, start }
 import ./worn { WornMemory }
 
-// With this plan, the data pages are 117 to 1,023, and 16 of them are spare.
 with Memory = WornMemory.new(4096, 1024)
 
-const plan = Plan { largest_observation: 65_536 }
-
 test "a page that won't take a write doesn't stop a caller that reopens after each record" {
-  var store = Store.format(plan)
+  var store = Store.format(large_plan)
   free = store.free_bytes()
   Memory.unwritable.add(120)
   for id in 0..100 {
@@ -28,7 +25,7 @@ test "a page that won't take a write doesn't stop a caller that reopens after ea
 
 test "a full store gets round a bad page by its spare ones, and evicts no more for it" {
   set_time_limit(120s)
-  var store = Store.format(plan)
+  var store = Store.format(large_plan)
   Memory.unwritable.add(120)
   for id in 0..891 { expect store.record(1, sample(id, 4096)) == id }
   expect store.record(1, sample(891, 4096)) fails :full
@@ -45,7 +42,7 @@ test "a full store gets round a bad page by its spare ones, and evicts no more f
 }
 
 test "record gives up once 256 pages have failed, and the store stays open" {
-  var store = Store.format(plan)
+  var store = Store.format(large_plan)
   for page in 117..1024 { Memory.unwritable.add(page) }
   expect store.record(1, sample(0, 10)) fails :memory_failed
   expect Memory.failed_writes.size == 256 and Set.of(Memory.failed_writes).size == 256
@@ -55,7 +52,7 @@ test "record gives up once 256 pages have failed, and the store stays open" {
 }
 
 test "the limit counts bad pages, and not the good ones that shared a write with them" {
-  var store = Store.format(plan)
+  var store = Store.format(large_plan)
   bad = each(255, 256)
 
   // Only the first 15 pages among them are good, so the observation has to get past them all.
@@ -71,7 +68,7 @@ test "the limit counts bad pages, and not the good ones that shared a write with
 
 // An observation of 16 pages, whose sixth is at `sixth_page`.
 fn store_with_largest() -> Store {
-  var store = Store.format(plan)
+  var store = Store.format(large_plan)
   _ = store.record(1, sample(0, 65_536))
   store
 }

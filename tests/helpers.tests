@@ -16,6 +16,11 @@ pub const small_plan = Plan {
 
 pub fn new_memory() -> SimulatedMemory { SimulatedMemory.new(page_size, 54) }
 
+// In this memory, the plan's data pages are 117 to 1,023, and 16 of them are spare.
+pub const large_plan = Plan { largest_observation: 65_536 }
+
+pub fn large_memory() -> SimulatedMemory { SimulatedMemory.new(4096, 1024) }
+
 pub fn random_tear(edit rng: Rng) -> Tear {
   [Tear.untouched, :finished, :mixed(u8.wrap(rng.next()))][rng.below(3)]
 }

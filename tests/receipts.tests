@@ -1,6 +1,8 @@
 import ../device { Memory }
 import ../downlink { Plan, Receipt, Span, Store }
-import ./helpers { new_memory, page_size, range, sample, send_all, small_plan, span, start }
+import ./helpers {
+  large_memory, large_plan, new_memory, page_size, range, sample, send_all, small_plan, span, start,
+}
 
 with Memory = new_memory()
 
@@ -46,7 +48,7 @@ test "a receipt may be overtaken, until its gap is forgotten" {
   expect store.receive(Receipt { number: 1 }) == :repeated
 }
 
-// NOTES.md asks the owner about this.
+// This is why the caller has to drop garbled receipts.
 test "once garbled numbers outnumber the gaps, Earth has to skip past one of them" {
   var store = awaiting()
   expect store.receive(Receipt { number: 0 }) == :applied
@@ -140,4 +142,24 @@ test "bytes that Earth never answers for are sent again, once they're overdue" {
 
   store = Store.open()
   expect send_all(edit store).map(frame => frame.span()) == [span(0, 200, 250)]
+}
+
+test "a reset keeps all of a long report of missing bytes" with Memory = large_memory() {
+  var store = Store.format(large_plan)
+  _ = store.record(1, sample(0, 1000))
+  _ = send_all(edit store)
+  missing = List.filled_by(300, n => span(0, 2 * n, 2 * n + 1))
+  expect store.receive(Receipt { number: 0, missing }) == :applied
+  expect Store.open().status(0)?.due == List.filled_by(300, n => range(2 * n, 2 * n + 1))
+}
+
+test "a reset keeps all of a long list of overdue observations" with Memory = large_memory() {
+  var store = Store.format(large_plan)
+  for id in 0..300 { _ = store.record(1, sample(id, 10)) }
+  _ = send_all(edit store)
+  expect store.resend_unanswered(start) == 300
+
+  store = Store.open()
+  expect send_all(edit store).map(frame => frame.span())
+    == List.filled_by(300, id => span(id, 0, 10))
 }

@@ -112,6 +112,9 @@ pub unique type Store {
 // still arrive, give a `first_id` above all of that store's ids.
 pub fn Store.format(wanted: Plan, first_id: Id = 0) -> Store fails Fault | Refusal
     uses device.Memory {
+  // Formatting is the way out for a memory that can't be read, so only a write can stop it.
+  claim if fails Fault(_) { block.write_pages failed _ }
+
   chosen = Layout.of(wanted, Memory.geometry()) else fail Refusal.unsuitable_memory
   empty = Catalog.new(chosen.bounds, first_id)
 

@@ -195,3 +195,24 @@ test "the bytes of a page that can't be read come due again when any others woul
   expect store.resend_unanswered(start + 2h - 1us) == 0
   expect store.resend_unanswered(start + 2h) == 1
 }
+
+test "a memory with a page that can't be read can be formatted" {
+  var store = Store.format(large_plan)
+  _ = store.record(1, sample(0, 10))
+  Memory.unreadable.add(each(500, 117, 1023))
+  _ = Store.format(large_plan)
+  expect Store.open().ids() == []
+}
+
+test "one of the store's own pages that can't be read fails open, but not format" {
+  var store = Store.format(large_plan)
+  _ = store.record(1, sample(0, 10))
+
+  // The label, the journal's first and last, and the first of each checkpoint slot.
+  Memory.unreadable.add(each(0, 1, 16, 17, 67))
+  expect Store.open() fails :memory_failed
+  _ = Store.format(large_plan)
+
+  Memory.unreadable.clear()
+  expect Store.open().ids() == []
+}

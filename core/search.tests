@@ -32,3 +32,11 @@ test "it finds just the blocks that reading from each page would" (seed: u32) {
   expect find_blocks(whole).sorted_by(area => area.first_page)
     == areas.filter(area => (block.read_header(area).payload()?.size else 0) > 0)
 }
+
+test "it finds a block whatever the width of its size"
+    with Memory = SimulatedMemory.new(4096, 4100) {
+  set_time_limit(120s)
+  area = Area { first_page: 1, page_count: 4099, page_size: 4096 }
+  block.write(area, 1, List.filled(1 << each(8, 16, 24), u8(7)))
+  expect find_blocks(area) == [area]
+}

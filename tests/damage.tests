@@ -8,8 +8,10 @@ import ../core/layout
 import ../core/wire { Writer }
 import ../device { Memory }
 import ../downlink { Id, Plan, Receipt, Store }
+import ../simulated { SimulatedMemory }
 import ./helpers {
-  holdings, new_memory, page_size, random_tear, range, sample, send, small_plan, span, start,
+  holdings, large_plan, new_memory, page_size, random_tear, range, sample, send, small_plan, span,
+  start,
 }
 
 with Memory = new_memory()
@@ -214,4 +216,13 @@ test "whichever record rots, an id that Earth has seen is never given out again"
       Memory.contents = whole
     }
   }
+}
+
+test "a store with only long checkpoints left isn't blank"
+    with Memory = SimulatedMemory.new(4096, 16_384) {
+  set_time_limit(120s)
+  var store = Store.format(large_plan)
+  for id in 0..10_000 { _ = store.record(1, sample(id, 10)) }
+  Memory.contents[..65 * 4096].fill(0xff)  // The label and the journal.
+  expect Store.open() fails :damaged
 }

@@ -1,13 +1,7 @@
 # Notes
 
 ## Open questions
-- **Can a garbled receipt reach the store?** It assumes not. Each garbled number takes one of `max_receipt_gaps` for good, even if its receipt is refused. One more than that, 257 by default, closes the gap that Earth's real numbers are in, and every receipt is then a repeat until Earth skips past a garbled number. The alternative is to forget refused numbers, which would let a repeat of one take effect and so break rule 4.
-- **Can a page go bad for good?** The store assumes that the memory remaps those, and retires none itself. One unreadable page in the journal or a slot's header fails every `open`. The alternative is a saved list of bad pages, and a second copy of the records.
-- **Must a call that has returned survive damage, as well as resets?** Damage to the last write undoes it silently, and that can lose an observation that hasn't been sent. The alternative is to follow every save with a second write, which doubles the journal's wear.
-- **What kind of memory is it?** SPEC.md only says "page". The store assumes pages that can be rewritten one at a time, such as MRAM or flash behind a translation layer, and that a reset can ruin only the pages being written.
-- **What if the loss log fills?** Memory is finite, and every loss has to be recorded. The store then refuses to evict until operators acknowledge some losses, even though that turns away better data.
-- **What makes a receipt a repeat?** Its number, which Earth assigns. Contents alone can't tell an old report of missing bytes from a new report that they went missing again.
-- **Should a good copy of a refused receipt count?** It doesn't. It has the same number, so it's a repeat, and rule 4 comes first. The cost is that of a lost receipt: its bytes are sent again.
+- **Will Earth keep reporting an observation's last page as missing?** The store assumes that it only repeats reports of gaps. An observation has one timeout, and trying an unreadable gap doesn't restart it, for rule 12. A try at an unreadable tail looks just like a first sending, and does. So if Earth asks for that more often than the timeout, earlier bytes whose receipt was lost stay unconfirmed until Earth names them again. The alternative is that no `:unreadable` frame restarts the timeout while other bytes await a receipt, which would make its own bytes due sooner than any others.
 
 ## Rules that must always hold
 1. Data that Earth hasn't confirmed is only given up for something of strictly higher priority.
@@ -24,6 +18,11 @@
 12. A bad data page costs no unconfirmed byte on any other page, and never keeps one from being sent.
 
 ## Other rules
+- The memory's pages can be rewritten one at a time, and a reset can ruin only those being written.
+- A data page may go bad for good, but the memory has to keep the pages of the store's own records good. One that can't be read fails `open`.
+- Damage to the last write may undo it, even though its call has returned.
+- The caller drops garbled receipts. A repeat is known by its number, and a refused receipt uses its number up, so a good copy of it is a repeat.
+- Eviction stops while the loss log is full, even though that turns away better data.
 - A reset during `format` leaves the old store, the new one, or a memory that's `:not_formatted`. If the old store was damaged, or a read failed during this `format` or the last, it can also leave one that's `:damaged`.
 - With no whole label, `open` reads through the memory once in search of records, and any that's whole makes it `:damaged`. `format` makes the same search, and erases what it finds.
 - A `:damaged` store can be formatted. Its data then goes with no loss on record, and the caller has to choose a `first_id` that's above its ids.
@@ -36,7 +35,7 @@
 - Once ids run out, at 2^56, an observation is refused as `:full`.
 - A receipt that arrives after an eviction doesn't change the loss's record.
 - Earth is believed even about bytes that the store doesn't remember sending, since a reset may have forgotten that.
-- A receipt that names an id not yet given out, or bytes past a held observation's end, is refused whole, and its number is used up.
+- A receipt that names an id not yet given out, or bytes past a held observation's end, is refused whole.
 - A new receipt that reports bytes missing makes them due, even if they were just sent again.
 - At `max_splits`, a confirmation that would split a range is skipped and counted in the outcome, and a report of missing bytes is widened to the neighboring range.
 - `resend_unanswered` goes by when any part of an observation was last sent. An `:unreadable` frame counts for that, unless it's in a gap, with later bytes that are confirmed or await a receipt, and some of the observation awaits a receipt already. That's for rule 12.

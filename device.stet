@@ -5,6 +5,7 @@ pub module
 pub data Geometry { page_size: u32, page_count: u32 }
 
 // Memory that keeps its contents through a reset, and whose pages can be rewritten one at a time.
+// A page of observations may go bad for good, but those of the store's own records mustn't.
 pub port Memory {
   geometry() readonly -> Geometry
 

@@ -12,7 +12,8 @@ pub fn Pool.new(pages: Range) -> Pool {
 }
 
 // Finds `count` free pages, and leaves them free. Each search starts where the last one ended,
-// which spreads the wear, and steers a retry away from a page that failed.
+// which spreads the wear, and steers a retry away from a page that failed. No page is found twice
+// until every free one has been.
 pub fn Pool.find(edit self, count: Size) -> List<Range> {
   var runs = List<Range>(), left = count
   while left > 0 {

@@ -1,7 +1,7 @@
 # Notes
 
 ## Open questions
-- **Will Earth keep reporting an observation's last page as missing?** The store assumes that it only repeats reports of gaps. An observation has one timeout, and trying an unreadable gap doesn't restart it, for rule 12. A try at an unreadable tail looks just like a first sending, and does. So if Earth asks for that more often than the timeout, earlier bytes whose receipt was lost stay unconfirmed until Earth names them again. The alternative is that no `:unreadable` frame restarts the timeout while other bytes await a receipt, which would make its own bytes due sooner than any others.
+- **May a limit change which of the others' observations a full store gives up?** The store takes "a limit never costs another instrument a byte" to mean rule 14, and follows the ticket's three steps. Say that a full store needs 4 pages, and the least valuable are A, of 2 pages, and then B, of 4. With no limit, B goes and A is spared. If a limit takes 2 of the recording instrument's own pages, A goes and B stays, though they may be different instruments'. The alternative is to evict B anyway, which loses more, and of higher priority.
 
 ## Rules that must always hold
 1. Data that Earth hasn't confirmed is only given up for something of strictly higher priority.
@@ -9,13 +9,17 @@
 3. No byte counts as received unless a receipt confirmed it, whenever a reset strikes.
 4. A repeated receipt changes nothing.
 5. A reset undoes no call that has returned, except that bytes may be sent again. A call that it interrupts happens completely or not at all.
-6. What is sent is exactly what was recorded, most valuable first.
+6. What is sent is exactly what was recorded, most valuable first, among the observations that the request is for.
 7. Recovery reads one checkpoint and a journal of fixed size, however long the mission has run.
 8. A store whose label is damaged doesn't pass for a blank memory, which a caller would format, while any of its records is whole.
 9. An id that Earth has seen isn't given out again, even if one of the store's records is damaged.
 10. An observation is stored only if all its bytes went into writes that succeeded, and a frame has only bytes from reads that succeeded.
 11. A reset while `record` is working round a bad page leaves that call done completely or not at all.
 12. A bad data page costs no unconfirmed byte on any other page, and never keeps one from being sent.
+13. Recording never takes an instrument above its limit, or further above it.
+14. A limit never costs another instrument a byte: an observation that isn't the recording instrument's goes only if the store would be short of room with it. Rules 1 and 2 hold for whatever a limit evicts.
+15. Limits, revisions and each observation's and loss's instrument survive a reset. A revision that's interrupted changes all of its observations or none.
+16. A store with no instruments is saved just as it was before there were any, so one in flight opens with all that it held, and has as much room.
 
 ## Other rules
 - The memory's pages can be rewritten one at a time, and a reset can ruin only those being written.
@@ -38,4 +42,9 @@
 - A receipt that names an id not yet given out, or bytes past a held observation's end, is refused whole.
 - A new receipt that reports bytes missing makes them due, even if they were just sent again.
 - At `max_splits`, a confirmation that would split a range is skipped and counted in the outcome, and a report of missing bytes is widened to the neighboring range.
-- `resend_unanswered` goes by when any part of an observation was last sent. An `:unreadable` frame counts for that, unless it's in a gap, with later bytes that are confirmed or await a receipt, and some of the observation awaits a receipt already. That's for rule 12.
+- `resend_unanswered` goes by when any part of an observation was last sent. An `:unreadable` frame counts for that only if no other bytes of the observation await a receipt, since Earth may keep reporting any page as missing. That's for rule 12.
+- A plan has 0 to 64 instruments. A call that names another is refused as `:no_such_instrument`, before any other refusal. `:needs_reopening` still comes first.
+- `record`'s other refusals come in the order `:empty`, `:too_large`, `:over_limit`, `:full`, `:loss_log_full`.
+- To make room, `record` takes the instrument's own observations until it's within its limit or what it held, whichever is more, and then anyone's until the store has room. It spares each that neither still needs, most valuable first, and logs the rest, least valuable first.
+- A limit may be 0, or more than the store has. An instrument that's above its limit stays there until receipts or evictions bring it down.
+- Revising an instrument counts only the observations whose priority was different. A revision or a limit that changes nothing writes nothing.

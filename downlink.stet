@@ -242,15 +242,9 @@ pub fn Store.next_frame(edit self, edit buffer: [u8], now: Moment) -> Frame? fai
   size = data_pages.read(held, due.start, edit buffer[..wanted], page_size)
   total = held.size
   if size == 0 {
-    // Earth may ask for a gap in every receipt. If each try restarted the observation's timeout,
+    // Earth may ask for the page in every receipt. If each try restarted the observation's timeout,
     // its other bytes that await a receipt would never come due.
-    is_gap = due.end < total
-    time = if is_gap and held.awaits_receipt() and held.last_sent is some(then) {
-      then
-    } else {
-      now
-    }
-
+    time = if held.awaits_receipt() and held.last_sent is some(then) { then } else { now }
     end_of_page = (due.start + 1).round_up(page_size)
     @note_sent(Sending { id, end: min(due.start + wanted, end_of_page), time })
     fail Fault.unreadable(id)

@@ -1,6 +1,7 @@
 // What the store does when data pages go bad for good.
 
 import random
+import ../core/layout
 import ../core/ranges { RangeSet }
 import ../device { Memory }
 import ../downlink { Id, Plan, Range, Receipt, Span, Store }
@@ -126,6 +127,24 @@ test "a bad page that Earth keeps asking for doesn't keep a lost frame from bein
   expect store.status(0)?.due == [range(20_480, 24_576), range(61_440, 65_536)]
 }
 
+test "nor does a last page that Earth keeps asking for" {
+  var store = Store.format(large_plan)
+  _ = store.record(1, sample(0, 8192))
+  Memory.unreadable.add(layout.read_label().bounds.pages.start + 1)
+  expect send(edit store, 4096)?.span() == span(0, 0, 4096)
+  expect send(edit store, 4096) fails :unreadable(0)
+
+  _ = store.receive(Receipt { number: 0, missing: [span(0, 4096, 8192)] })
+  expect send(edit store, 4096, start + 5h) fails :unreadable(0)
+  if each(false, true) {
+    store.flush()
+    store = Store.open()
+  }
+
+  expect store.resend_unanswered(start) == 1
+  expect send(edit store, 4096)?.span() == span(0, 0, 4096)
+}
+
 // The runs of bytes that Earth lacks, below the last that it has.
 fn gaps(id: Id, heard: RangeSet) -> List<Span> {
   var found = List<Span>(), from: Size = 0
@@ -179,14 +198,15 @@ test "every good page gets through a bad link, however often Earth asks for the 
   expect store.losses() == []
 }
 
-test "the bytes of a page that can't be read come due again when any others would" {
+test "a page that can't be read restarts the timeout only if nothing else awaits a receipt" {
   var store = store_with_largest()
   Memory.unreadable.add(sixth_page)
   _ = send(edit store, 65_536)
   expect send(edit store, 65_536, start + 1h) fails :unreadable(0)
-  expect store.resend_unanswered(start + 1h - 1us) == 0
+  expect store.resend_unanswered(start - 1us) == 0
+  expect store.resend_unanswered(start) == 1
 
-  // The same goes for a gap, once nothing else awaits a receipt.
+  // Once the rest is confirmed, its bytes come due again when any others would.
   _ = send(edit store, 65_536, start + 1h)
   whole = span(0, 0, 65_536)
   confirmed = [span(0, 0, 20_480), span(0, 24_576, 65_536)]

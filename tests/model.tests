@@ -91,8 +91,7 @@ pub fn Model.send(edit self, limit: Size, now: Moment, wear: Wear) -> Sent {
   edit item = @items.first_where(each => each.id == id) else panic("it's held")
   offset = item.runs([:due])[0].start
   is_unreadable = wear.unreadable.has((id, offset / page_size))
-  is_gap = item.bytes[offset..].any(state => state != :due)
-  if not (is_unreadable and is_gap and item.bytes.has(:awaiting)) { item.last_sent = now }
+  if not (is_unreadable and item.bytes.has(:awaiting)) { item.last_sent = now }
 
   var size = 0
   while size < limit and item.bytes.get(offset + size) == :due {

@@ -23,8 +23,11 @@ import ./core/refusal
 import ./core/wire { Writer }
 import ./device { Memory }
 
+pub type InstrumentCount = plan.InstrumentCount
+
 pub type Fault = fault.Fault
 pub type Id = observation.Id
+pub type Instrument = plan.Instrument
 pub type Loss = eviction.Loss
 pub type Outcome = receipt.Outcome
 pub type Plan = plan.Plan
@@ -35,12 +38,18 @@ pub type Refusal = refusal.Refusal
 pub type Span = receipt.Span
 
 // Says which bytes `next_frame` put in the buffer. `total` is the size of their observation.
-pub data Frame { id: Id, offset: Size, size: Size, total: Size }
+pub data Frame { id: Id, offset: Size, size: Size, total: Size, instrument: Instrument? = none }
 
 pub fn Frame.span(self) -> Span { Span { id: @id, offset: @offset, size: @size } }
 
 // The bytes that are `due` are among the `unconfirmed`. The rest of those await a receipt.
-pub data Status { priority: Priority, size: Size, unconfirmed: List<Range>, due: List<Range> }
+pub data Status {
+  priority: Priority,
+  size: Size,
+  unconfirmed: List<Range>,
+  due: List<Range>,
+  instrument: Instrument? = none,
+}
 
 // Have only one store open on a memory at a time.
 pub unique type Store {
@@ -161,10 +170,15 @@ pub fn Store.open() -> Store fails Fault | Refusal uses device.Memory {
 //
 // It works round data pages that won't take a write. If too few of the unused ones do, or 256 have
 // failed, it fails with `:memory_failed`, and the store is as it was and stays open.
-pub fn Store.record(edit self, priority: Priority, bytes: [u8]) -> Id fails Fault | Refusal
-    uses device.Memory {
+pub fn Store.record(
+  edit self,
+  priority: Priority,
+  bytes: [u8],
+  instrument: Instrument? = none,
+) -> Id fails Fault | Refusal uses device.Memory {
   claim if succeeds {
-    result == old @catalog.next_id and @catalog.holds_whole(result, priority, bytes.size)
+    result == old @catalog.next_id
+      and @catalog.holds_whole(result, priority, bytes.size, instrument)
   }
 
   claim every id, held in old @catalog.observations {
@@ -195,7 +209,7 @@ pub fn Store.record(edit self, priority: Priority, bytes: [u8]) -> Id fails Faul
   }
 
   @check_sound()
-  var admission = @catalog.propose(priority, bytes.size)
+  var admission = @catalog.propose(priority, bytes.size, instrument)
   admission.runs = data_pages.write(edit @catalog, admission.runs, bytes)
 
   id = @catalog.next_id
@@ -240,7 +254,7 @@ pub fn Store.next_frame(edit self, edit buffer: [u8], now: Moment) -> Frame? fai
   page_size = @catalog.bounds.page_size
   wanted = min(due.size(), buffer.size)
   size = data_pages.read(held, due.start, edit buffer[..wanted], page_size)
-  total = held.size
+  frame = Frame { id, offset: due.start, size, total: held.size, instrument: held.instrument }
   if size == 0 {
     // Earth may ask for the page in every receipt. If each try restarted the observation's timeout,
     // its other bytes that await a receipt would never come due.
@@ -251,7 +265,7 @@ pub fn Store.next_frame(edit self, edit buffer: [u8], now: Moment) -> Frame? fai
   }
 
   @note_sent(Sending { id, end: due.start + size, time: now })
-  Frame { id, offset: due.start, size, total }
+  frame
 }
 
 // Applies a receipt from Earth. A page is freed once all its bytes are confirmed, and missing bytes
@@ -362,6 +376,7 @@ pub fn Store.status(self, id: Id) -> Status? fails Fault {
     size: held.size,
     unconfirmed: held.unconfirmed.ranges,
     due: held.due(),
+    instrument: held.instrument,
   }
 }
 

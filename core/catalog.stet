@@ -5,7 +5,7 @@ import ./change { Admission, Change, Sending, change_bytes, decode }
 import ./eviction { Candidate, Loss }
 import ./fault { Inconsistent }
 import ./observation { Id, Observation, Parts, Priority }
-import ./plan { Bounds }
+import ./plan { Bounds, Instrument }
 import ./pool { Pool }
 import ./ranges { Range, RangeSet, are_apart }
 import ./receipt { Outcome, Receipt, Span }
@@ -35,6 +35,10 @@ pub type Catalog {
   // No id is given out twice.
   claim every id, _ in @observations { id < @next_id }
   claim every pub method { @next_id >= old @next_id }
+
+  // Only the plan's instruments are named.
+  claim every _, held in @observations { @bounds.plan.allows(held.instrument) }
+  claim every loss in @losses { @bounds.plan.allows(loss.instrument) }
 
   // Losses are numbered in order, with none left out.
   claim every at, loss in @losses { loss.number == @first_loss + at }
@@ -101,16 +105,26 @@ spec fn adds_and_revises_none(before: Catalog, after: Catalog) -> Bool {
   every id, held in after.observations { before.observations.get(id)?.priority == held.priority }
 }
 
-// Whether the log has this observation's priority and all of its unconfirmed bytes.
+// Whether the log has this observation's instrument, its priority and all of its unconfirmed bytes.
 pub spec fn is_logged(losses: [Loss], id: Id, held: Observation) -> Bool {
   any loss in losses {
-    loss.id == id and loss.priority == held.priority and loss.lost == held.unconfirmed.ranges
+    loss.id == id
+      and loss.instrument == held.instrument
+      and loss.priority == held.priority
+      and loss.lost == held.unconfirmed.ranges
   }
 }
 
 // Whether it holds an observation that has yet to have any of its bytes confirmed.
-pub spec fn Catalog.holds_whole(self, id: Id, priority: Priority, size: Size) -> Bool {
+pub spec fn Catalog.holds_whole(
+  self,
+  id: Id,
+  priority: Priority,
+  size: Size,
+  instrument: Instrument?,
+) -> Bool {
   @observations.get(id) is some(held)
+    and held.instrument == instrument
     and held.priority == priority
     and held.size == size
     and held.unconfirmed.ranges is [whole]
@@ -145,6 +159,10 @@ pub fn Catalog.unused_pages(self) -> Int { @bounds.pages.size() - @pool.used }
 
 pub fn Catalog.next_loss(self) -> Size { @first_loss + @losses.size }
 
+fn Catalog.check_instrument(self, instrument: Instrument) {
+  if not @bounds.plan.allows(instrument) { fail Refusal.no_such_instrument(instrument) }
+}
+
 // Returns the first due bytes of the most valuable observation that has any.
 pub fn Catalog.next_due(self) -> (Id, Range)? {
   claim if result is none {
@@ -158,14 +176,20 @@ pub fn Catalog.next_due(self) -> (Id, Range)? {
 }
 
 // Decides where a new observation would go. Nothing that's saved changes until it's admitted.
-pub fn Catalog.propose(edit self, priority: Priority, size: Size) -> Admission {
+pub fn Catalog.propose(
+  edit self,
+  priority: Priority,
+  size: Size,
+  instrument: Instrument? = none,
+) -> Admission {
+  if instrument is some(named) { @check_instrument(named) }
   if size == 0 { fail Refusal.empty }
   if size > @bounds.plan.largest_observation { fail Refusal.too_large }
   if Id.of(@next_id + 1) is none { fail Refusal.full }
 
   pages = @bounds.pages_for(size)
   victims = if pages > @free_pages() { @victims(priority, pages - @free_pages()) } else { [] }
-  Admission { priority, size, runs: @pool.find(pages), victims }
+  Admission { priority, size, runs: @pool.find(pages), victims, instrument }
 }
 
 // Returns the unused page after the last that was proposed. None comes up twice until all have.
@@ -246,7 +270,7 @@ pub fn Catalog.apply(edit self, change: Change) {
   }
 
   claim if succeeds and change is :admitted(admission) {
-    @holds_whole(old @next_id, admission.priority, admission.size)
+    @holds_whole(old @next_id, admission.priority, admission.size, admission.instrument)
   }
 
   claim if change is :received(taken) { @receipts.holds(taken.number) }
@@ -270,7 +294,7 @@ pub fn Catalog.apply(edit self, change: Change) {
 
 pub fn Catalog.admit(edit self, admission: Admission) {
   claim if succeeds {
-    @holds_whole(old @next_id, admission.priority, admission.size)
+    @holds_whole(old @next_id, admission.priority, admission.size, admission.instrument)
   }
 
   claim if succeeds {
@@ -284,7 +308,7 @@ pub fn Catalog.admit(edit self, admission: Admission) {
     admission.victims.has(id) or @observations.get(id) == held
   }
 
-  Admission { priority, size, runs, victims } = admission
+  Admission { priority, size, runs, victims, instrument } = admission
   if size == 0 { fail Inconsistent {} }
 
   id = @next_id
@@ -297,7 +321,7 @@ pub fn Catalog.admit(edit self, admission: Admission) {
     @evict(victim, id, priority)
   }
 
-  @insert(id, Parts.fresh(priority, size, runs))
+  @insert(id, Parts.fresh(priority, size, runs, instrument))
 }
 
 fn Catalog.evict(edit self, id: Id, displaced_by: Id, displaced_by_priority: Priority) {
@@ -320,6 +344,7 @@ fn Catalog.evict(edit self, id: Id, displaced_by: Id, displaced_by_priority: Pri
   loss = Loss {
     number: @next_loss(),
     id,
+    instrument: held.instrument,
     priority: held.priority,
     size: held.size,
     lost: held.unconfirmed.ranges,
@@ -337,7 +362,10 @@ pub fn Catalog.log(edit self, take loss: Loss) {
 
   claim if succeeds { @losses == old @losses + [loss] }
 
-  if loss.number != @next_loss() { fail Inconsistent {} }
+  if loss.number != @next_loss() or not @bounds.plan.allows(loss.instrument) {
+    fail Inconsistent {}
+  }
+
   if @losses.size >= @bounds.plan.max_losses or Size.of(loss.number + 1) is none {
     fail Inconsistent {}
   }
@@ -378,6 +406,7 @@ pub fn Catalog.insert(edit self, id: Id, take parts: Parts) {
   claim every other, held in old @observations { @observations.get(other) == held }
   claim if succeeds {
     @observations.get(id) is some(held)
+      and held.instrument == parts.instrument
       and held.priority == parts.priority
       and held.size == parts.size
       and held.unconfirmed == parts.unconfirmed
@@ -386,6 +415,7 @@ pub fn Catalog.insert(edit self, id: Id, take parts: Parts) {
 
   if id >= @next_id or @observations.has(id) { fail Inconsistent {} }
   if parts.size > @bounds.plan.largest_observation { fail Inconsistent {} }
+  if not @bounds.plan.allows(parts.instrument) { fail Inconsistent {} }
 
   added = Observation.of(parts, @bounds.page_size) else fail Inconsistent {}
   for extent in added.extents {

@@ -2,13 +2,20 @@
 
 import ./fault { Inconsistent }
 import ./observation { Id, Priority }
+import ./plan { Instrument }
 import ./ranges { Range }
 import ./receipt { Receipt, Span }
 import ./wire { Reader, Writer, number_bytes, numbers_bytes, runs_bytes, time_bytes }
 
 // A new observation, whose bytes are already in the pages of `runs`. It gets the next id.
 // Its victims are evicted in the same change, so a reset can't leave them lost for nothing.
-pub data Admission { priority: Priority, size: Size, runs: List<Range>, victims: List<Id> }
+pub data Admission {
+  priority: Priority,
+  size: Size,
+  runs: List<Range>,
+  victims: List<Id>,
+  instrument: Instrument? = none,
+}
 
 // Every due byte of the observation before `end` was sent.
 pub data Sending { id: Id, end: Size, time: Moment }
@@ -32,8 +39,10 @@ pub spec fn Change.lets_go_of(self, id: Id, n: Int) -> Bool {
 
 pub spec fn change_bytes(change: Change) -> List<u8> {
   match change {
-    :admitted(Admission { priority, size, runs, victims }) =>
-      ['A', priority] + number_bytes(size) + runs_bytes(runs) + numbers_bytes(victims)
+    :admitted(admission) => match admission.instrument {
+      none => ['A'] + admission_bytes(admission)
+      some(instrument) => ['I', instrument] + admission_bytes(admission)
+    }
     :sent(Sending { id, end, time }) =>
       ['S'] + number_bytes(id) + number_bytes(end) + time_bytes(time)
     :received(Receipt { number, confirmed, missing }) =>
@@ -49,11 +58,14 @@ pub fn Change.encode(self, edit out: Writer) {
 
   match self {
     :admitted(admission) => {
-      out.byte('A')
-      out.byte(admission.priority)
-      out.number(admission.size)
-      out.runs(admission.runs)
-      out.numbers(admission.victims)
+      if admission.instrument is some(instrument) {
+        out.byte('I')
+        out.byte(instrument)
+      } else {
+        out.byte('A')
+      }
+
+      put_admission(edit out, admission)
     }
     :sent(sending) => {
       out.byte('S')
@@ -91,12 +103,11 @@ pub fn decode(edit input: Reader) -> Change {
   }
 
   match input.byte() {
-    'A' => :admitted(Admission {
-      priority: input.byte(),
-      size: input.number(),
-      runs: input.runs(),
-      victims: input.numbers(),
-    })
+    'A' => :admitted(get_admission(edit input, none))
+    'I' => {
+      instrument = input.byte()
+      :admitted(get_admission(edit input, instrument))
+    }
     'S' => :sent(Sending {
       id: input.number(),
       end: input.number(),
@@ -111,6 +122,40 @@ pub fn decode(edit input: Reader) -> Change {
     'P' => :revised(input.number(), input.byte())
     'T' => :timed_out(input.numbers())
     else => fail Inconsistent {}
+  }
+}
+
+// All but its instrument, which goes with the tag.
+spec fn admission_bytes(admission: Admission) -> List<u8> {
+  [admission.priority]
+    + number_bytes(admission.size)
+    + runs_bytes(admission.runs)
+    + numbers_bytes(admission.victims)
+}
+
+fn put_admission(edit out: Writer, admission: Admission) {
+  claim out.bytes == old out.bytes + admission_bytes(admission)
+
+  out.byte(admission.priority)
+  out.number(admission.size)
+  out.runs(admission.runs)
+  out.numbers(admission.victims)
+}
+
+fn get_admission(edit input: Reader, instrument: Instrument?) -> Admission {
+  claim every admission: Admission {
+    if admission.instrument == instrument
+        and (old input.rest).starts_with(admission_bytes(admission)) {
+      succeeds and result == admission and old input.rest == admission_bytes(admission) + input.rest
+    }
+  }
+
+  Admission {
+    priority: input.byte(),
+    size: input.number(),
+    runs: input.runs(),
+    victims: input.numbers(),
+    instrument,
   }
 }
 

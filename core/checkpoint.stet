@@ -4,7 +4,7 @@ import ./catalog { Catalog }
 import ./eviction { Loss }
 import ./fault { Inconsistent }
 import ./observation { Extent, Id, Observation, Parts }
-import ./plan { Bounds, Plan }
+import ./plan { Bounds, Instrument, Plan }
 import ./ranges { are_apart }
 import ./wire {
   Reader, Writer, number_bytes, run_bytes, runs_bytes, set_bytes, time_bytes, widest, width,
@@ -18,17 +18,20 @@ pub fn size_limit(plan: Plan, page_count: u32) -> SizeLimit {
   offset = width(plan.largest_observation)
   one_range_set = 3 * offset
   one_run_list = 3 * width(page_count)
-  losses = Int(plan.max_losses) * (2 * (widest + 1) + offset + one_range_set)
+  instrument = if plan.has_instruments() { 1 } else { 0 }
+  losses = Int(plan.max_losses) * (instrument + 2 * (widest + 1) + offset + one_range_set)
   splits = Int(plan.max_splits) * 2 * offset
   receipt_numbers = widest + (Int(plan.max_receipt_gaps) + 1) * 2 * width(1 << 32)
   SizeLimit {
     fixed: 4 * widest + losses + splits + receipt_numbers,
-    per_page: widest + 1 + offset + 2 * one_range_set + widest + one_run_list,
+    per_page: instrument + widest + 1 + offset + 2 * one_range_set + widest + one_run_list,
   }
 }
 
 // A checkpoint that's accepted brings back what Earth is owed, and what it has said.
 pub proof fn reads_back(saved: Catalog, bounds: Bounds) {
+  require bounds.plan.instruments == saved.bounds.plan.instruments
+
   claim if decode(bounds, encode(saved).bytes) returns restored { is_restored(saved, restored) }
 }
 
@@ -43,6 +46,7 @@ spec fn is_restored(saved: Catalog, restored: Catalog) -> Bool {
 
 spec fn holds_same(catalog: Catalog, id: Id, saved: Observation) -> Bool {
   catalog.observations.get(id) is some(held)
+    and held.instrument == saved.instrument
     and held.priority == saved.priority
     and held.size == saved.size
     and held.unconfirmed.ranges == saved.unconfirmed.ranges
@@ -52,25 +56,30 @@ spec fn catalog_bytes(catalog: Catalog) -> List<u8> {
   number_bytes(catalog.next_id)
     + set_bytes(catalog.receipts.ranges)
     + number_bytes(catalog.first_loss)
-    + losses_bytes(catalog.losses)
-    + observations_bytes(catalog.observations.entry_list())
+    + losses_bytes(catalog.losses, catalog.bounds.plan.has_instruments())
+    + observations_bytes(catalog.observations.entry_list(), catalog.bounds.plan.has_instruments())
 }
 
 pub fn encode(catalog: Catalog) -> Writer {
   claim result.bytes == catalog_bytes(catalog)
 
+  is_tagged = catalog.bounds.plan.has_instruments()
   var out = Writer.new()
   out.number(catalog.next_id)
   out.set(catalog.receipts.ranges)
   out.number(catalog.first_loss)
-  put_losses(edit out, catalog.losses)
-  put_observations(edit out, catalog.observations)
+  put_losses(edit out, catalog.losses, is_tagged)
+  put_observations(edit out, catalog.observations, is_tagged)
   out
 }
 
 pub fn decode(bounds: Bounds, bytes: [u8]) -> Catalog {
   claim every saved: Catalog {
-    if succeeds and bytes == catalog_bytes(saved) { is_restored(saved, result) }
+    if succeeds
+        and saved.bounds.plan.instruments == bounds.plan.instruments
+        and bytes == catalog_bytes(saved) {
+      is_restored(saved, result)
+    }
   }
 
   var input = Reader.new(bytes)
@@ -79,16 +88,50 @@ pub fn decode(bounds: Bounds, bytes: [u8]) -> Catalog {
   if receipts.gap_count() > bounds.plan.max_receipt_gaps { fail Inconsistent {} }
 
   var catalog = Catalog.new(bounds, next_id, receipts, first_loss: input.number())
-  get_losses(edit input, edit catalog)
-  get_observations(edit input, edit catalog)
+  get_losses(edit input, edit catalog, bounds.plan.has_instruments())
+  get_observations(edit input, edit catalog, bounds.plan.has_instruments())
   if not input.is_at_end() { fail Inconsistent {} }
   catalog
 }
 
+// ## Instruments
+
+// If the plan has instruments, each observation and loss is tagged with its own, or with this.
+const no_instrument: u8 = 255
+
+spec fn tag_bytes(instrument: Instrument?, is_tagged: Bool) -> List<u8> {
+  if is_tagged { [instrument else no_instrument] } else { [] }
+}
+
+spec fn fits_tag(instrument: Instrument?, is_tagged: Bool) -> Bool {
+  if instrument is some(named) { is_tagged and named != no_instrument }
+}
+
+fn put_tag(edit out: Writer, instrument: Instrument?, is_tagged: Bool) {
+  claim out.bytes == old out.bytes + tag_bytes(instrument, is_tagged)
+
+  if is_tagged { out.byte(instrument else no_instrument) }
+}
+
+fn get_tag(edit input: Reader, is_tagged: Bool) -> Instrument? {
+  claim every instrument: Instrument? {
+    if fits_tag(instrument, is_tagged)
+        and (old input.rest).starts_with(tag_bytes(instrument, is_tagged)) {
+      succeeds
+        and result == instrument
+        and old input.rest == tag_bytes(instrument, is_tagged) + input.rest
+    }
+  }
+
+  if not is_tagged { return none }
+  tag = input.byte()
+  if tag == no_instrument { none } else { tag }
+}
+
 // ## Observations
 
-spec fn observation_bytes(id: Id, held: Observation) -> List<u8> {
-  number_bytes(id) + owed_bytes(held) + progress_bytes(held)
+spec fn observation_bytes(id: Id, held: Observation, is_tagged: Bool) -> List<u8> {
+  tag_bytes(held.instrument, is_tagged) + number_bytes(id) + owed_bytes(held) + progress_bytes(held)
 }
 
 spec fn owed_bytes(held: Observation) -> List<u8> {
@@ -101,17 +144,18 @@ spec fn progress_bytes(held: Observation) -> List<u8> {
     + runs_bytes(held.extents.map(extent => extent.pages))
 }
 
-spec fn entries_bytes(entries: [MapEntry<Id, Observation>]) -> List<u8> {
-  entries.flat_map(entry => observation_bytes(entry.key, entry.value))
+spec fn entries_bytes(entries: [MapEntry<Id, Observation>], is_tagged: Bool) -> List<u8> {
+  entries.flat_map(entry => observation_bytes(entry.key, entry.value, is_tagged))
 }
 
-spec fn observations_bytes(entries: [MapEntry<Id, Observation>]) -> List<u8> {
-  number_bytes(entries.size) + entries_bytes(entries)
+spec fn observations_bytes(entries: [MapEntry<Id, Observation>], is_tagged: Bool) -> List<u8> {
+  number_bytes(entries.size) + entries_bytes(entries, is_tagged)
 }
 
-fn put_observation(edit out: Writer, id: Id, held: Observation) {
-  claim out.bytes == old out.bytes + observation_bytes(id, held)
+fn put_observation(edit out: Writer, id: Id, held: Observation, is_tagged: Bool) {
+  claim out.bytes == old out.bytes + observation_bytes(id, held, is_tagged)
 
+  put_tag(edit out, held.instrument, is_tagged)
   out.number(id)
   out.byte(held.priority)
   out.number(held.size)
@@ -136,25 +180,28 @@ fn put_pages(edit out: Writer, extents: [Extent]) {
   }
 }
 
-fn put_observations(edit out: Writer, observations: Map<Id, Observation>) {
-  claim out.bytes == old out.bytes + observations_bytes(observations.entry_list())
+fn put_observations(edit out: Writer, observations: Map<Id, Observation>, is_tagged: Bool) {
+  claim out.bytes == old out.bytes + observations_bytes(observations.entry_list(), is_tagged)
 
   out.number(observations.size)
-  for id, held in observations { put_observation(edit out, id, held) }
+  for id, held in observations { put_observation(edit out, id, held, is_tagged) }
 }
 
-fn get_observation(edit input: Reader) -> (Id, Parts) {
+fn get_observation(edit input: Reader, is_tagged: Bool) -> (Id, Parts) {
   claim every key: Id, held: Observation {
-    if (old input.rest).starts_with(observation_bytes(key, held)) {
+    if fits_tag(held.instrument, is_tagged)
+        and (old input.rest).starts_with(observation_bytes(key, held, is_tagged)) {
       succeeds
         and result.0 == key
+        and result.1.instrument == held.instrument
         and result.1.priority == held.priority
         and result.1.size == held.size
         and result.1.unconfirmed.ranges == held.unconfirmed.ranges
-        and old input.rest == observation_bytes(key, held) + input.rest
+        and old input.rest == observation_bytes(key, held, is_tagged) + input.rest
     }
   }
 
+  instrument = get_tag(edit input, is_tagged)
   id = input.number()
   spec after_id = input.rest
   priority = input.byte()
@@ -179,12 +226,14 @@ fn get_observation(edit input: Reader) -> (Id, Parts) {
     }
   }
 
-  (id, Parts { priority, size, unconfirmed, queued, last_sent, runs })
+  (id, Parts { instrument, priority, size, unconfirmed, queued, last_sent, runs })
 }
 
-fn get_observations(edit input: Reader, edit catalog: Catalog) {
+fn get_observations(edit input: Reader, edit catalog: Catalog, is_tagged: Bool) {
   claim every saved: List<MapEntry<Id, Observation>> {
-    if succeeds and (old input.rest).starts_with(observations_bytes(saved)) {
+    if succeeds
+        and saved.all(entry => fits_tag(entry.value.instrument, is_tagged))
+        and (old input.rest).starts_with(observations_bytes(saved, is_tagged)) {
       catalog.observations.size == old catalog.observations.size + saved.size
         and every entry in saved { holds_same(catalog, entry.key, entry.value) }
     }
@@ -194,22 +243,25 @@ fn get_observations(edit input: Reader, edit catalog: Catalog) {
   for i in 0..count {
     invariant catalog.observations.size == old catalog.observations.size + i
     invariant every saved: List<MapEntry<Id, Observation>> {
-      if (old input.rest).starts_with(observations_bytes(saved)) {
+      if saved.all(entry => fits_tag(entry.value.instrument, is_tagged))
+          and (old input.rest).starts_with(observations_bytes(saved, is_tagged)) {
         count == saved.size
-          and old input.rest == number_bytes(count) + entries_bytes(saved[..i]) + input.rest
+          and old input.rest
+            == number_bytes(count) + entries_bytes(saved[..i], is_tagged) + input.rest
           and every entry in saved[..i] { holds_same(catalog, entry.key, entry.value) }
       }
     }
 
-    (id, parts) = get_observation(edit input)
+    (id, parts) = get_observation(edit input, is_tagged)
     catalog.insert(id, parts)
   }
 }
 
 // ## Losses
 
-spec fn loss_bytes(loss: Loss) -> List<u8> {
-  set_bytes(loss.lost)
+spec fn loss_bytes(loss: Loss, is_tagged: Bool) -> List<u8> {
+  tag_bytes(loss.instrument, is_tagged)
+    + set_bytes(loss.lost)
     + number_bytes(loss.id)
     + [loss.priority]
     + number_bytes(loss.size)
@@ -217,18 +269,21 @@ spec fn loss_bytes(loss: Loss) -> List<u8> {
     + [loss.displaced_by_priority]
 }
 
-spec fn losses_bytes(losses: [Loss]) -> List<u8> {
-  number_bytes(losses.size) + losses.flat_map(loss_bytes)
+spec fn losses_bytes(losses: [Loss], is_tagged: Bool) -> List<u8> {
+  number_bytes(losses.size) + losses.flat_map(each => loss_bytes(each, is_tagged))
 }
 
-fn put_losses(edit out: Writer, losses: [Loss]) {
-  claim out.bytes == old out.bytes + losses_bytes(losses)
+fn put_losses(edit out: Writer, losses: [Loss], is_tagged: Bool) {
+  claim out.bytes == old out.bytes + losses_bytes(losses, is_tagged)
 
   out.number(losses.size)
   for i, loss in losses {
     invariant out.bytes
-      == old out.bytes + number_bytes(losses.size) + losses[..i].flat_map(loss_bytes)
+      == old out.bytes
+        + number_bytes(losses.size)
+        + losses[..i].flat_map(each => loss_bytes(each, is_tagged))
 
+    put_tag(edit out, loss.instrument, is_tagged)
     out.set(loss.lost)
     out.number(loss.id)
     out.byte(loss.priority)
@@ -238,20 +293,23 @@ fn put_losses(edit out: Writer, losses: [Loss]) {
   }
 }
 
-fn get_loss(edit input: Reader, number: Size) -> Loss {
+fn get_loss(edit input: Reader, number: Size, is_tagged: Bool) -> Loss {
   claim if succeeds { are_apart(result.lost) }
   claim every loss: Loss {
     if loss.number == number
         and are_apart(loss.lost)
-        and (old input.rest).starts_with(loss_bytes(loss)) {
-      succeeds and result == loss and old input.rest == loss_bytes(loss) + input.rest
+        and fits_tag(loss.instrument, is_tagged)
+        and (old input.rest).starts_with(loss_bytes(loss, is_tagged)) {
+      succeeds and result == loss and old input.rest == loss_bytes(loss, is_tagged) + input.rest
     }
   }
 
+  instrument = get_tag(edit input, is_tagged)
   lost = input.set()
   if lost.is_empty() { fail Inconsistent {} }
   Loss {
     number,
+    instrument,
     lost: lost.ranges,
     id: input.number(),
     priority: input.byte(),
@@ -261,14 +319,16 @@ fn get_loss(edit input: Reader, number: Size) -> Loss {
   }
 }
 
-fn get_losses(edit input: Reader, edit catalog: Catalog) {
+fn get_losses(edit input: Reader, edit catalog: Catalog, is_tagged: Bool) {
   proved require catalog.losses.is_empty()
 
   claim every saved: Catalog {
     if succeeds
         and saved.first_loss == catalog.first_loss
-        and (old input.rest).starts_with(losses_bytes(saved.losses)) {
-      catalog.losses == saved.losses and old input.rest == losses_bytes(saved.losses) + input.rest
+        and saved.bounds.plan.has_instruments() == is_tagged
+        and (old input.rest).starts_with(losses_bytes(saved.losses, is_tagged)) {
+      catalog.losses == saved.losses
+        and old input.rest == losses_bytes(saved.losses, is_tagged) + input.rest
     }
   }
 
@@ -276,14 +336,17 @@ fn get_losses(edit input: Reader, edit catalog: Catalog) {
   for i in 0..count {
     invariant every saved: Catalog {
       if saved.first_loss == catalog.first_loss
-          and (old input.rest).starts_with(losses_bytes(saved.losses)) {
+          and saved.bounds.plan.has_instruments() == is_tagged
+          and (old input.rest).starts_with(losses_bytes(saved.losses, is_tagged)) {
         count == saved.losses.size
           and catalog.losses == saved.losses[..i]
           and old input.rest
-            == number_bytes(count) + saved.losses[..i].flat_map(loss_bytes) + input.rest
+            == number_bytes(count)
+              + saved.losses[..i].flat_map(each => loss_bytes(each, is_tagged))
+              + input.rest
       }
     }
 
-    catalog.log(get_loss(edit input, catalog.next_loss()))
+    catalog.log(get_loss(edit input, catalog.next_loss(), is_tagged))
   }
 }

@@ -47,7 +47,8 @@ fn crowded_widely(plan: Plan, pages: Range) -> Catalog {
   step = size / (2 * (Int(plan.max_splits) + 2))
   for priority in 0..pages.size() - 1 + plan.max_losses {
     id = catalog.next_id
-    catalog.admit(catalog.propose(u8(priority), size))
+    instrument = if priority < plan.instruments { some(u8(priority)) } else { none }
+    catalog.admit(catalog.propose(u8(priority), size, instrument))
     catalog.mark_sent(Sending { id, end: step, time: Moment.from_seconds(500_000_000_000) })
 
     // Each asks for every split, so there would be too many if a loss gave its splits back.
@@ -70,6 +71,7 @@ test "a checkpoint is within the limit, whichever part of it is large" {
     max_losses: u32(losses),
     max_splits: u32(splits),
     max_receipt_gaps: u32(gaps),
+    instruments: each(u8(0), 1, 64),
   }
 
   catalog = crowded_widely(plan, Range { start: page_count - observations - 1, end: page_count })

@@ -1,6 +1,7 @@
 // What is given up when the store is full, and the record of it.
 
 import ./observation { Id, Priority }
+import ./plan { Instrument }
 import ./ranges { Range }
 
 // An observation that was evicted. `lost` is the bytes that were unconfirmed at the time, though
@@ -8,6 +9,7 @@ import ./ranges { Range }
 pub data Loss {
   number: Size,
   id: Id,
+  instrument: Instrument? = none,
   priority: Priority,
   size: Size,
   lost: List<Range> where not it.is_empty(),

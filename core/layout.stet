@@ -5,7 +5,7 @@ import ./block { Area }
 import ./checkpoint
 import ./fault { Fault }
 import ./journal { Areas }
-import ./plan { Bounds, Plan }
+import ./plan { Bounds, InstrumentCount, Plan }
 import ./ranges { Range }
 import ./refusal { Refusal }
 import ./search
@@ -13,8 +13,10 @@ import ./search
 // The label has to fit in one page.
 const smallest_page = 64
 
-// Starts the label. Its digit is the version of the whole format.
-const magic = "DLK1"
+// Starts the label. Its digit is the version of the whole format. The second added instruments.
+fn magic(plan: Plan) -> Text {
+  if plan.has_instruments() { "DLK2" } else { "DLK1" }
+}
 
 pub data Layout { areas: Areas, bounds: Bounds }
 
@@ -62,7 +64,7 @@ fn label_area(shape: Geometry) -> Area {
 }
 
 fn label(plan: Plan, shape: Geometry) -> List<u8> {
-  var bytes = copy magic.bytes
+  var bytes = magic(plan).into_bytes()
   bytes.put_le32(shape.page_size)
   bytes.put_le32(shape.page_count)
   bytes.put_le32(plan.largest_observation)
@@ -70,6 +72,7 @@ fn label(plan: Plan, shape: Geometry) -> List<u8> {
   bytes.put_le32(plan.max_losses)
   bytes.put_le32(plan.max_splits)
   bytes.put_le32(plan.max_receipt_gaps)
+  if plan.has_instruments() { bytes.push(plan.instruments) }
   bytes
 }
 
@@ -118,5 +121,6 @@ fn plan_in(bytes: [u8]) -> Plan? {
     max_losses: try bytes.le32(20),
     max_splits: try bytes.le32(24),
     max_receipt_gaps: try bytes.le32(28),
+    instruments: try InstrumentCount.of(bytes.get(32) else 0),  // The first version ends before it.
   }
 }

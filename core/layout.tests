@@ -37,6 +37,7 @@ test "a label reads back until it's erased" with Memory = SimulatedMemory.new(64
     max_losses: 4,
     max_splits: 6,
     max_receipt_gaps: 7,
+    instruments: each(u8(0), 1, 64),
   }
 
   expect read_label() fails :not_formatted

@@ -1,5 +1,6 @@
 // One observation: which of its bytes Earth still owes a receipt for, and where those are kept.
 
+import ./plan { Instrument }
 import ./ranges { Range, RangeSet }
 
 // Ids count up, and none is used twice.
@@ -17,6 +18,7 @@ fn Extent.end_index(self) -> Int { @index + @pages.size() }
 // due to be sent if it's in `queued`, and awaits a receipt if not. `queued` may cover confirmed
 // bytes, so that a receipt never has to split it, but it never starts with one.
 pub type Observation {
+  pub readonly instrument: Instrument?,
   pub priority: Priority,
   pub readonly size: Size,
   pub readonly unconfirmed: RangeSet,
@@ -29,6 +31,7 @@ pub type Observation {
 
 // What has to be saved to rebuild an observation. `runs` has the pages of each extent.
 pub data Parts {
+  instrument: Instrument?,
   priority: Priority,
   size: Size,
   unconfirmed: RangeSet,
@@ -38,20 +41,26 @@ pub data Parts {
 }
 
 // Returns the parts of an observation that has just been stored.
-pub fn Parts.fresh(priority: Priority, size: Size, take runs: List<Range>) -> Parts {
+pub fn Parts.fresh(
+  priority: Priority,
+  size: Size,
+  take runs: List<Range>,
+  instrument: Instrument? = none,
+) -> Parts {
   whole = RangeSet.of(Range { start: 0, end: size })
-  Parts { priority, size, unconfirmed: whole, queued: whole, last_sent: none, runs }
+  Parts { instrument, priority, size, unconfirmed: whole, queued: whole, last_sent: none, runs }
 }
 
 // Returns none unless the runs are exactly enough to hold the unconfirmed bytes.
 pub fn Observation.of(take parts: Parts, page_size: Size) -> Observation? {
   claim if result is some(made) {
-    made.priority == parts.priority
+    made.instrument == parts.instrument
+      and made.priority == parts.priority
       and made.size == parts.size
       and made.unconfirmed == parts.unconfirmed
   }
 
-  Parts { priority, size, unconfirmed, queued, last_sent, runs } = take parts
+  Parts { instrument, priority, size, unconfirmed, queued, last_sent, runs } = take parts
   if unconfirmed.is_empty() or unconfirmed.first_from(size) is not none { return none }
   if queued.first_from(size) is not none { return none }
 
@@ -70,7 +79,7 @@ pub fn Observation.of(take parts: Parts, page_size: Size) -> Observation? {
   }
 
   if needed.first_from(index) is not none { return none }
-  var made = Observation { priority, size, unconfirmed, queued, last_sent, extents }
+  var made = Observation { instrument, priority, size, unconfirmed, queued, last_sent, extents }
   made.skip_confirmed()
   made
 }

@@ -1,5 +1,10 @@
 import ./ranges { Range }
 
+// A plan's instruments are numbered from 0.
+pub type Instrument = u8
+
+pub type InstrumentCount = u8 where it <= 64
+
 // The sizes that a store is formatted with. Together they bound its checkpoints, so that the room
 // set aside for those can never run out.
 pub data Plan {
@@ -18,6 +23,16 @@ pub data Plan {
   // How many gaps in the receipts' numbers are remembered. Past that, the lowest gap is closed, and
   // a receipt from it counts as a repeat.
   max_receipt_gaps: u32 = 256,
+  // How many instruments calls may name.
+  instruments: InstrumentCount = 0,
+}
+
+// A store that has none saves nothing about them, and so keeps the first version's format and room.
+pub fn Plan.has_instruments(self) -> Bool { @instruments > 0 }
+
+// Any plan allows an observation with no instrument.
+pub fn Plan.allows(self, instrument: Instrument?) -> Bool {
+  if instrument is some(named) { named < @instruments } else { true }
 }
 
 // Checkpoints grow with the memory, so the default does too. That keeps their cost to a few pages

@@ -1,7 +1,10 @@
+import ./plan { Instrument }
+
 // Why the store turned a call down. A call that's refused changes nothing, except that a receipt
 // uses up its number.
 pub type Refusal =
   | unsuitable_memory
+  | no_such_instrument(Instrument)
   | empty
   | too_large
   | full
@@ -14,6 +17,7 @@ pub Refusal is Shown {
   fn text(self) -> Text {
     match self {
       :unsuitable_memory => "the memory is too small for the plan, or has pages under 64 bytes"
+      :no_such_instrument(instrument) => "the plan has no instrument {instrument}"
       :empty => "the observation has no bytes"
       :too_large => "the observation is larger than the plan's largest_observation"
       :full => "the store is full, and has too little data of lower priority to give up"

@@ -5,7 +5,9 @@ import ../core/layout
 import ../core/ranges { RangeSet }
 import ../device { Memory }
 import ../downlink { Id, Plan, Range, Receipt, Span, Store }
-import ./helpers { large_plan, page_size, range, sample, send, send_all, small_plan, span, start }
+import ./helpers {
+  large_plan, page_size, range, sample, send, send_all, shared_plan, small_plan, span, start,
+}
 import ./worn { WornMemory }
 
 with Memory = WornMemory.new(4096, 1024)
@@ -128,7 +130,7 @@ test "a bad page that Earth keeps asking for doesn't keep a lost frame from bein
 }
 
 test "nor does a last page that Earth keeps asking for" {
-  var store = Store.format(large_plan)
+  var store = Store.format(each(large_plan, shared_plan))
   _ = store.record(1, sample(0, 8192))
   Memory.unreadable.add(layout.read_label().bounds.pages.start + 1)
   expect send(edit store, 4096)?.span() == span(0, 0, 4096)

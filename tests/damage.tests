@@ -89,6 +89,13 @@ test "a whole entry that the store could never have made is damage, and isn't sk
     :losses_acknowledged(0),
     :received(Receipt { number: 0, confirmed: [span(1, 0, 10)] }),
     :admitted(Admission { priority: 9, size: 300, runs: [range(49, 54)], victims: [] }),
+    :admitted(Admission {
+      priority: 9,
+      size: 1,
+      runs: [range(53, 54)],
+      victims: [],
+      instrument: 0,
+    }),
   )
 
   impossible.encode(edit entry)

@@ -1,7 +1,9 @@
 import crc
 import ../device { Memory }
-import ../downlink { Receipt, Store }
-import ./helpers { new_memory, range, sample, send_all, small_plan, span, start }
+import ../downlink { Receipt, Status, Store }
+import ./helpers {
+  holdings, large_memory, large_plan, new_memory, range, sample, send_all, small_plan, span, start,
+}
 
 // If this fails, stores that are already in flight may no longer open. A change to the format needs
 // a new version in the label, and a way to read the old one.
@@ -31,4 +33,22 @@ test "a store that's already in flight opens, and carries on" with Memory = new_
   expect store.record(2, sample(5, 10)) == 5
   expect send_all(edit store).map(frame => frame.span())
     == [span(3, 0, 200), span(5, 0, 10), span(4, 0, 9), span(4, 140, 200)]
+}
+
+test "a store that's already in flight has no instruments" with Memory = new_memory() {
+  Memory.contents = copy in_flight
+  var store = Store.open()
+  whole = [range(0, 200)]
+  ends = [range(0, 9), range(140, 200)]
+  expect store.status(3) == Status { priority: 3, size: 200, unconfirmed: whole, due: whole }
+  expect store.status(4) == Status { priority: 0, size: 200, unconfirmed: ends, due: ends }
+  expect store.losses().map(loss => loss.instrument) == [none, none]
+
+  expect store.record(2, sample(5, 10), instrument: 0) fails :no_such_instrument(0)
+  expect store.record(2, sample(5, 10)) == 5
+  expect holdings(Store.open()) == holdings(store)
+}
+
+test "a plan with no instruments has as much room as ever" with Memory = large_memory() {
+  expect Store.format(large_plan).free_bytes() == 3_649_536
 }

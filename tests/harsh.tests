@@ -4,7 +4,7 @@
 import random { Rng }
 import ../device { Geometry, Memory }
 import ../downlink { Id, Plan, Receipt, Span, Store }
-import ./helpers { holdings, sample, send, span, start }
+import ./helpers { holdings, random_instrument, sample, send, span, start }
 
 // Leaves old bytes, zeros or noise after a write's end, and tears a write in pieces of any size.
 type Harsh { shape: Geometry, contents: List<u8>, rng: Rng, may_tear: Bool = false }
@@ -47,6 +47,7 @@ fn random_plan(edit rng: Rng, page_size: Int) -> Plan {
     max_losses: u32(rng.below(6)),
     max_splits: u32(rng.below(8)),
     max_receipt_gaps: u32(rng.below(4)),
+    instruments: [u8(0), 0, 1, 3, 64][rng.below(5)],
   }
 }
 
@@ -90,11 +91,13 @@ test "on any memory and plan, no page leaks, and open finds just what was flushe
   with Memory = edit memory {
     for minute in 0..150 {
       now = start + 1m * minute
+      instrument = random_instrument(edit rng, plan)
       {
         match rng.below(12) {
           0..=3 => {
             bytes = sample(next_id, 1 + rng.below(plan.largest_observation))
-            _ = store.record(u8(minute / 20 + rng.below(3)), bytes) catch :full | :loss_log_full {}
+            priority = u8(minute / 20 + rng.below(3))
+            _ = store.record(priority, bytes, instrument) catch :full | :loss_log_full {}
           }
           4..=6 => for _ in 0..rng.below(8) { _ = send(edit store, 1 + rng.below(300), now) }
           7..=9 => {

@@ -1,5 +1,5 @@
 import random { Rng }
-import ../downlink { Frame, Id, Loss, Plan, Range, Span, Status, Store }
+import ../downlink { Frame, Id, Instrument, Loss, Plan, Range, Span, Status, Store }
 import ../simulated { SimulatedMemory, Tear }
 
 pub const page_size = 64
@@ -19,10 +19,18 @@ pub fn new_memory() -> SimulatedMemory { SimulatedMemory.new(page_size, 54) }
 // In this memory, the plan's data pages are 117 to 1,023, and 16 of them are spare.
 pub const large_plan = Plan { largest_observation: 65_536 }
 
+pub const shared_plan = Plan { ..large_plan, instruments: 3 }
+
 pub fn large_memory() -> SimulatedMemory { SimulatedMemory.new(4096, 1024) }
 
 pub fn random_tear(edit rng: Rng) -> Tear {
   [Tear.untouched, :finished, :mixed(u8.wrap(rng.next()))][rng.below(3)]
+}
+
+// Returns one of the plan's instruments, or none.
+pub fn random_instrument(edit rng: Rng, plan: Plan) -> Instrument? {
+  drawn = rng.below(Int(plan.instruments) + 1)
+  if drawn < plan.instruments { u8(drawn) } else { none }
 }
 
 pub fn range(from: Size, to: Size) -> Range { Range { start: from, end: to } }

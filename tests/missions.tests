@@ -5,8 +5,10 @@ import random { Rng }
 import ../core/journal
 import ../core/layout
 import ../device { Memory }
-import ../downlink { Id, Plan, Priority, Range, Receipt, Span, Status, Store }
-import ./helpers { page_size, random_tear, sample, send, small_plan, span, start }
+import ../downlink { Id, Instrument, Plan, Priority, Range, Receipt, Span, Status, Store }
+import ./helpers {
+  page_size, random_instrument, random_tear, sample, send, small_plan, span, start,
+}
 import ./model { Model, Recorded, Sent, Wear }
 import ./worn { WornMemory }
 
@@ -16,7 +18,7 @@ with Memory = WornMemory.new(page_size, 90)
 const roomy_plan = Plan { ..small_plan, max_splits: 200, max_receipt_gaps: 40 }
 
 type Call =
-  | record(Priority, Size)
+  | record(Priority, Size, Instrument?)
   | send(Size, Moment)
   | receive(Receipt)
   | resend(Moment)
@@ -43,10 +45,11 @@ fn random_spans(edit rng: Rng, expected: Model) -> List<Span> {
   spans
 }
 
-fn random_call(edit rng: Rng, expected: Model, now: Moment) -> Call {
+fn random_call(edit rng: Rng, plan: Plan, expected: Model, now: Moment) -> Call {
+  instrument = random_instrument(edit rng, plan)
   priority = [u8(0), 1, 2, 255][rng.below(4)]
   match rng.below(20) {
-    0..=5 => :record(priority, 1 + rng.below(4 * page_size))
+    0..=5 => :record(priority, 1 + rng.below(4 * page_size), instrument)
     6..=12 => :send(1 + rng.below(150), now)
     13..=15 => :receive(Receipt {
       number: u32(rng.below(40)),
@@ -67,10 +70,10 @@ fn random_call(edit rng: Rng, expected: Model, now: Moment) -> Call {
 // The model goes first, so that it has the whole change even if the store's power is cut.
 fn make(call: Call, edit store: Store, edit expected: Model, wear: Wear) {
   match call {
-    :record(priority, size) => {
+    :record(priority, size, instrument) => {
       bytes = sample(expected.next_id, size)
-      outcome = expected.record(priority, size, wear)
-      given = Recorded.stored(store.record(priority, bytes)) catch problem {
+      outcome = expected.record(priority, size, instrument, wear)
+      given = Recorded.stored(store.record(priority, bytes, instrument)) catch problem {
         match problem {
           :full | :loss_log_full => :refused
           :memory_failed if Memory.chip.is_powered => :memory_failed
@@ -147,12 +150,13 @@ fn wear_on(pages: Range, expected: Model, homes: Map<Id, List<Int>>) -> Wear {
 test "a mission agrees with the model, and a reset only forgets frames" (seed: u32) {
   set_time_limit(120s)
   chance_of_wear = each(0.0, 0.1)
-  var rng = random.new(seed), store = Store.format(roomy_plan)
+  plan = Plan { ..roomy_plan, instruments: each(u8(0), 2) }
+  var rng = random.new(seed), store = Store.format(plan)
   var expected = Model { capacity: store.free_bytes() / page_size }
   var saved = copy expected, homes = Map<Id, List<Int>>()
   data_pages = layout.read_label().bounds.pages
   for minute in 0..120 {
-    call = random_call(edit rng, expected, start + 1m * minute)
+    call = random_call(edit rng, plan, expected, start + 1m * minute)
     before = copy expected
     records = saved_records()
     if rng.chance(chance_of_wear) { wear_out(edit Memory.unwritable, edit rng, data_pages) }

@@ -1,12 +1,18 @@
 // A slow, plain store, written from the rules and not from the code. It keeps a state for each
 // byte.
 
-import ../downlink { Frame, Id, Loss, Outcome, Priority, Range, Receipt, Span, Status }
+import ../downlink { Frame, Id, Instrument, Loss, Outcome, Priority, Range, Receipt, Span, Status }
 import ./helpers { page_size, range, small_plan }
 
 pub type State = due | awaiting | confirmed
 
-pub data Item { id: Id, priority: Priority, bytes: List<State>, last_sent: Moment? = none }
+pub data Item {
+  id: Id,
+  instrument: Instrument?,
+  priority: Priority,
+  bytes: List<State>,
+  last_sent: Moment? = none,
+}
 
 // What the memory's bad pages come to just now.
 pub data Wear {
@@ -49,12 +55,24 @@ fn Item.runs(self, wanted: [State]) -> List<Range> {
 
 pub fn Item.status(self) -> Status {
   unconfirmed = @runs([:due, :awaiting])
-  Status { priority: @priority, size: @bytes.size, unconfirmed, due: @runs([:due]) }
+  Status {
+    priority: @priority,
+    size: @bytes.size,
+    unconfirmed,
+    due: @runs([:due]),
+    instrument: @instrument,
+  }
 }
 
 pub fn Model.free_pages(self) -> Int { @capacity - @items.sum(item => item.pages()) }
 
-pub fn Model.record(edit self, priority: Priority, size: Size, wear: Wear) -> Recorded {
+pub fn Model.record(
+  edit self,
+  priority: Priority,
+  size: Size,
+  instrument: Instrument?,
+  wear: Wear,
+) -> Recorded {
   needed = size.ceil_div(page_size) - @free_pages()
   var victims = @items.filter(item => item.priority < priority)
   victims.sort_by(item => (item.priority, -item.id))
@@ -70,6 +88,7 @@ pub fn Model.record(edit self, priority: Priority, size: Size, wear: Wear) -> Re
     @losses.push(Loss {
       number: @loss_count,
       id: victim.id,
+      instrument: victim.instrument,
       priority: victim.priority,
       size: victim.bytes.size,
       lost: victim.status().unconfirmed,
@@ -80,7 +99,7 @@ pub fn Model.record(edit self, priority: Priority, size: Size, wear: Wear) -> Re
     @loss_count += 1
   }
 
-  @items.push(Item { id: @next_id, priority, bytes: List.filled(size, State.due) })
+  @items.push(Item { id: @next_id, instrument, priority, bytes: List.filled(size, State.due) })
   @next_id += 1
   :stored(@next_id - 1)
 }
@@ -102,7 +121,7 @@ pub fn Model.send(edit self, limit: Size, now: Moment, wear: Wear) -> Sent {
   }
 
   if is_unreadable { return :unreadable(id) }
-  :frame(Frame { id, offset, size, total: item.bytes.size })
+  :frame(Frame { id, offset, size, total: item.bytes.size, instrument: item.instrument })
 }
 
 fn Model.mark(edit self, span: Span, state: State) {

@@ -1,0 +1,40 @@
+// Recording, sending, revising and counting by instrument.
+
+import ../device { Memory }
+import ../downlink { Plan, Store }
+import ./helpers { large_memory, sample, send_all, shared_plan }
+
+with Memory = large_memory()
+
+// Instrument 0 has id 0, instrument 1 has ids 1 and 2, and id 3 is nobody's.
+fn shared_store(plan: Plan = shared_plan) -> Store {
+  var store = Store.format(plan)
+  expect store.record(200, sample(0, 5000), instrument: 0) == 0
+  expect store.record(50, sample(1, 10_000), instrument: 1) == 1
+  expect store.record(60, sample(2, 100), instrument: 1) == 2
+  expect store.record(100, sample(3, 10)) == 3
+  store
+}
+
+test "an observation's status, frames and loss give its instrument, even after a reset" {
+  _ = shared_store(Plan { ..shared_plan, journal_pages: each(u32(0), 200) })
+  var store = Store.open()
+  expect store.ids().map(id => store.status(id)?.instrument) == [some(0), some(1), some(1), none]
+  expect send_all(edit store, 10_000).map(frame => frame.instrument)
+    == [some(0), none, some(1), some(1)]
+
+  while store.free_bytes() > 0 {
+    _ = store.record(255, List.filled(min(store.free_bytes(), 65_536), u8(0)))
+  }
+
+  _ = store.record(255, sample(0, 7 * 4096), instrument: 2)
+  expect Store.open().losses().map(loss => loss.instrument) == [some(1), some(1), none, some(0)]
+}
+
+test "an instrument outside the plan is refused before anything else is" {
+  var store = shared_store()
+  unknown = each(u8(3), 64, 255)
+  written = Memory.pages_written
+  expect store.record(1, sample(4, each(0, 1, 65_537)), unknown) fails :no_such_instrument(_)
+  expect Memory.pages_written == written
+}

@@ -99,7 +99,7 @@ pub unique type Store {
     if Store.save failed _ { fails and not @is_sound }
   }
 
-  // No call returns as if all were well when the memory has failed it. The two that are left out
+  // No call returns as if all were well when the memory has failed it. Those that are left out
   // each claim which failures it may work round.
   claim every pub method except [record] {
     if succeeds {
@@ -107,13 +107,13 @@ pub unique type Store {
     }
   }
 
-  claim every pub method except [next_frame] {
+  claim every pub method except [next_frame, next_frame_of] {
     if succeeds { block.read_bytes never failed }
   }
 
   // A call that returns or is refused has saved whatever it changed. Only frames are left for
   // later.
-  claim every pub method except [next_frame] {
+  claim every pub method except [next_frame, next_frame_of] {
     fails Fault or identical(@catalog, old @catalog) or block.write returned _
   }
 
@@ -228,27 +228,52 @@ pub fn Store.next_frame(edit self, edit buffer: [u8], now: Moment) -> Frame? fai
     uses device.Memory {
   require buffer.size > 0
 
-  claim if succeeds {
-    match result {
-      some(frame) => (old @catalog).is_next_to_send(frame.id)
-      none => every _, held in old @catalog.observations { not held.has_due() }
-    }
-  }
-
-  // A frame has just the bytes that could be read, and they're the ones that count as sent.
+  claim if succeeds { is_best_choice(old @catalog, none, result) }
+  claim if succeeds and result is some(frame) { was_read_and_marked(frame, buffer) }
   claim never uses Memory.read except [data_pages.read]
-  claim if succeeds and result is some(frame) {
-    frame.size > 0
-      and (any data_pages.read(offset: from, buffer: filled) returned size {
-        from == frame.offset and size == frame.size and filled[..size] == buffer[..size]
-      })
-      and every Catalog.mark_sent(_, sending) returned _ {
-        sending.id == frame.id and sending.end == frame.offset + frame.size
-      }
-  }
 
   @check_sound()
-  (id, due) = try @catalog.next_due()
+  @take_frame(none, edit buffer, now)
+}
+
+// Does what `next_frame` does, but chooses among one instrument's observations alone.
+pub fn Store.next_frame_of(
+  edit self,
+  instrument: Instrument,
+  edit buffer: [u8],
+  now: Moment,
+) -> Frame? fails Fault | Refusal uses device.Memory {
+  require buffer.size > 0
+
+  claim if succeeds { is_best_choice(old @catalog, instrument, result) }
+  claim if succeeds and result is some(frame) { was_read_and_marked(frame, buffer) }
+  claim never uses Memory.read except [data_pages.read]
+
+  @check_sound()
+  @catalog.check_instrument(instrument)
+  @take_frame(instrument, edit buffer, now)
+}
+
+spec fn is_best_choice(before: Catalog, only: Instrument?, chosen: Frame?) -> Bool {
+  match chosen {
+    some(frame) => before.is_next_to_send(frame.id, only)
+    none => every _, held in before.observations { not held.is_due_for(only) }
+  }
+}
+
+// A frame has just the bytes that could be read, and they're the ones that count as sent.
+spec fn was_read_and_marked(frame: Frame, buffer: [u8]) -> Bool {
+  0 < frame.size <= buffer.size
+    and (any data_pages.read(offset: from, buffer: filled) returned size {
+      from == frame.offset and size == frame.size and filled.starts_with(buffer[..size])
+    })
+    and every Catalog.mark_sent(_, sending) returned _ {
+      sending.id == frame.id and sending.end == frame.offset + frame.size
+    }
+}
+
+fn Store.take_frame(edit self, only: Instrument?, edit buffer: [u8], now: Moment) -> Frame? {
+  (id, due) = try @catalog.next_due(only)
   @secure_id(id)
   held = @catalog.observations[id]
   page_size = @catalog.bounds.page_size

@@ -17,6 +17,9 @@ type Rank = (u8, Id)
 
 fn rank(id: Id, priority: Priority) -> Rank { (255 - priority, id) }
 
+// One instrument's part of the catalog's indexes, so that the others' observations don't slow it.
+type Share { to_send: SortedMap<Rank, ()> = SortedMap.new() }
+
 pub type Catalog {
   pub readonly bounds: Bounds,
   pub readonly next_id: Id,
@@ -31,6 +34,7 @@ pub type Catalog {
   splits: Size = 0,
   by_value: SortedSet<Rank> = SortedSet.new(),
   to_send: SortedMap<Rank, ()> = SortedMap.new(),  // Proofs can't see into a SortedSet.
+  shares: List<Share>,
 }
   // No id is given out twice.
   claim every id, _ in @observations { id < @next_id }
@@ -132,13 +136,15 @@ pub spec fn Catalog.holds_whole(
     and whole.end == size
 }
 
-// Whether no observation with bytes due has a higher priority, or an equal one and is older.
-pub spec fn Catalog.is_next_to_send(self, id: Id) -> Bool {
-  @observations.get(id) is some(next) and next.has_due() and every other, held in @observations {
-    if held.has_due() {
-      held.priority < next.priority or (held.priority == next.priority and other >= id)
+// Whether none that a request could send has a higher priority, or an equal one and is older.
+pub spec fn Catalog.is_next_to_send(self, id: Id, only: Instrument?) -> Bool {
+  @observations.get(id) is some(next)
+    and next.is_due_for(only)
+    and every other, held in @observations {
+      if held.is_due_for(only) {
+        held.priority < next.priority or (held.priority == next.priority and other >= id)
+      }
     }
-  }
 }
 
 pub fn Catalog.new(
@@ -149,7 +155,8 @@ pub fn Catalog.new(
 ) -> Catalog {
   require receipts.gap_count() <= bounds.plan.max_receipt_gaps
 
-  Catalog { bounds, next_id, receipts, first_loss, pool: Pool.new(bounds.pages) }
+  shares = List.filled_by(bounds.plan.instruments, _ => Share {})
+  Catalog { bounds, next_id, receipts, first_loss, pool: Pool.new(bounds.pages), shares }
 }
 
 pub fn Catalog.free_pages(self) -> Int { @bounds.capacity() - @pool.used }
@@ -159,19 +166,21 @@ pub fn Catalog.unused_pages(self) -> Int { @bounds.pages.size() - @pool.used }
 
 pub fn Catalog.next_loss(self) -> Size { @first_loss + @losses.size }
 
-fn Catalog.check_instrument(self, instrument: Instrument) {
+pub fn Catalog.check_instrument(self, instrument: Instrument) {
   if not @bounds.plan.allows(instrument) { fail Refusal.no_such_instrument(instrument) }
 }
 
-// Returns the first due bytes of the most valuable observation that has any.
-pub fn Catalog.next_due(self) -> (Id, Range)? {
+// Returns the first due bytes of the most valuable observation that has any, among one instrument's
+// or among all.
+pub fn Catalog.next_due(self, only: Instrument? = none) -> (Id, Range)? {
   claim if result is none {
-    every _, held in @observations { not held.has_due() }
+    every _, held in @observations { not held.is_due_for(only) }
   }
 
-  claim if result is some((chosen, _)) { @is_next_to_send(chosen) }
+  claim if result is some((chosen, _)) { @is_next_to_send(chosen, only) }
 
-  (_, id) = (try @to_send.first()).key
+  first = if only is some(named) { @shares[named].to_send.first() } else { @to_send.first() }
+  (_, id) = (try first).key
   (id, @observations[id].next_due() else panic("to_send only has observations with due bytes"))
 }
 
@@ -427,8 +436,14 @@ pub fn Catalog.insert(edit self, id: Id, take parts: Parts) {
   }
 
   @splits += added.splits()
-  _ = @by_value.add(rank(id, added.priority))
-  if added.has_due() { _ = @to_send.put(rank(id, added.priority), ()) }
+  key = rank(id, added.priority)
+  _ = @by_value.add(key)
+  if added.has_due() { _ = @to_send.put(key, ()) }
+  if added.instrument is some(named) {
+    edit share = @shares[named]
+    if added.has_due() { _ = share.to_send.put(key, ()) }
+  }
+
   @observations.put(id, added)
 }
 
@@ -442,6 +457,10 @@ fn Catalog.update(edit self, id: Id, change: fn(edit Observation)) {
   if held.has_due() != had_due {
     key = rank(id, held.priority)
     _ = if had_due { @to_send.remove(key) } else { @to_send.put(key, ()) }
+    if held.instrument is some(named) {
+      edit share = @shares[named]
+      _ = if had_due { share.to_send.remove(key) } else { share.to_send.put(key, ()) }
+    }
   }
 }
 
@@ -579,9 +598,15 @@ pub fn Catalog.set_priority(edit self, id: Id, priority: Priority) -> Bool {
   if held.priority == priority { return false }
 
   before = rank(id, held.priority)
+  after = rank(id, priority)
   held.priority = priority
-  if @by_value.remove(before) { _ = @by_value.add(rank(id, priority)) }
-  if @to_send.remove(before) is not none { _ = @to_send.put(rank(id, priority), ()) }
+  if @by_value.remove(before) { _ = @by_value.add(after) }
+  if @to_send.remove(before) is not none { _ = @to_send.put(after, ()) }
+  if held.instrument is some(named) {
+    edit share = @shares[named]
+    if share.to_send.remove(before) is not none { _ = share.to_send.put(after, ()) }
+  }
+
   true
 }
 
@@ -589,6 +614,11 @@ fn Catalog.remove(edit self, id: Id) {
   removed = @observations.swap_remove(id) else panic("only what's held is removed")
   for extent in removed.extents { @pool.release(extent.pages) }
   @splits -= removed.splits()
-  _ = @by_value.remove(rank(id, removed.priority))
-  if removed.has_due() { _ = @to_send.remove(rank(id, removed.priority)) }
+  key = rank(id, removed.priority)
+  _ = @by_value.remove(key)
+  if removed.has_due() { _ = @to_send.remove(key) }
+  if removed.instrument is some(named) {
+    edit share = @shares[named]
+    if removed.has_due() { _ = share.to_send.remove(key) }
+  }
 }

@@ -91,6 +91,11 @@ pub fn Observation.splits(self) -> Size { @unconfirmed.gap_count() + @queued.gap
 
 pub fn Observation.has_due(self) -> Bool { not @queued.is_empty() }
 
+// Whether a request for a frame could send it. One that names no instrument can send anyone's.
+pub spec fn Observation.is_due_for(self, only: Instrument?) -> Bool {
+  @has_due() and (only is none or @instrument == only)
+}
+
 pub fn Observation.due(self) -> List<Range> { @queued.overlap(@unconfirmed) }
 
 // Returns the first run of bytes that are due.

@@ -82,6 +82,7 @@ test "after any change fails to be saved, every call fails and writes nothing" {
 
   before = Memory.pages_written
   for call in Call.all { expect make(call, edit store) fails :needs_reopening }
+  expect send(edit store, 10, only: 0) fails :needs_reopening
   expect store.losses() fails :needs_reopening
   expect store.status(1) fails :needs_reopening
   expect store.ids() fails :needs_reopening

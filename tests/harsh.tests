@@ -99,7 +99,9 @@ test "on any memory and plan, no page leaks, and open finds just what was flushe
             priority = u8(minute / 20 + rng.below(3))
             _ = store.record(priority, bytes, instrument) catch :full | :loss_log_full {}
           }
-          4..=6 => for _ in 0..rng.below(8) { _ = send(edit store, 1 + rng.below(300), now) }
+          4..=6 => for _ in 0..rng.below(8) {
+            _ = send(edit store, 1 + rng.below(300), now, instrument)
+          }
           7..=9 => {
             _ = store.receive(Receipt {
               number: u32(minute + rng.below(9)),

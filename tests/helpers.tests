@@ -43,9 +43,18 @@ pub fn sample(seed: Int, size: Size) -> List<u8> {
 }
 
 // Sends a frame of at most `limit` bytes, and checks that it's from the sample for its id.
-pub fn send(edit store: Store, limit: Size, now: Moment = start) -> Frame? {
+pub fn send(
+  edit store: Store,
+  limit: Size,
+  now: Moment = start,
+  only: Instrument? = none,
+) -> Frame? {
   var buffer = List.filled(limit, u8(0))
-  frame = try store.next_frame(edit buffer, now)
+  frame = try match only {
+    some(instrument) => store.next_frame_of(instrument, edit buffer, now)
+    none => store.next_frame(edit buffer, now)
+  }
+
   expect buffer[..frame.size] == sample(frame.id, frame.total)[frame.offset..][..frame.size]
   frame
 }

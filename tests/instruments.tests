@@ -1,8 +1,8 @@
 // Recording, sending, revising and counting by instrument.
 
 import ../device { Memory }
-import ../downlink { Plan, Store }
-import ./helpers { large_memory, sample, send_all, shared_plan }
+import ../downlink { Frame, Plan, Store }
+import ./helpers { large_memory, sample, send, send_all, shared_plan, span }
 
 with Memory = large_memory()
 
@@ -36,5 +36,18 @@ test "an instrument outside the plan is refused before anything else is" {
   unknown = each(u8(3), 64, 255)
   written = Memory.pages_written
   expect store.record(1, sample(4, each(0, 1, 65_537)), unknown) fails :no_such_instrument(_)
+  expect send(edit store, 10, only: unknown) fails :no_such_instrument(_)
   expect Memory.pages_written == written
+}
+
+test "a request that names an instrument chooses among its observations alone" {
+  var store = shared_store()
+  expect send(edit store, 4096, only: 1)?.span() == span(2, 0, 100)
+  expect send(edit store, 4096, only: 1)?.span() == span(1, 0, 4096)
+  expect send(edit store, 4096, only: 2) is none
+  expect send(edit store, 4096)
+    == Frame { id: 0, offset: 0, size: 4096, total: 5000, instrument: 0 }
+
+  expect send(edit store, 4096, only: 0)?.span() == span(0, 4096, 5000)
+  expect send(edit store, 4096, only: 0) is none
 }

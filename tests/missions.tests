@@ -19,7 +19,7 @@ const roomy_plan = Plan { ..small_plan, max_splits: 200, max_receipt_gaps: 40 }
 
 type Call =
   | record(Priority, Size, Instrument?)
-  | send(Size, Moment)
+  | send(Size, Moment, Instrument?)
   | receive(Receipt)
   | resend(Moment)
   | set_priority(Id, Priority)
@@ -50,7 +50,7 @@ fn random_call(edit rng: Rng, plan: Plan, expected: Model, now: Moment) -> Call 
   priority = [u8(0), 1, 2, 255][rng.below(4)]
   match rng.below(20) {
     0..=5 => :record(priority, 1 + rng.below(4 * page_size), instrument)
-    6..=12 => :send(1 + rng.below(150), now)
+    6..=12 => :send(1 + rng.below(150), now, instrument)
     13..=15 => :receive(Receipt {
       number: u32(rng.below(40)),
       confirmed: random_spans(edit rng, expected),
@@ -83,9 +83,9 @@ fn make(call: Call, edit store: Store, edit expected: Model, wear: Wear) {
 
       expect given == outcome
     }
-    :send(limit, now) => {
-      outcome = expected.send(limit, now, wear)
-      given = (send(edit store, limit, now).map(frame => Sent.frame(frame))
+    :send(limit, now, only) => {
+      outcome = expected.send(limit, now, only, wear)
+      given = (send(edit store, limit, now, only).map(frame => Sent.frame(frame))
           else :nothing) catch :unreadable(id) {
         Sent.unreadable(id)
       }
@@ -179,7 +179,7 @@ test "a mission agrees with the model, and a reset only forgets frames" (seed: u
 
     // A call that returns owes a saved change. Sending a frame saves at most the earlier ones.
     did_save = saved_records() != records
-    if call is :send(_, _) {
+    if call is :send(_, _, _) {
       if did_save { saved = before }
     } else if did_save or (not was_cut and (expected != before or call == :flush)) {
       saved = expected

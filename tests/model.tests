@@ -104,8 +104,9 @@ pub fn Model.record(
   :stored(@next_id - 1)
 }
 
-pub fn Model.send(edit self, limit: Size, now: Moment, wear: Wear) -> Sent {
-  waiting = @items.filter(item => item.bytes.has(:due))
+pub fn Model.send(edit self, limit: Size, now: Moment, only: Instrument?, wear: Wear) -> Sent {
+  waiting =
+    @items.filter(item => item.bytes.has(:due) and (only is none or item.instrument == only))
   id = waiting.min_by(item => (-Int(item.priority), item.id))?.id else return :nothing
   edit item = @items.first_where(each => each.id == id) else panic("it's held")
   offset = item.runs([:due])[0].start

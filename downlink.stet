@@ -77,11 +77,17 @@ pub unique type Store {
   }
 
   // A priority decides what's evicted, so only an operator may change one.
-  claim every pub method except [set_priority] { catalog.keeps_priorities(old @catalog, @catalog) }
+  claim every pub method except [set_priority, set_priority_of] {
+    catalog.keeps_priorities(old @catalog, @catalog)
+  }
 
   // No other call can revise a priority, or clear a loss, by way of the journal.
   claim every pub method except [set_priority] {
     before Store.save(_, latest) { latest is not some(:revised(_, _)) }
+  }
+
+  claim every pub method except [set_priority_of] {
+    before Store.save(_, latest) { latest is not some(:revised_together(_, _)) }
   }
 
   claim every pub method except [acknowledge_losses] {
@@ -365,6 +371,34 @@ pub fn Store.set_priority(edit self, id: Id, priority: Priority) fails Fault | R
 
   @check_sound()
   if @catalog.set_priority(id, priority) { @save(Change.revised(id, priority)) }
+}
+
+// Revises all that an instrument holds, in one change, and returns how many observations had
+// another priority. Those that it records later aren't affected.
+pub fn Store.set_priority_of(edit self, instrument: Instrument, priority: Priority) -> Size
+    fails Fault | Refusal uses device.Memory {
+  claim if succeeds {
+    every id, held in old @catalog.observations {
+      @catalog.observations.get(id) is some(now)
+        and if held.instrument == instrument { now.priority == priority } else { now == held }
+    }
+  }
+
+  // The whole revision is one change, so a reset can't leave part of it.
+  claim Store.save.calls.size <= 1
+  claim before Store.save(_, latest) {
+    latest is some(:revised_together(saved, given))
+      and given == priority
+      and every Catalog.set_priorities(_, ids, _) returned _ { ids == saved }
+  }
+
+  @check_sound()
+  ids = @catalog.to_revise(instrument, priority)
+  if ids.is_empty() { return 0 }
+
+  @catalog.set_priorities(ids, priority)
+  @save(Change.revised_together(ids, priority))
+  ids.size
 }
 
 // Lists the evictions that haven't been acknowledged, oldest first.

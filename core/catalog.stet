@@ -79,7 +79,9 @@ pub type Catalog {
     }
   }
 
-  claim every pub method except [set_priority, apply] { keeps_priorities(old self, self) }
+  claim every pub method except [set_priority, set_priorities, apply] {
+    keeps_priorities(old self, self)
+  }
 
   // A receipt's number is never forgotten.
   claim every pub method {
@@ -107,6 +109,14 @@ pub spec fn keeps_priorities(before: Catalog, after: Catalog) -> Bool {
 // The same, and none is new. Unlike that, it holds of two steps if it holds of each.
 spec fn adds_and_revises_none(before: Catalog, after: Catalog) -> Bool {
   every id, held in after.observations { before.observations.get(id)?.priority == held.priority }
+}
+
+// Whether these observations now have this priority, and the others are as they were.
+spec fn revises_just(before: Catalog, ids: [Id], priority: Priority, after: Catalog) -> Bool {
+  every id, held in before.observations {
+    after.observations.get(id) is some(now)
+      and if ids.has(id) { now.priority == priority } else { now == held }
+  }
 }
 
 // Whether the log has this observation's instrument, its priority and all of its unconfirmed bytes.
@@ -285,6 +295,7 @@ pub fn Catalog.apply(edit self, change: Change) {
   claim if change is :received(taken) { @receipts.holds(taken.number) }
   claim match change {
     :revised(id, priority) => if succeeds { @observations.get(id)?.priority == priority }
+    :revised_together(ids, priority) => if succeeds { revises_just(old self, ids, priority, self) }
     else => keeps_priorities(old self, self)
   }
 
@@ -297,6 +308,7 @@ pub fn Catalog.apply(edit self, change: Change) {
     :received(taken) => { _ = @receive(taken) }
     :losses_acknowledged(through) => { _ = @acknowledge_losses(through) }
     :revised(id, priority) => { _ = @set_priority(id, priority) }
+    :revised_together(ids, priority) => @set_priorities(ids, priority)
     :timed_out(ids) => @requeue_whole(ids)
   }
 }
@@ -608,6 +620,20 @@ pub fn Catalog.set_priority(edit self, id: Id, priority: Priority) -> Bool {
   }
 
   true
+}
+
+// Lists the instrument's observations that have some other priority.
+pub fn Catalog.to_revise(self, instrument: Instrument, priority: Priority) -> List<Id> {
+  @check_instrument(instrument)
+  @observations.filter_map((id, held) => {
+    if held.instrument == instrument and held.priority != priority { some(id) } else { none }
+  })
+}
+
+pub fn Catalog.set_priorities(edit self, ids: [Id], priority: Priority) {
+  claim if succeeds { revises_just(old self, ids, priority, self) }
+
+  for id in ids { _ = @set_priority(id, priority) }
 }
 
 fn Catalog.remove(edit self, id: Id) {

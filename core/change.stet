@@ -29,6 +29,8 @@ pub type Change =
   | received(Receipt)
   | losses_acknowledged(Size)
   | revised(Id, Priority)
+  // The ids are listed, so that the journal's size bounds the work of replaying it.
+  | revised_together(List<Id>, Priority)
   | timed_out(List<Id>)
 
 // Whether it's a receipt that confirms this byte, or an eviction of its observation.
@@ -49,6 +51,7 @@ pub spec fn change_bytes(change: Change) -> List<u8> {
       ['R'] + number_bytes(number) + spans_bytes(confirmed) + spans_bytes(missing)
     :losses_acknowledged(through) => ['L'] + number_bytes(through)
     :revised(id, priority) => ['P'] + number_bytes(id) + [priority]
+    :revised_together(ids, priority) => ['G'] + numbers_bytes(ids) + [priority]
     :timed_out(ids) => ['T'] + numbers_bytes(ids)
   }
 }
@@ -88,6 +91,11 @@ pub fn Change.encode(self, edit out: Writer) {
       out.number(id)
       out.byte(priority)
     }
+    :revised_together(ids, priority) => {
+      out.byte('G')
+      out.numbers(ids)
+      out.byte(priority)
+    }
     :timed_out(ids) => {
       out.byte('T')
       out.numbers(ids)
@@ -120,6 +128,7 @@ pub fn decode(edit input: Reader) -> Change {
     })
     'L' => :losses_acknowledged(input.number())
     'P' => :revised(input.number(), input.byte())
+    'G' => :revised_together(input.numbers(), input.byte())
     'T' => :timed_out(input.numbers())
     else => fail Inconsistent {}
   }

@@ -41,7 +41,19 @@ test "open fails if any one of its reads does" {
   panic("open makes fewer reads than that")
 }
 
-type Call = record | flush | next_frame | receive | refuse | resend | set_priority | acknowledge
+type Call =
+  | record
+  | flush
+  | next_frame
+  | receive
+  | refuse
+  | resend
+  | set_priority
+  | acknowledge
+  | next_frame_of
+  | set_priority_of
+
+const calls_by_instrument = [Call.next_frame_of, :set_priority_of]
 
 fn make(call: Call, edit store: Store) {
   match call {
@@ -57,6 +69,8 @@ fn make(call: Call, edit store: Store) {
     :resend => { _ = store.resend_unanswered(start) }
     :set_priority => store.set_priority(1, 7)
     :acknowledge => store.acknowledge_losses(0)
+    :next_frame_of => { _ = send(edit store, 10, only: 0) }
+    :set_priority_of => { _ = store.set_priority_of(0, 7) }
   }
 }
 
@@ -65,15 +79,17 @@ fn busy_store(plan: Plan) -> Store {
   var store = Store.format(plan)
   _ = store.record(0, sample(0, 10))
   _ = store.record(3, sample(1, 10))
+  instrument = if plan.has_instruments() { some(u8(0)) } else { none }
   var id = 1
-  while store.losses().is_empty() { id = store.record(2, sample(id + 1, 10)) }
+  while store.losses().is_empty() { id = store.record(2, sample(id + 1, 10), instrument) }
   _ = send(edit store, 10)
   store
 }
 
 test "after any change fails to be saved, every call fails and writes nothing" {
-  var store = busy_store(Plan { ..small_plan, journal_pages: each(u32(0), 8) })
   failing = each(Call.all)
+  instruments = if calls_by_instrument.has(failing) { u8(1) } else { 0 }
+  var store = busy_store(Plan { ..small_plan, journal_pages: each(u32(0), 8), instruments })
 
   // An observation's own bytes are written before the change is.
   Memory.cut_power_after(if failing == :record { 1 } else { 0 }, each(Tear.untouched, :finished))
@@ -82,7 +98,6 @@ test "after any change fails to be saved, every call fails and writes nothing" {
 
   before = Memory.pages_written
   for call in Call.all { expect make(call, edit store) fails :needs_reopening }
-  expect send(edit store, 10, only: 0) fails :needs_reopening
   expect store.losses() fails :needs_reopening
   expect store.status(1) fails :needs_reopening
   expect store.ids() fails :needs_reopening

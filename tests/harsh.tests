@@ -115,6 +115,10 @@ test "on any memory and plan, no page leaks, and open finds just what was flushe
           }
         }
 
+        if instrument is some(named) {
+          if rng.chance(0.05) { _ = store.set_priority_of(named, u8(rng.below(9))) }
+        }
+
         store.flush()
       } catch :memory_failed {
         store = Store.open()

@@ -1,8 +1,9 @@
 // Recording, sending, revising and counting by instrument.
 
 import ../device { Memory }
-import ../downlink { Frame, Plan, Store }
-import ./helpers { large_memory, sample, send, send_all, shared_plan, span }
+import ../downlink { Frame, Plan, Receipt, Store }
+import ../simulated { SimulatedMemory, Tear }
+import ./helpers { large_memory, page_size, sample, send, send_all, shared_plan, small_plan, span }
 
 with Memory = large_memory()
 
@@ -37,6 +38,7 @@ test "an instrument outside the plan is refused before anything else is" {
   written = Memory.pages_written
   expect store.record(1, sample(4, each(0, 1, 65_537)), unknown) fails :no_such_instrument(_)
   expect send(edit store, 10, only: unknown) fails :no_such_instrument(_)
+  expect store.set_priority_of(unknown, 1) fails :no_such_instrument(_)
   expect Memory.pages_written == written
 }
 
@@ -50,4 +52,38 @@ test "a request that names an instrument chooses among its observations alone" {
 
   expect send(edit store, 4096, only: 0)?.span() == span(0, 4096, 5000)
   expect send(edit store, 4096, only: 0) is none
+}
+
+test "a revision counts what it changes, survives a reset, and leaves later observations alone" {
+  var store = shared_store()
+  _ = send(edit store, 4096, only: 1)
+  _ = send(edit store, 4096, only: 1)
+  _ = send(edit store, 4096)
+  _ = store.receive(Receipt { number: 0, confirmed: [span(1, 0, 4096)] })
+  expect store.set_priority_of(1, 60) == 1
+  expect store.set_priority_of(1, 250) == 2
+
+  written = Memory.pages_written
+  expect store.set_priority_of(each(u8(1), 2), 250) == 0
+  expect Memory.pages_written == written
+
+  store = Store.open()
+  expect send(edit store, 4096)?.span() == span(1, 4096, 8192)
+  _ = store.record(5, sample(4, 10), instrument: 1)
+  expect store.ids().filter_map(id => store.status(id)?.priority) == [200, 250, 250, 100, 5]
+}
+
+test "a revision that's interrupted changes all of its observations or none"
+    with Memory = SimulatedMemory.new(page_size, 600) {
+  // With ids this long, the revision takes several pages, in the journal or as a checkpoint.
+  plan = Plan { ..small_plan, journal_pages: each(u32(0), 100), instruments: 1 }
+  var store = Store.format(plan, first_id: 1 << 50)
+  for _ in 0..40 { _ = store.record(1, "picture", instrument: 0) }
+  Memory.cut_power_after(each(0, 1), each(Tear.untouched, :finished, :mixed(1), :mixed(2)))
+  expect store.set_priority_of(0, 9) fails :memory_failed
+  Memory.restore_power()
+
+  store = Store.open()
+  expect store.ids().size == 40
+  expect store.ids().count(id => store.status(id)?.priority == 9) is 0 | 40
 }

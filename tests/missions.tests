@@ -23,6 +23,7 @@ type Call =
   | receive(Receipt)
   | resend(Moment)
   | set_priority(Id, Priority)
+  | revise(Instrument, Priority)
   | acknowledge(Size)
   | flush
 
@@ -48,6 +49,10 @@ fn random_spans(edit rng: Rng, expected: Model) -> List<Span> {
 fn random_call(edit rng: Rng, plan: Plan, expected: Model, now: Moment) -> Call {
   instrument = random_instrument(edit rng, plan)
   priority = [u8(0), 1, 2, 255][rng.below(4)]
+  if instrument is some(named) {
+    if rng.chance(0.05) { return :revise(named, priority) }
+  }
+
   match rng.below(20) {
     0..=5 => :record(priority, 1 + rng.below(4 * page_size), instrument)
     6..=12 => :send(1 + rng.below(150), now, instrument)
@@ -104,6 +109,11 @@ fn make(call: Call, edit store: Store, edit expected: Model, wear: Wear) {
     :set_priority(id, priority) => {
       expected.set_priority(id, priority)
       store.set_priority(id, priority)
+    }
+    :revise(instrument, priority) => {
+      count = expected.revise(instrument, priority)
+      given = store.set_priority_of(instrument, priority)
+      expect given == count
     }
     :acknowledge(through) => {
       expected.losses.retain(loss => loss.number > through)

@@ -159,3 +159,12 @@ pub fn Model.resend(edit self, cutoff: Moment) {
 pub fn Model.set_priority(edit self, id: Id, priority: Priority) {
   if edit @items.first_where(item => item.id == id) is some(item) { item.priority = priority }
 }
+
+pub fn Model.revise(edit self, instrument: Instrument, priority: Priority) -> Int {
+  before = copy @items
+  for edit item in @items {
+    if item.instrument == instrument { item.priority = priority }
+  }
+
+  @items.count(item => not before.has(item))
+}

@@ -36,6 +36,7 @@ pub type Range = ranges.Range
 pub type Receipt = receipt.Receipt
 pub type Refusal = refusal.Refusal
 pub type Span = receipt.Span
+pub type Usage = catalog.Usage
 
 // Says which bytes `next_frame` put in the buffer. `total` is the size of their observation.
 pub data Frame { id: Id, offset: Size, size: Size, total: Size, instrument: Instrument? = none }
@@ -443,6 +444,12 @@ pub fn Store.status(self, id: Id) -> Status? fails Fault {
 pub fn Store.ids(self) -> List<Id> fails Fault {
   @check_sound()
   @catalog.observations.keys().sorted()
+}
+
+// Counts what an instrument holds. A page stops counting once it's freed.
+pub fn Store.usage(self, instrument: Instrument) -> Usage fails Fault | Refusal {
+  @check_sound()
+  @catalog.usage(instrument)
 }
 
 // The room in unused pages. Each observation takes whole pages.

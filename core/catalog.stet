@@ -18,7 +18,19 @@ type Rank = (u8, Id)
 fn rank(id: Id, priority: Priority) -> Rank { (255 - priority, id) }
 
 // One instrument's part of the catalog's indexes, so that the others' observations don't slow it.
-type Share { to_send: SortedMap<Rank, ()> = SortedMap.new() }
+type Share {
+  pages: Size = 0,
+  by_value: SortedSet<Rank> = SortedSet.new(),
+  to_send: SortedMap<Rank, ()> = SortedMap.new(),
+}
+
+// What one instrument holds. The due bytes are among the unconfirmed.
+pub data Usage {
+  observations: Size = 0,
+  pages: Size = 0,
+  unconfirmed_bytes: Size = 0,
+  due_bytes: Size = 0,
+}
 
 pub type Catalog {
   pub readonly bounds: Bounds,
@@ -178,6 +190,20 @@ pub fn Catalog.next_loss(self) -> Size { @first_loss + @losses.size }
 
 pub fn Catalog.check_instrument(self, instrument: Instrument) {
   if not @bounds.plan.allows(instrument) { fail Refusal.no_such_instrument(instrument) }
+}
+
+pub fn Catalog.usage(self, instrument: Instrument) -> Usage {
+  @check_instrument(instrument)
+  share = @shares[instrument]
+  var total = Usage { pages: share.pages }
+  for (_, id) in share.by_value.iter() {
+    held = @observations[id]
+    total.observations += 1
+    total.unconfirmed_bytes += held.unconfirmed.ranges.sum(bytes => bytes.size())
+    total.due_bytes += held.due().sum(bytes => bytes.size())
+  }
+
+  total
 }
 
 // Returns the first due bytes of the most valuable observation that has any, among one instrument's
@@ -453,6 +479,8 @@ pub fn Catalog.insert(edit self, id: Id, take parts: Parts) {
   if added.has_due() { _ = @to_send.put(key, ()) }
   if added.instrument is some(named) {
     edit share = @shares[named]
+    share.pages += added.page_count()
+    _ = share.by_value.add(key)
     if added.has_due() { _ = share.to_send.put(key, ()) }
   }
 
@@ -576,10 +604,12 @@ fn Catalog.confirm(edit self, span: Span) -> Bool {
   bytes = span.range() else return true
   if not @may_split() and held.would_split(bytes) { return false }
 
+  instrument = held.instrument
   page_size = @bounds.page_size
   var freed = List<Range>()
   @update(span.id, (edit each) => { freed = each.confirm(bytes, page_size) })
   for run in freed { @pool.release(run) }
+  if instrument is some(named) { @shares[named].pages -= freed.sum(run => run.size()) }
   if @observations[span.id].unconfirmed.is_empty() { @remove(span.id) }
   true
 }
@@ -616,6 +646,7 @@ pub fn Catalog.set_priority(edit self, id: Id, priority: Priority) -> Bool {
   if @to_send.remove(before) is not none { _ = @to_send.put(after, ()) }
   if held.instrument is some(named) {
     edit share = @shares[named]
+    if share.by_value.remove(before) { _ = share.by_value.add(after) }
     if share.to_send.remove(before) is not none { _ = share.to_send.put(after, ()) }
   }
 
@@ -645,6 +676,8 @@ fn Catalog.remove(edit self, id: Id) {
   if removed.has_due() { _ = @to_send.remove(key) }
   if removed.instrument is some(named) {
     edit share = @shares[named]
+    share.pages -= removed.page_count()
+    _ = share.by_value.remove(key)
     if removed.has_due() { _ = share.to_send.remove(key) }
   }
 }

@@ -100,6 +100,7 @@ test "after any change fails to be saved, every call fails and writes nothing" {
   for call in Call.all { expect make(call, edit store) fails :needs_reopening }
   expect store.losses() fails :needs_reopening
   expect store.status(1) fails :needs_reopening
+  expect store.usage(0) fails :needs_reopening
   expect store.ids() fails :needs_reopening
   expect store.free_bytes() fails :needs_reopening
   expect Memory.pages_written == before

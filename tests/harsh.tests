@@ -125,7 +125,12 @@ test "on any memory and plan, no page leaks, and open finds just what was flushe
       }
 
       if store.status(next_id) is not none { next_id += 1 }
-      expect holdings(Store.open()) == holdings(store)
+      reopened = Store.open()
+      expect holdings(reopened) == holdings(store)
+      for named in 0..plan.instruments {
+        expect reopened.usage(u8(named)) == store.usage(u8(named))
+      }
+
       expect store.free_bytes() + pages_owed(store, page_size) * page_size == room
     }
   }

@@ -1,7 +1,7 @@
 // Recording, sending, revising and counting by instrument.
 
 import ../device { Memory }
-import ../downlink { Frame, Plan, Receipt, Store }
+import ../downlink { Frame, Plan, Receipt, Store, Usage }
 import ../simulated { SimulatedMemory, Tear }
 import ./helpers { large_memory, page_size, sample, send, send_all, shared_plan, small_plan, span }
 
@@ -39,6 +39,7 @@ test "an instrument outside the plan is refused before anything else is" {
   expect store.record(1, sample(4, each(0, 1, 65_537)), unknown) fails :no_such_instrument(_)
   expect send(edit store, 10, only: unknown) fails :no_such_instrument(_)
   expect store.set_priority_of(unknown, 1) fails :no_such_instrument(_)
+  expect store.usage(unknown) fails :no_such_instrument(_)
   expect Memory.pages_written == written
 }
 
@@ -52,6 +53,19 @@ test "a request that names an instrument chooses among its observations alone" {
 
   expect send(edit store, 4096, only: 0)?.span() == span(0, 4096, 5000)
   expect send(edit store, 4096, only: 0) is none
+}
+
+test "usage counts one instrument's holdings, and a page stops counting once it's freed" {
+  var store = shared_store()
+  _ = send(edit store, 4096, only: 1)
+  _ = send(edit store, 4096, only: 1)
+  _ = send(edit store, 4096)
+  sent = Usage { observations: 2, pages: 4, unconfirmed_bytes: 10_100, due_bytes: 5904 }
+  expect store.usage(1) == sent
+  expect store.usage(2) == Usage {}
+
+  _ = store.receive(Receipt { number: 0, confirmed: [span(1, 0, 4096)] })
+  expect store.usage(1) == Usage { ..sent, pages: 3, unconfirmed_bytes: 6004 }
 }
 
 test "a revision counts what it changes, survives a reset, and leaves later observations alone" {

@@ -201,5 +201,6 @@ test "a mission agrees with the model, and a reset only forgets frames" (seed: u
     }
 
     expect agrees(store, expected)
+    for named in 0..plan.instruments { expect store.usage(u8(named)) == expected.usage(u8(named)) }
   }
 }

@@ -1,7 +1,9 @@
 // A slow, plain store, written from the rules and not from the code. It keeps a state for each
 // byte.
 
-import ../downlink { Frame, Id, Instrument, Loss, Outcome, Priority, Range, Receipt, Span, Status }
+import ../downlink {
+  Frame, Id, Instrument, Loss, Outcome, Priority, Range, Receipt, Span, Status, Usage,
+}
 import ./helpers { page_size, range, small_plan }
 
 pub type State = due | awaiting | confirmed
@@ -65,6 +67,16 @@ pub fn Item.status(self) -> Status {
 }
 
 pub fn Model.free_pages(self) -> Int { @capacity - @items.sum(item => item.pages()) }
+
+pub fn Model.usage(self, instrument: Instrument) -> Usage {
+  own = @items.filter(item => item.instrument == instrument)
+  Usage {
+    observations: own.size,
+    pages: own.sum(item => item.pages()),
+    unconfirmed_bytes: own.sum(item => item.bytes.count(state => state != :confirmed)),
+    due_bytes: own.sum(item => item.bytes.count(state => state == :due)),
+  }
+}
 
 pub fn Model.record(
   edit self,

@@ -82,13 +82,19 @@ pub unique type Store {
     catalog.keeps_priorities(old @catalog, @catalog)
   }
 
-  // No other call can revise a priority, or clear a loss, by way of the journal.
+  claim every pub method except [set_limit] { @catalog.limits == old @catalog.limits }
+
+  // No other call can revise a priority or a limit, or clear a loss, by way of the journal.
   claim every pub method except [set_priority] {
     before Store.save(_, latest) { latest is not some(:revised(_, _)) }
   }
 
   claim every pub method except [set_priority_of] {
     before Store.save(_, latest) { latest is not some(:revised_together(_, _)) }
+  }
+
+  claim every pub method except [set_limit] {
+    before Store.save(_, latest) { latest is not some(:limited(_, _)) }
   }
 
   claim every pub method except [acknowledge_losses] {
@@ -402,6 +408,21 @@ pub fn Store.set_priority_of(edit self, instrument: Instrument, priority: Priori
   ids.size
 }
 
+// Sets how many pages an instrument may hold, or with none, removes its limit. That reserves no
+// room and evicts nothing, even if the instrument holds more.
+pub fn Store.set_limit(edit self, instrument: Instrument, pages: Size?) fails Fault | Refusal
+    uses device.Memory {
+  claim if succeeds {
+    catalog.limits_just(old @catalog, instrument, pages, @catalog)
+  }
+
+  claim @catalog.observations == old @catalog.observations
+  claim before Store.save(_, latest) { latest == Change.limited(instrument, pages) }
+
+  @check_sound()
+  if @catalog.set_limit(instrument, pages) { @save(Change.limited(instrument, pages)) }
+}
+
 // Lists the evictions that haven't been acknowledged, oldest first.
 pub fn Store.losses(self) -> [Loss] fails Fault {
   @check_sound()
@@ -446,7 +467,7 @@ pub fn Store.ids(self) -> List<Id> fails Fault {
   @catalog.observations.keys().sorted()
 }
 
-// Counts what an instrument holds. A page stops counting once it's freed.
+// Counts what an instrument holds, and gives its limit. A page stops counting once it's freed.
 pub fn Store.usage(self, instrument: Instrument) -> Usage fails Fault | Refusal {
   @check_sound()
   @catalog.usage(instrument)

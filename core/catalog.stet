@@ -24,12 +24,13 @@ type Share {
   to_send: SortedMap<Rank, ()> = SortedMap.new(),
 }
 
-// What one instrument holds. The due bytes are among the unconfirmed.
+// What one instrument holds. The due bytes are among the unconfirmed, and the limit is in pages.
 pub data Usage {
   observations: Size = 0,
   pages: Size = 0,
   unconfirmed_bytes: Size = 0,
   due_bytes: Size = 0,
+  limit: Size? = none,
 }
 
 pub type Catalog {
@@ -41,6 +42,8 @@ pub type Catalog {
   pub readonly losses: List<Loss> = [],
   pub readonly first_loss: Size,
   pub readonly observations: Map<Id, Observation> = Map(),
+  // Each instrument's limit, in pages.
+  pub readonly limits: List<Size?>,
   // The rest is worked out from the fields above, and isn't saved.
   pool: Pool,
   splits: Size = 0,
@@ -53,6 +56,7 @@ pub type Catalog {
   claim every pub method { @next_id >= old @next_id }
 
   // Only the plan's instruments are named.
+  claim @limits.size == @bounds.plan.instruments
   claim every _, held in @observations { @bounds.plan.allows(held.instrument) }
   claim every loss in @losses { @bounds.plan.allows(loss.instrument) }
 
@@ -95,6 +99,8 @@ pub type Catalog {
     keeps_priorities(old self, self)
   }
 
+  claim every pub method except [set_limit, apply] { @limits == old @limits }
+
   // A receipt's number is never forgotten.
   claim every pub method {
     every n: Int {
@@ -128,6 +134,18 @@ spec fn revises_just(before: Catalog, ids: [Id], priority: Priority, after: Cata
   every id, held in before.observations {
     after.observations.get(id) is some(now)
       and if ids.has(id) { now.priority == priority } else { now == held }
+  }
+}
+
+// Whether this instrument now has this limit, and the others have the ones that they had.
+pub spec fn limits_just(
+  before: Catalog,
+  instrument: Instrument,
+  pages: Size?,
+  after: Catalog,
+) -> Bool {
+  instrument < after.limits.size and every at, limit in after.limits {
+    before.limits.get(at) is some(was) and limit == if at == instrument { pages } else { was }
   }
 }
 
@@ -177,8 +195,9 @@ pub fn Catalog.new(
 ) -> Catalog {
   require receipts.gap_count() <= bounds.plan.max_receipt_gaps
 
+  limits: List<Size?> = List.filled(bounds.plan.instruments, none)
   shares = List.filled_by(bounds.plan.instruments, _ => Share {})
-  Catalog { bounds, next_id, receipts, first_loss, pool: Pool.new(bounds.pages), shares }
+  Catalog { bounds, next_id, receipts, first_loss, limits, pool: Pool.new(bounds.pages), shares }
 }
 
 pub fn Catalog.free_pages(self) -> Int { @bounds.capacity() - @pool.used }
@@ -195,7 +214,7 @@ pub fn Catalog.check_instrument(self, instrument: Instrument) {
 pub fn Catalog.usage(self, instrument: Instrument) -> Usage {
   @check_instrument(instrument)
   share = @shares[instrument]
-  var total = Usage { pages: share.pages }
+  var total = Usage { pages: share.pages, limit: @limits[instrument] }
   for (_, id) in share.by_value.iter() {
     held = @observations[id]
     total.observations += 1
@@ -325,6 +344,11 @@ pub fn Catalog.apply(edit self, change: Change) {
     else => keeps_priorities(old self, self)
   }
 
+  claim match change {
+    :limited(instrument, pages) => if succeeds { limits_just(old self, instrument, pages, self) }
+    else => @limits == old @limits
+  }
+
   match change {
     :admitted(admission) => @admit(admission)
     :sent(sending) => {
@@ -336,6 +360,7 @@ pub fn Catalog.apply(edit self, change: Change) {
     :revised(id, priority) => { _ = @set_priority(id, priority) }
     :revised_together(ids, priority) => @set_priorities(ids, priority)
     :timed_out(ids) => @requeue_whole(ids)
+    :limited(instrument, pages) => { _ = @set_limit(instrument, pages) }
   }
 }
 
@@ -665,6 +690,15 @@ pub fn Catalog.set_priorities(edit self, ids: [Id], priority: Priority) {
   claim if succeeds { revises_just(old self, ids, priority, self) }
 
   for id in ids { _ = @set_priority(id, priority) }
+}
+
+// Returns false if it had that limit already.
+pub fn Catalog.set_limit(edit self, instrument: Instrument, pages: Size?) -> Bool {
+  @check_instrument(instrument)
+  if @limits[instrument] == pages { return false }
+
+  @limits[instrument] = pages
+  true
 }
 
 fn Catalog.remove(edit self, id: Id) {

@@ -5,7 +5,9 @@ import ./observation { Id, Priority }
 import ./plan { Instrument }
 import ./ranges { Range }
 import ./receipt { Receipt, Span }
-import ./wire { Reader, Writer, number_bytes, numbers_bytes, runs_bytes, time_bytes }
+import ./wire {
+  Reader, Writer, number_bytes, numbers_bytes, optional_bytes, runs_bytes, time_bytes,
+}
 
 // A new observation, whose bytes are already in the pages of `runs`. It gets the next id.
 // Its victims are evicted in the same change, so a reset can't leave them lost for nothing.
@@ -32,6 +34,7 @@ pub type Change =
   // The ids are listed, so that the journal's size bounds the work of replaying it.
   | revised_together(List<Id>, Priority)
   | timed_out(List<Id>)
+  | limited(Instrument, Size?)
 
 // Whether it's a receipt that confirms this byte, or an eviction of its observation.
 pub spec fn Change.lets_go_of(self, id: Id, n: Int) -> Bool {
@@ -53,6 +56,7 @@ pub spec fn change_bytes(change: Change) -> List<u8> {
     :revised(id, priority) => ['P'] + number_bytes(id) + [priority]
     :revised_together(ids, priority) => ['G'] + numbers_bytes(ids) + [priority]
     :timed_out(ids) => ['T'] + numbers_bytes(ids)
+    :limited(instrument, pages) => ['M', instrument] + optional_bytes(pages)
   }
 }
 
@@ -100,6 +104,11 @@ pub fn Change.encode(self, edit out: Writer) {
       out.byte('T')
       out.numbers(ids)
     }
+    :limited(instrument, pages) => {
+      out.byte('M')
+      out.byte(instrument)
+      out.optional(pages)
+    }
   }
 }
 
@@ -130,6 +139,7 @@ pub fn decode(edit input: Reader) -> Change {
     'P' => :revised(input.number(), input.byte())
     'G' => :revised_together(input.numbers(), input.byte())
     'T' => :timed_out(input.numbers())
+    'M' => :limited(input.byte(), input.optional())
     else => fail Inconsistent {}
   }
 }

@@ -7,7 +7,8 @@ import ./observation { Extent, Id, Observation, Parts }
 import ./plan { Bounds, Instrument, Plan }
 import ./ranges { are_apart }
 import ./wire {
-  Reader, Writer, number_bytes, run_bytes, runs_bytes, set_bytes, time_bytes, widest, width,
+  Reader, Writer, number_bytes, optional_bytes, run_bytes, runs_bytes, set_bytes, time_bytes,
+  widest, width,
 }
 
 // No checkpoint is larger than `fixed` bytes, and `per_page` more for each page that's in use.
@@ -22,8 +23,9 @@ pub fn size_limit(plan: Plan, page_count: u32) -> SizeLimit {
   losses = Int(plan.max_losses) * (instrument + 2 * (widest + 1) + offset + one_range_set)
   splits = Int(plan.max_splits) * 2 * offset
   receipt_numbers = widest + (Int(plan.max_receipt_gaps) + 1) * 2 * width(1 << 32)
+  limits = Int(plan.instruments) * (1 + widest)
   SizeLimit {
-    fixed: 4 * widest + losses + splits + receipt_numbers,
+    fixed: 4 * widest + losses + splits + receipt_numbers + limits,
     per_page: instrument + widest + 1 + offset + 2 * one_range_set + widest + one_run_list,
   }
 }
@@ -39,6 +41,7 @@ spec fn is_restored(saved: Catalog, restored: Catalog) -> Bool {
   restored.next_id == saved.next_id
     and restored.receipts.ranges == saved.receipts.ranges
     and restored.first_loss == saved.first_loss
+    and restored.limits == saved.limits
     and restored.losses == saved.losses
     and restored.observations.size == saved.observations.size
     and every id, held in saved.observations { holds_same(restored, id, held) }
@@ -56,6 +59,7 @@ spec fn catalog_bytes(catalog: Catalog) -> List<u8> {
   number_bytes(catalog.next_id)
     + set_bytes(catalog.receipts.ranges)
     + number_bytes(catalog.first_loss)
+    + limits_bytes(catalog.limits)
     + losses_bytes(catalog.losses, catalog.bounds.plan.has_instruments())
     + observations_bytes(catalog.observations.entry_list(), catalog.bounds.plan.has_instruments())
 }
@@ -68,6 +72,7 @@ pub fn encode(catalog: Catalog) -> Writer {
   out.number(catalog.next_id)
   out.set(catalog.receipts.ranges)
   out.number(catalog.first_loss)
+  put_limits(edit out, catalog.limits)
   put_losses(edit out, catalog.losses, is_tagged)
   put_observations(edit out, catalog.observations, is_tagged)
   out
@@ -88,6 +93,7 @@ pub fn decode(bounds: Bounds, bytes: [u8]) -> Catalog {
   if receipts.gap_count() > bounds.plan.max_receipt_gaps { fail Inconsistent {} }
 
   var catalog = Catalog.new(bounds, next_id, receipts, first_loss: input.number())
+  get_limits(edit input, edit catalog)
   get_losses(edit input, edit catalog, bounds.plan.has_instruments())
   get_observations(edit input, edit catalog, bounds.plan.has_instruments())
   if not input.is_at_end() { fail Inconsistent {} }
@@ -126,6 +132,36 @@ fn get_tag(edit input: Reader, is_tagged: Bool) -> Instrument? {
   if not is_tagged { return none }
   tag = input.byte()
   if tag == no_instrument { none } else { tag }
+}
+
+// The plan says how many there are, so they take no room if it has no instruments.
+spec fn limits_bytes(limits: [Size?]) -> List<u8> { limits.flat_map(optional_bytes) }
+
+fn put_limits(edit out: Writer, limits: [Size?]) {
+  claim out.bytes == old out.bytes + limits_bytes(limits)
+
+  for limit in limits { out.optional(limit) }
+}
+
+fn get_limits(edit input: Reader, edit catalog: Catalog) {
+  claim every saved: List<Size?> {
+    if succeeds
+        and saved.size == catalog.limits.size
+        and (old input.rest).starts_with(limits_bytes(saved)) {
+      catalog.limits == saved and old input.rest == limits_bytes(saved) + input.rest
+    }
+  }
+
+  for i in 0..catalog.limits.size {
+    invariant every saved: List<Size?> {
+      if saved.size == catalog.limits.size and (old input.rest).starts_with(limits_bytes(saved)) {
+        catalog.limits[..i] == saved[..i]
+          and old input.rest == limits_bytes(saved[..i]) + input.rest
+      }
+    }
+
+    _ = catalog.set_limit(u8(i), input.optional())
+  }
 }
 
 // ## Observations

@@ -44,6 +44,7 @@ test "a crowded checkpoint is within the limit, and near it" {
 fn crowded_widely(plan: Plan, pages: Range) -> Catalog {
   size = Int(plan.largest_observation)
   var catalog = Catalog.new(Bounds { plan, page_size: size, pages }, 1 << 55, first_loss: 1 << 55)
+  for named in 0..plan.instruments { _ = catalog.set_limit(u8(named), 1 << 56) }
   step = size / (2 * (Int(plan.max_splits) + 2))
   for priority in 0..pages.size() - 1 + plan.max_losses {
     id = catalog.next_id

@@ -19,6 +19,10 @@ pub spec fn numbers_bytes(numbers: [Size]) -> List<u8> {
   number_bytes(numbers.size) + numbers.flat_map(n => number_bytes(n))
 }
 
+pub spec fn optional_bytes(number: Size?) -> List<u8> {
+  if number is some(n) { [1] + number_bytes(n) } else { [0] }
+}
+
 pub spec fn time_bytes(time: Moment?) -> List<u8> {
   number_bytes(if time is some(known) { Int(leb128.zigzag(known.micros())) + 1 } else { 0 })
 }
@@ -60,6 +64,13 @@ pub fn Writer.numbers(edit self, numbers: [Size]) {
 
   @number(numbers.size)
   for n in numbers { @number(n) }
+}
+
+pub fn Writer.optional(edit self, number: Size?) {
+  claim @bytes == old @bytes + optional_bytes(number)
+
+  @byte(if number is none { 0 } else { 1 })
+  if number is some(n) { @number(n) }
 }
 
 pub fn Writer.time(edit self, time: Moment?) {
@@ -160,6 +171,20 @@ pub fn Reader.numbers(edit self) -> List<Size> {
   }
 
   found
+}
+
+pub fn Reader.optional(edit self) -> Size? {
+  claim every number: Size? {
+    if (old @rest).starts_with(optional_bytes(number)) {
+      succeeds and result == number and old @rest == optional_bytes(number) + @rest
+    }
+  }
+
+  match @byte() {
+    0 => none
+    1 => @number()
+    else => fail Inconsistent {}
+  }
 }
 
 pub fn Reader.time(edit self) -> Moment? {

@@ -87,6 +87,7 @@ test "a whole entry that the store could never have made is damage, and isn't sk
     :sent(Sending { id: 0, end: 0, time: start }),
     :revised(1, 5),
     :revised_together([0, 1], 5),
+    :limited(0, 5),
     :losses_acknowledged(0),
     :received(Receipt { number: 0, confirmed: [span(1, 0, 10)] }),
     :admitted(Admission { priority: 9, size: 300, runs: [range(49, 54)], victims: [] }),

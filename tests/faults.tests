@@ -52,8 +52,9 @@ type Call =
   | acknowledge
   | next_frame_of
   | set_priority_of
+  | set_limit
 
-const calls_by_instrument = [Call.next_frame_of, :set_priority_of]
+const calls_by_instrument = [Call.next_frame_of, :set_priority_of, :set_limit]
 
 fn make(call: Call, edit store: Store) {
   match call {
@@ -71,6 +72,7 @@ fn make(call: Call, edit store: Store) {
     :acknowledge => store.acknowledge_losses(0)
     :next_frame_of => { _ = send(edit store, 10, only: 0) }
     :set_priority_of => { _ = store.set_priority_of(0, 7) }
+    :set_limit => store.set_limit(0, 7)
   }
 }
 

@@ -4,7 +4,7 @@
 import random { Rng }
 import ../device { Geometry, Memory }
 import ../downlink { Id, Plan, Receipt, Span, Store }
-import ./helpers { holdings, random_instrument, sample, send, span, start }
+import ./helpers { holdings, random_instrument, random_limit, sample, send, span, start }
 
 // Leaves old bytes, zeros or noise after a write's end, and tears a write in pieces of any size.
 type Harsh { shape: Geometry, contents: List<u8>, rng: Rng, may_tear: Bool = false }
@@ -117,6 +117,7 @@ test "on any memory and plan, no page leaks, and open finds just what was flushe
 
         if instrument is some(named) {
           if rng.chance(0.05) { _ = store.set_priority_of(named, u8(rng.below(9))) }
+          if rng.chance(0.1) { store.set_limit(named, random_limit(edit rng)) }
         }
 
         store.flush()

@@ -33,6 +33,10 @@ pub fn random_instrument(edit rng: Rng, plan: Plan) -> Instrument? {
   if drawn < plan.instruments { u8(drawn) } else { none }
 }
 
+pub fn random_limit(edit rng: Rng) -> Size? {
+  if rng.chance(0.2) { none } else { rng.below(12) }
+}
+
 pub fn range(from: Size, to: Size) -> Range { Range { start: from, end: to } }
 
 pub fn span(id: Id, from: Size, to: Size) -> Span { Span { id, offset: from, size: to - from } }

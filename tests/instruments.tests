@@ -39,6 +39,7 @@ test "an instrument outside the plan is refused before anything else is" {
   expect store.record(1, sample(4, each(0, 1, 65_537)), unknown) fails :no_such_instrument(_)
   expect send(edit store, 10, only: unknown) fails :no_such_instrument(_)
   expect store.set_priority_of(unknown, 1) fails :no_such_instrument(_)
+  expect store.set_limit(unknown, 1) fails :no_such_instrument(_)
   expect store.usage(unknown) fails :no_such_instrument(_)
   expect Memory.pages_written == written
 }

@@ -7,7 +7,7 @@ import ../core/layout
 import ../device { Memory }
 import ../downlink { Id, Instrument, Plan, Priority, Range, Receipt, Span, Status, Store }
 import ./helpers {
-  page_size, random_instrument, random_tear, sample, send, small_plan, span, start,
+  page_size, random_instrument, random_limit, random_tear, sample, send, small_plan, span, start,
 }
 import ./model { Model, Recorded, Sent, Wear }
 import ./worn { WornMemory }
@@ -24,6 +24,7 @@ type Call =
   | resend(Moment)
   | set_priority(Id, Priority)
   | revise(Instrument, Priority)
+  | set_limit(Instrument, Size?)
   | acknowledge(Size)
   | flush
 
@@ -51,6 +52,7 @@ fn random_call(edit rng: Rng, plan: Plan, expected: Model, now: Moment) -> Call 
   priority = [u8(0), 1, 2, 255][rng.below(4)]
   if instrument is some(named) {
     if rng.chance(0.05) { return :revise(named, priority) }
+    if rng.chance(0.08) { return :set_limit(named, random_limit(edit rng)) }
   }
 
   match rng.below(20) {
@@ -114,6 +116,10 @@ fn make(call: Call, edit store: Store, edit expected: Model, wear: Wear) {
       count = expected.revise(instrument, priority)
       given = store.set_priority_of(instrument, priority)
       expect given == count
+    }
+    :set_limit(instrument, pages) => {
+      expected.set_limit(instrument, pages)
+      store.set_limit(instrument, pages)
     }
     :acknowledge(through) => {
       expected.losses.retain(loss => loss.number > through)

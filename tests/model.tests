@@ -35,6 +35,7 @@ pub data Model {
   losses: List<Loss> = [],
   loss_count: Size = 0,
   receipts: List<u32> = [],
+  limits: Map<Instrument, Size> = Map(),
 }
 
 // Says for each of its pages whether that has an unconfirmed byte.
@@ -75,6 +76,7 @@ pub fn Model.usage(self, instrument: Instrument) -> Usage {
     pages: own.sum(item => item.pages()),
     unconfirmed_bytes: own.sum(item => item.bytes.count(state => state != :confirmed)),
     due_bytes: own.sum(item => item.bytes.count(state => state == :due)),
+    limit: @limits.get(instrument),
   }
 }
 
@@ -170,6 +172,10 @@ pub fn Model.resend(edit self, cutoff: Moment) {
 
 pub fn Model.set_priority(edit self, id: Id, priority: Priority) {
   if edit @items.first_where(item => item.id == id) is some(item) { item.priority = priority }
+}
+
+pub fn Model.set_limit(edit self, instrument: Instrument, pages: Size?) {
+  if pages is some(limit) { @limits[instrument] = limit } else { @limits.swap_remove(instrument) }
 }
 
 pub fn Model.revise(edit self, instrument: Instrument, priority: Priority) -> Int {

@@ -181,6 +181,10 @@ pub fn Store.open() -> Store fails Fault | Refusal uses device.Memory {
 // Stores an observation, and returns its id. If there's no room, it evicts observations of lower
 // priority and adds them to `losses`. If that wouldn't make room, it's refused as `:full`.
 //
+// An instrument that has a limit may end up with that, or with what it held, whichever is more. It
+// gives up its own observations of lower priority to stay within that, or is refused as
+// `:over_limit`.
+//
 // It works round data pages that won't take a write. If too few of the unused ones do, or 256 have
 // failed, it fails with `:memory_failed`, and the store is as it was and stays open.
 pub fn Store.record(

@@ -2,7 +2,7 @@
 
 import sorted { SortedMap, SortedSet }
 import ./change { Admission, Change, Sending, change_bytes, decode }
-import ./eviction { Candidate, Loss }
+import ./eviction { Candidate, Loss, Need }
 import ./fault { Inconsistent }
 import ./observation { Id, Observation, Parts, Priority }
 import ./plan { Bounds, Instrument }
@@ -249,29 +249,81 @@ pub fn Catalog.propose(
   if instrument is some(named) { @check_instrument(named) }
   if size == 0 { fail Refusal.empty }
   if size > @bounds.plan.largest_observation { fail Refusal.too_large }
-  if Id.of(@next_id + 1) is none { fail Refusal.full }
 
   pages = @bounds.pages_for(size)
-  victims = if pages > @free_pages() { @victims(priority, pages - @free_pages()) } else { [] }
+  need = Need { for_room: max(pages - @free_pages(), 0), for_limit: @excess(instrument, pages) }
+  own = if instrument is some(named) {
+    @take_for_limit(named, priority, need.for_limit)
+  } else {
+    []
+  }
+
+  if Id.of(@next_id + 1) is none { fail Refusal.full }
+
+  chosen = eviction.choose(@take_for_room(own, instrument, priority, need.for_room), need)
+  if @losses.size + chosen.size > @bounds.plan.max_losses { fail Refusal.loss_log_full }
+
+  victims = chosen.map(victim => victim.id)
   Admission { priority, size, runs: @pool.find(pages), victims, instrument }
 }
 
 // Returns the unused page after the last that was proposed. None comes up twice until all have.
 pub fn Catalog.propose_another_page(edit self) -> Size { @pool.find(1)[0].start }
 
-fn Catalog.victims(self, priority: Priority, needed: Size) -> List<Id> {
-  var candidates = List<Candidate>(), found = 0
-  for (_, id) in @by_value.iter().descending() {
+// The most pages that an instrument may hold after its next recording, if it has a limit.
+fn Catalog.allowance(self, instrument: Instrument?) -> Size? {
+  named = try instrument
+  max(try @limits[named], @shares[named].pages)
+}
+
+// How many pages past its allowance these would take an instrument.
+fn Catalog.excess(self, instrument: Instrument?, pages: Size) -> Size {
+  named = instrument else return 0
+  most = @allowance(named) else return 0
+  max(@shares[named].pages + pages - most, 0)
+}
+
+// Takes an instrument's observations of lower priority, least valuable first, until they have this
+// many pages.
+fn Catalog.take_for_limit(
+  self,
+  instrument: Instrument,
+  priority: Priority,
+  needed: Size,
+) -> List<Candidate> {
+  var taken = List<Candidate>(), found = 0
+  for (_, id) in @shares[instrument].by_value.iter().descending() {
     held = @observations[id]
     if found >= needed or held.priority >= priority { break }
-    candidates.push(Candidate { id, pages: held.page_count() })
+    taken.push(Candidate { id, pages: held.page_count(), is_own: true })
     found += held.page_count()
   }
 
+  if found < needed { fail Refusal.over_limit }
+  taken
+}
+
+// Adds anyone's to those that the limit took, until they have this many pages. Returns them all,
+// least valuable first.
+fn Catalog.take_for_room(
+  self,
+  own: [Candidate],
+  instrument: Instrument?,
+  priority: Priority,
+  needed: Size,
+) -> List<Candidate> {
+  var taken = List<Candidate>(), found = own.sum(each => each.pages), own_left = own
+  for (_, id) in @by_value.iter().descending() {
+    held = @observations[id]
+    if found >= needed or held.priority >= priority { break }
+    is_own = instrument is not none and held.instrument == instrument
+    taken.push(Candidate { id, pages: held.page_count(), is_own })
+    if own_left.first()?.id == id { own_left = own_left[1..] } else { found += held.page_count() }
+  }
+
   if found < needed { fail Refusal.full }
-  chosen = eviction.choose(candidates, needed)
-  if @losses.size + chosen.size > @bounds.plan.max_losses { fail Refusal.loss_log_full }
-  chosen.map(victim => victim.id)
+  taken.extend(own_left)
+  taken
 }
 
 // Replays an entry from the journal. If that fails, the catalog has to be thrown away.
@@ -381,8 +433,9 @@ pub fn Catalog.admit(edit self, admission: Admission) {
   }
 
   Admission { priority, size, runs, victims, instrument } = admission
-  if size == 0 { fail Inconsistent {} }
+  if size == 0 or not @bounds.plan.allows(instrument) { fail Inconsistent {} }
 
+  allowed = @allowance(instrument)
   id = @next_id
   @next_id = Id.of(id + 1) else fail Inconsistent {}
   for victim in victims {
@@ -394,6 +447,9 @@ pub fn Catalog.admit(edit self, admission: Admission) {
   }
 
   @insert(id, Parts.fresh(priority, size, runs, instrument))
+  if instrument is some(named) and allowed is some(most) and @shares[named].pages > most {
+    fail Inconsistent {}
+  }
 }
 
 fn Catalog.evict(edit self, id: Id, displaced_by: Id, displaced_by_priority: Priority) {

@@ -2,7 +2,7 @@ import ./plan { Plan }
 
 // Six pages of ten bytes, and two spare.
 fn small_catalog() -> Catalog {
-  plan = Plan { largest_observation: 20 }
+  plan = Plan { largest_observation: 20, instruments: 1 }
   Catalog.new(Bounds { plan, page_size: 10, pages: Range { start: 5, end: 13 } }, 0)
 }
 
@@ -41,5 +41,12 @@ test "a journal that evicts an equal, or an unknown observation, isn't believed"
   var catalog = small_catalog()
   catalog.add(1, 10)
   admission = Admission { ..catalog.propose(1, 10), victims: [each(0, 5)] }
+  expect catalog.apply(:admitted(admission)) fails Inconsistent {}
+}
+
+test "a journal that takes an instrument past its limit isn't believed" {
+  var catalog = small_catalog()
+  admission = catalog.propose(1, 20, instrument: 0)
+  catalog.apply(:limited(0, 1))
   expect catalog.apply(:admitted(admission)) fails Inconsistent {}
 }

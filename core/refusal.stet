@@ -7,6 +7,7 @@ pub type Refusal =
   | no_such_instrument(Instrument)
   | empty
   | too_large
+  | over_limit
   | full
   | loss_log_full
   | no_such_loss(Size)
@@ -20,6 +21,8 @@ pub Refusal is Shown {
       :no_such_instrument(instrument) => "the plan has no instrument {instrument}"
       :empty => "the observation has no bytes"
       :too_large => "the observation is larger than the plan's largest_observation"
+      :over_limit =>
+        "the instrument is over its limit, and has too little of lower priority to give up"
       :full => "the store is full, and has too little data of lower priority to give up"
       :loss_log_full => "nothing can be evicted until losses are acknowledged (see max_losses)"
       :no_such_loss(number) => "there's no loss {number}"

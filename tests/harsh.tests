@@ -97,7 +97,8 @@ test "on any memory and plan, no page leaks, and open finds just what was flushe
           0..=3 => {
             bytes = sample(next_id, 1 + rng.below(plan.largest_observation))
             priority = u8(minute / 20 + rng.below(3))
-            _ = store.record(priority, bytes, instrument) catch :full | :loss_log_full {}
+            _ = store.record(priority, bytes, instrument) catch :over_limit | :full
+              | :loss_log_full {}
           }
           4..=6 => for _ in 0..rng.below(8) {
             _ = send(edit store, 1 + rng.below(300), now, instrument)

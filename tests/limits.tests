@@ -1,14 +1,18 @@
 // Limits on how many pages an instrument holds.
 
+import ../core/layout
 import ../device { Memory }
-import ../downlink { Id, Instrument, Plan, Priority, Store }
-import ./helpers { holdings, large_memory, sample, shared_plan }
+import ../downlink { Id, Instrument, Plan, Priority, Receipt, Store }
+import ./helpers { holdings, large_memory, sample, shared_plan, span }
+import ./worn { WornMemory }
 
 with Memory = large_memory()
 
 fn add(edit store: Store, priority: Priority, pages: Size, instrument: Instrument?) -> Id {
   store.record(priority, sample(0, pages * 4096), instrument)
 }
+
+fn lost_ids(store: Store) -> List<Id> { store.losses().map(loss => loss.id) }
 
 fn limits(store: Store) -> List<Size?> { List.filled_by(3, named => store.usage(u8(named)).limit) }
 
@@ -37,4 +41,108 @@ test "a limit that changes nothing writes nothing" {
   store.set_limit(0, 4)
   store.set_limit(1, none)
   expect Memory.pages_written == written
+}
+
+// Instrument 0 is at its limit of 4 pages, with ids 1 and 2. Id 0 is worth less, and isn't its own.
+fn store_at_limit(plan: Plan = shared_plan) -> Store {
+  var store = Store.format(plan)
+  store.set_limit(0, 4)
+  expect add(edit store, 1, 1, instrument: 1) == 0
+  for id in 1..=2 { expect add(edit store, 10, 2, instrument: 0) == id }
+  store
+}
+
+test "an instrument at its limit gives up its own lower priorities, though the store has room" {
+  var store = store_at_limit()
+  expect add(edit store, 10, 1, instrument: 0) fails :over_limit
+  expect add(edit store, 11, 1, instrument: 0) == 3
+  if each(false, true) { store = Store.open() }
+  expect store.losses().map(loss => (loss.id, loss.instrument)) == [(2, some(0))]
+  expect store.usage(0).pages == 3
+  expect add(edit store, 255, 5, instrument: 0) fails :over_limit
+  expect add(edit store, 255, 17, instrument: 0) fails :too_large
+}
+
+test "a full loss log stops a limit from evicting" {
+  var store = store_at_limit(Plan { ..shared_plan, max_losses: 0 })
+  expect add(edit store, 11, 1, instrument: 0) fails :loss_log_full
+  expect store.ids() == [0, 1, 2]
+}
+
+test "a limit evicts nothing for an observation that can't be written"
+    with Memory = WornMemory.new(4096, 1024) {
+  var store = store_at_limit()
+  before = holdings(store)
+  for page in layout.read_label().bounds.pages.start..1024 { Memory.unwritable.add(page) }
+  expect add(edit store, 11, 1, instrument: 0) fails :memory_failed
+  expect holdings(store) == before and holdings(Store.open()) == before
+}
+
+test "an instrument that's above its limit may stay there, but go no further" {
+  var store = Store.format(shared_plan)
+  for id in 0..6 { expect add(edit store, 10, 1, instrument: 0) == id }
+  store.set_limit(0, 2)
+  store = Store.open()
+  expect lost_ids(store) == []
+
+  expect add(edit store, 20, 1, instrument: 0) == 6
+  expect lost_ids(store) == [5] and store.usage(0).pages == 6
+
+  _ = store.receive(Receipt { number: 0, confirmed: List.filled_by(5, id => span(id, 0, 4096)) })
+  expect add(edit store, 1, 1, instrument: 0) == 7
+  expect add(edit store, 1, 1, instrument: 0) fails :over_limit
+  store.set_limit(0, none)
+  expect add(edit store, 1, 1, instrument: 0) == 8
+}
+
+// Records these priorities, page counts and instruments, and fills the rest at top priority.
+fn full_store(first: [(Priority, Size, Instrument)]) -> Store {
+  var store = Store.format(shared_plan)
+  for (priority, pages, instrument) in first { _ = add(edit store, priority, pages, instrument) }
+  while store.free_bytes() > 0 {
+    _ = add(edit store, 255, min(store.free_bytes() / 4096, 16), none)
+  }
+
+  store
+}
+
+test "a full store takes for the limit, then for room, and spares what neither needs" {
+  var store = full_store([(1, 1, 1), (2, 1, 0), (3, 4, 1)])
+  store.set_limit(0, 4)
+  expect add(edit store, 2, 4, instrument: 0) fails :over_limit
+  expect add(edit store, 3, 4, instrument: 0) fails :full
+  _ = add(edit store, 9, 4, instrument: 0)
+  expect lost_ids(store) == [1, 2] and store.ids()[0] == 0 and store.free_bytes() == 4096
+}
+
+test "what was taken for the limit is spared if what was taken for room does as well" {
+  var store = full_store([(1, 1, 1), (2, 1, 0), (3, 4, 0)])
+  store.set_limit(0, 8)
+  _ = add(edit store, 9, 4, instrument: 0)
+  expect lost_ids(store) == [2] and store.free_bytes() == 0
+}
+
+test "losses are logged least valuable first, whichever step took them" {
+  var store = full_store([(1, 1, 1), (5, 1, 0), (1, 1, 2), (3, 1, 1)])
+  store.set_limit(0, 3)
+  _ = add(edit store, 9, 3, instrument: 0)
+  expect lost_ids(store) == [2, 0, 1]
+}
+
+test "a limit is refused before ids that have run out" {
+  var store = Store.format(shared_plan, first_id: 1 << 56)
+  store.set_limit(0, 0)
+  expect add(edit store, 1, 1, instrument: 0) fails :over_limit
+  expect add(edit store, 1, 1, instrument: 1) fails :full
+}
+
+test "an instrument that keeps recording at a high priority leaves the others' pictures alone" {
+  var store = Store.format(shared_plan)
+  for _ in 0..40 { _ = add(edit store, 50, 16, instrument: 1) }
+  store.set_limit(0, store.free_bytes() / 4096)
+  for _ in 0..200 {
+    _ = add(edit store, 200, 5, instrument: 0) catch :over_limit {}
+  }
+
+  expect store.usage(1).observations == 40 and lost_ids(store) == []
 }

@@ -82,7 +82,9 @@ fn make(call: Call, edit store: Store, edit expected: Model, wear: Wear) {
       outcome = expected.record(priority, size, instrument, wear)
       given = Recorded.stored(store.record(priority, bytes, instrument)) catch problem {
         match problem {
-          :full | :loss_log_full => :refused
+          :over_limit => :over_limit
+          :full => :full
+          :loss_log_full => :loss_log_full
           :memory_failed if Memory.chip.is_powered => :memory_failed
           else => fail problem
         }

@@ -24,7 +24,7 @@ pub data Wear {
   unreadable: Set<(Id, Int)>,
 }
 
-pub type Recorded = stored(Id) | refused | memory_failed
+pub type Recorded = stored(Id) | over_limit | full | loss_log_full | memory_failed
 
 pub type Sent = frame(Frame) | unreadable(Id) | nothing
 
@@ -44,6 +44,9 @@ pub fn Item.pages_owed(self) -> List<Bool> {
 }
 
 fn Item.pages(self) -> Int { @pages_owed().count(is_owed => is_owed) }
+
+// Lower priorities are worth less, and so are the newer among equals.
+fn Item.value(self) -> (Priority, Int) { (@priority, -@id) }
 
 fn Item.runs(self, wanted: [State]) -> List<Range> {
   var found = List<Range>()
@@ -80,6 +83,17 @@ pub fn Model.usage(self, instrument: Instrument) -> Usage {
   }
 }
 
+fn Model.has_room(self, pages: Int, evicted: [Item]) -> Bool {
+  @free_pages() + evicted.sum(item => item.pages()) >= pages
+}
+
+fn Model.is_within_limit(self, instrument: Instrument?, pages: Int, evicted: [Item]) -> Bool {
+  named = instrument else return true
+  limit = @limits.get(named) else return true
+  kept = @items.filter(item => item.instrument == named and not evicted.has(item))
+  kept.sum(item => item.pages()) + pages <= max(limit, @usage(named).pages)
+}
+
 pub fn Model.record(
   edit self,
   priority: Priority,
@@ -87,16 +101,29 @@ pub fn Model.record(
   instrument: Instrument?,
   wear: Wear,
 ) -> Recorded {
-  needed = size.ceil_div(page_size) - @free_pages()
-  var victims = @items.filter(item => item.priority < priority)
-  victims.sort_by(item => (item.priority, -item.id))
-  if victims.sum(item => item.pages()) < needed { return :refused }
-  for at in reverse 0..victims.size {
-    if victims.sum(item => item.pages()) - victims[at].pages() >= needed { victims.remove(at) }
+  pages = size.ceil_div(page_size)
+  lower = @items.filter(item => item.priority < priority).sorted_by(item => item.value())
+  var victims = List<Item>()
+  for item in lower {
+    if item.instrument == instrument and not @is_within_limit(instrument, pages, victims) {
+      victims.push(item)
+    }
   }
 
-  if @losses.size + victims.size > small_plan.max_losses { return :refused }
-  if wear.good_free_pages < size.ceil_div(page_size) { return :memory_failed }
+  if not @is_within_limit(instrument, pages, victims) { return :over_limit }
+  for item in lower {
+    if not @has_room(pages, victims) { victims.push_unique(item) }
+  }
+
+  if not @has_room(pages, victims) { return :full }
+  victims.sort_by(item => item.value())
+  for at in reverse 0..victims.size {
+    others = victims[..at] + victims[at + 1..]
+    if @is_within_limit(instrument, pages, others) and @has_room(pages, others) { victims = others }
+  }
+
+  if @losses.size + victims.size > small_plan.max_losses { return :loss_log_full }
+  if wear.good_free_pages < pages { return :memory_failed }
   for victim in victims {
     @items.retain(item => item.id != victim.id)
     @losses.push(Loss {

@@ -1,4 +1,5 @@
-// Times each call on a full 1 GiB memory, with observations of one page and of 16 MiB.
+// Times each call on a full 1 GiB memory, with observations of one page and of 16 MiB, and then
+// the calls that name an instrument.
 
 import downlink { Plan, Receipt, Span, Store }
 import random
@@ -68,10 +69,67 @@ fn run(size: Size) {
   if not store.ids().is_empty() { panic("every frame was confirmed") }
 }
 
+// Instrument 0 fills nearly all of the store. The others hold a little, of lower priority.
+fn run_instruments() {
+  var rng = random.new(1)
+  var store = Store.format(Plan { largest_observation: 16 << 20, instruments: 64 })
+  bytes = rng.bytes(page_size)
+  for n in 0..63 * 100 { _ = store.record(0, bytes, instrument: u8(1 + n % 63)) }
+  count = store.free_bytes() / page_size
+  Console.print("{count.with_commas()} observations of one instrument, and 100 of each of 63 more")
+
+  measure("record", () => {
+    for _ in 0..count {
+      _ = store.record(u8(1 + rng.below(199)), bytes, instrument: 0)
+    }
+
+    count
+  })
+
+  store.set_limit(0, count)
+  measure("record at the limit", () => {
+    for _ in 0..count / 2 {
+      _ = store.record(u8(200 + rng.below(56)), bytes, instrument: 0)
+      if store.losses().size == 1000 { store.acknowledge_losses(store.losses()[999].number) }
+    }
+
+    count / 2
+  })
+
+  var buffer = [u8(0); frame_size]
+  measure("next_frame_of, others", () => {
+    var frames = 0
+    for other in 1..64 {
+      while store.next_frame_of(u8(other), edit buffer, Clock.now()) is not none { frames += 1 }
+    }
+
+    frames
+  })
+
+  for (name, instrument) in [("most", u8(0)), ("100", 1)] {
+    measure("usage, {name}", () => {
+      if store.usage(instrument).observations == 0 { panic("every instrument holds some") }
+      1
+    })
+
+    measure("set_priority_of, {name}", () => {
+      _ = store.set_priority_of(instrument, 255)
+      1
+    })
+  }
+
+  measure("open", () => {
+    store = Store.open()
+    1
+  })
+}
+
 fn main() {
   for size in [page_size, 16 << 20] {
     var memory = SimulatedMemory.new(page_size, 1 << 18)
     with Memory = edit memory { run(size) }
     Console.print("  {memory.pages_written.with_commas()} pages written")
   }
+
+  with Memory = SimulatedMemory.new(page_size, 1 << 18) { run_instruments() }
 }

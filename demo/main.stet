@@ -1,7 +1,8 @@
 // A week in the life of a probe that's four light-hours away. For three days it gathers more than
-// it can send, over a link that drops frames, and its power fails now and then.
+// it can send, over a link that drops frames, and its power fails now and then. Its three
+// instruments each have a part of every pass, and a limit keeps one from crowding out the pictures.
 
-import downlink { Fault, Frame, Plan, Priority, Receipt, Refusal, Store }
+import downlink { Fault, Frame, Instrument, Plan, Priority, Receipt, Refusal, Store }
 import random { Rng }
 import downlink/device { Memory }
 import downlink/simulated { SimulatedMemory }
@@ -12,10 +13,11 @@ const flyby_hours = 72
 const frames_an_hour = 40
 const frame_size = 1024
 
-table Instrument | priority: Priority | size: Size {
-  magnetometer   | 200                | 6_000
-  spectrometer   | 100                | 20_000
-  camera         | 50                 | 60_000
+// `frames` is its part of each hour's pass, and `limit` is in pages.
+table Sensor   | number: Instrument | priority: Priority | size: Size | frames: Int | limit: Size? {
+  magnetometer | 0                  | 200                | 6_000      | 8           | none
+  spectrometer | 1                  | 100                | 20_000     | 12          | 90
+  camera       | 2                  | 50                 | 60_000     | 16          | none
 }
 
 data Tally { recorded: Int = 0, refused: Int = 0, evicted: Int = 0, resets: Int = 0 }
@@ -51,18 +53,36 @@ fn Mission.run_probe(edit self, edit store: Store, hour: Int) {
     store.acknowledge_losses(last)
   }
 
-  var buffer = [u8(0); frame_size]
-  for _ in 0..frames_an_hour {
-    frame = store.next_frame(edit buffer, now) else break
+  for frame in send_pass(edit store, now) {
     if @rng.chance(0.95) { @frames.get_or_insert(hour + light_hours, []).push(frame) }
   }
 
   store.flush()
 }
 
+// Each instrument has its part, and then the most valuable data has what's left.
+fn send_pass(edit store: Store, now: Moment) -> List<Frame> {
+  var sent = List<Frame>(), buffer = [u8(0); frame_size]
+  for sensor in Sensor.all {
+    for _ in 0..sensor.frames {
+      frame = store.next_frame_of(sensor.number, edit buffer, now) else break
+      sent.push(frame)
+    }
+  }
+
+  while sent.size < frames_an_hour {
+    frame = store.next_frame(edit buffer, now) else break
+    sent.push(frame)
+  }
+
+  sent
+}
+
 fn Mission.observe(edit self, edit store: Store) {
-  for instrument in Instrument.all {
-    id = store.record(instrument.priority, @rng.bytes(instrument.size)) catch Refusal.full {
+  for sensor in Sensor.all {
+    bytes = @rng.bytes(sensor.size)
+    id = store.record(sensor.priority, bytes, sensor.number) catch Refusal.full
+        | Refusal.over_limit {
       @tally.refused += 1
       continue
     }
@@ -71,25 +91,33 @@ fn Mission.observe(edit self, edit store: Store) {
   }
 }
 
-// Operators have spotted a plume, and want the newest picture before anything else.
-fn promote_newest_picture(edit store: Store) {
-  id = store.ids().last_where(id => store.status(id)?.size == Instrument.camera.size) else return
-  store.set_priority(id, 255)
-  Console.print("      picture {id} is raised to the top priority")
+// Operators have spotted a plume, and want the pictures so far before anything else.
+fn promote_pictures(edit store: Store) {
+  count = store.set_priority_of(Sensor.camera.number, 255)
+  Console.print("      {count} pictures are raised to the top priority")
 }
 
 fn report(hour: Int, store: Store, tally: Tally) {
   held = store.ids().size
   confirmed = tally.recorded - tally.evicted - held
   columns = [hour, tally.recorded, tally.refused, tally.evicted, confirmed, held, tally.resets]
-  Console.print(columns.map(n => "{n}".pad_start(10)).join("").trim_prefix("      "))
+  pages = Sensor.all.map(sensor => "{store.usage(sensor.number).pages}").join("/")
+  Console.print(columns.map(n => "{n}".pad_start(10)).join("").trim_prefix("      ") + "  {pages}")
+}
+
+fn new_store() -> Store {
+  var store = Store.format(Plan { largest_observation: 64 << 10, instruments: 3 })
+  for sensor in Sensor.all { store.set_limit(sensor.number, sensor.limit) }
+  store
 }
 
 fn main() {
   var memory = SimulatedMemory.new(page_size: 4096, page_count: 512), mission = Mission {}
-  var store = with Memory = edit memory { Store.format(Plan { largest_observation: 64 << 10 }) }
+  var store = with Memory = edit memory { new_store() }
 
-  Console.print("hour  recorded   refused   evicted confirmed  on board    resets")
+  Console.print(
+    "hour  recorded   refused   evicted confirmed  on board    resets  pages by instrument"
+  )
   for hour in 0..7 * 24 {
     if hour % 29 == 20 {
       memory.cut_power_after(mission.rng.below(3), :mixed(u8(hour)))
@@ -97,7 +125,7 @@ fn main() {
 
     mission.run_earth(hour)
     with Memory = edit memory {
-      if hour == 40 { promote_newest_picture(edit store) }
+      if hour == 40 { promote_pictures(edit store) }
       mission.run_probe(edit store, hour) catch Fault.memory_failed { mission.tally.resets += 1 }
     }
 

@@ -56,7 +56,7 @@ pub type Catalog {
   claim every pub method { @next_id >= old @next_id }
 
   // Only the plan's instruments are named.
-  claim @limits.size == @bounds.plan.instruments
+  claim @limits.size == @bounds.plan.instruments and @shares.size == @bounds.plan.instruments
   claim every _, held in @observations { @bounds.plan.allows(held.instrument) }
   claim every loss in @losses { @bounds.plan.allows(loss.instrument) }
 
@@ -84,6 +84,25 @@ pub type Catalog {
       @observations.get(key.1) is some(held)
         and held.has_due()
         and key == rank(key.1, held.priority)
+    }
+  }
+
+  // Each instrument's has just those that are its own.
+  claim every share in @shares { share.to_send.is_valid() }
+  claim every id, held in @observations {
+    if held.has_due() and held.instrument is some(named) {
+      @shares[named].to_send.has(rank(id, held.priority))
+    }
+  }
+  claim every named, share in @shares {
+    every key: Rank {
+      if share.to_send.has(key) {
+        @observations.get(key.1) is some(held)
+          and held.instrument is some(owner)
+          and owner == named
+          and held.has_due()
+          and key == rank(key.1, held.priority)
+      }
     }
   }
 

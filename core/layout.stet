@@ -100,6 +100,8 @@ pub fn read_label() -> Layout {
 
 // Erases whatever would make a memory with no label pass for a damaged store.
 pub fn erase_records() {
+  claim if fails { block.write_pages failed _ }
+
   // Formatting is the way out for a memory that can't be read, so that mustn't stop it.
   found = find_records(Memory.geometry()) catch :memory_failed { return }
   for area in found { block.erase(area) }

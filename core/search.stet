@@ -6,6 +6,7 @@
 
 import crc
 import ./block { Area, header_size }
+import ./fault { Fault }
 
 // The block that starts `area` is whole if the running checksum is `sum` after `tail` bytes of the
 // block's last page.
@@ -13,6 +14,8 @@ type Candidate { area: Area, tail: Size, sum: u32 }
 
 // Returns an area that starts at each whole block, if that has a payload.
 pub fn find_blocks(area: Area) -> List<Area> {
+  claim if fails { fails Fault.memory_failed }
+
   var found = List<Area>(), by_last_page = Map<Int, List<Candidate>>()
   var page = List.filled(area.page_size, u8(0)), sum = u32(0)
   for number in 0..area.page_count {

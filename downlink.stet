@@ -203,6 +203,14 @@ pub fn Store.record(
       or (held.priority < priority and catalog.is_logged(@catalog.losses, id, held))
   }
 
+  // It never takes an instrument above its limit, and a limit takes nothing from the others.
+  claim if succeeds { catalog.keeps_to_limit(old @catalog, instrument, @catalog) }
+  claim before Catalog.admit(_, admission) {
+    admission.size == bytes.size
+      and admission.instrument == instrument
+      and (old @catalog).takes_others_only_for_room(admission)
+  }
+
   // Nothing is given up for an observation that's refused, or whose bytes couldn't be written.
   claim if fails Refusal(_) { identical(self, old self) and Memory.write never called }
   claim before data_pages.write(bytes: given) { given == bytes }

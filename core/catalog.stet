@@ -4,7 +4,7 @@ import sorted { SortedMap, SortedSet }
 import ./change { Admission, Change, Sending, change_bytes, decode }
 import ./eviction { Candidate, Loss, Need }
 import ./fault { Inconsistent }
-import ./observation { Id, Observation, Parts, Priority }
+import ./observation { Id, Observation, Parts, Priority, pages_in }
 import ./plan { Bounds, Instrument }
 import ./pool { Pool }
 import ./ranges { Range, RangeSet, are_apart }
@@ -106,6 +106,9 @@ pub type Catalog {
     }
   }
 
+  // The count that a limit is held against is that of the pages that the instrument has.
+  claim every named, share in @shares { share.pages == pages_of(@observations, named) }
+
   // Only an eviction or a receipt can make the catalog let go of a byte. The three that are left
   // out each claim which bytes that may be.
   claim every pub method except [admit, receive, apply] {
@@ -131,6 +134,42 @@ pub type Catalog {
   claim every pub method except [acknowledge_losses, apply] { @losses.starts_with(old @losses) }
 
 spec fn extra(ranges: [Range]) -> Int { max(ranges.size - 1, 0) }
+
+spec fn pages_of(observations: Map<Id, Observation>, instrument: Int) -> Int {
+  observations.values().sum(held => {
+    if held.instrument is some(owner) and owner == instrument { pages_in(held.extents) } else { 0 }
+  })
+}
+
+// Whether the instrument holds no more than its limit, or else no more than it did.
+pub spec fn keeps_to_limit(before: Catalog, instrument: Instrument?, after: Catalog) -> Bool {
+  if instrument is some(named) and before.limits.get(named) is some(some(limit)) {
+    pages_of(after.observations, named) <= max(limit, pages_of(before.observations, named))
+  }
+}
+
+// Whether each victim is the recording instrument's, or the store would be short of room with it.
+pub spec fn Catalog.takes_others_only_for_room(self, admission: Admission) -> Bool {
+  freed = admission.victims.sum(id => @pages_held_by(id))
+  every id in admission.victims {
+    @observations.get(id) is some(held)
+      and ((admission.instrument is not none and held.instrument == admission.instrument)
+        or @free_pages() + freed - pages_in(held.extents) < @bounds.pages_for(admission.size))
+  }
+}
+
+spec fn Catalog.pages_held_by(self, id: Id) -> Int {
+  if @observations.get(id) is some(held) { pages_in(held.extents) } else { 0 }
+}
+
+// Whether each candidate says truly how large it is, and isn't passed off as the instrument's.
+spec fn Catalog.describes(self, candidates: [Candidate], instrument: Instrument?) -> Bool {
+  every each in candidates {
+    @observations.get(each.id) is some(held)
+      and each.pages == pages_in(held.extents)
+      and if each.is_own { instrument is not none and held.instrument == instrument }
+  }
+}
 
 pub spec fn Catalog.is_unconfirmed(self, id: Id, n: Int) -> Bool {
   @observations.get(id) is some(held) and held.unconfirmed.holds(n)
@@ -265,6 +304,12 @@ pub fn Catalog.propose(
   size: Size,
   instrument: Instrument? = none,
 ) -> Admission {
+  claim if succeeds {
+    result.size == size
+      and result.instrument == instrument
+      and (old self).takes_others_only_for_room(result)
+  }
+
   if instrument is some(named) { @check_instrument(named) }
   if size == 0 { fail Refusal.empty }
   if size > @bounds.plan.largest_observation { fail Refusal.too_large }
@@ -283,6 +328,14 @@ pub fn Catalog.propose(
   if @losses.size + chosen.size > @bounds.plan.max_losses { fail Refusal.loss_log_full }
 
   victims = chosen.map(victim => victim.id)
+  prove @describes(chosen, instrument)
+  prove every victim in chosen { victim.pages == @pages_held_by(victim.id) }
+  prove victims.sum(id => @pages_held_by(id)) == chosen.sum(each => each.pages)
+  prove every victim in chosen { victim.pages <= chosen.sum(each => each.pages) }
+  prove every victim in chosen {
+    victim.is_own or @free_pages() + chosen.sum(each => each.pages) - victim.pages < pages
+  }
+
   Admission { priority, size, runs: @pool.find(pages), victims, instrument }
 }
 
@@ -310,11 +363,15 @@ fn Catalog.take_for_limit(
   priority: Priority,
   needed: Size,
 ) -> List<Candidate> {
+  claim if succeeds { @describes(result, instrument) }
+
   var taken = List<Candidate>(), found = 0
   for (_, id) in @shares[instrument].by_value.iter().descending() {
+    invariant @describes(taken, instrument)
+
     held = @observations[id]
     if found >= needed or held.priority >= priority { break }
-    taken.push(Candidate { id, pages: held.page_count(), is_own: true })
+    taken.push(Candidate { id, pages: held.page_count(), is_own: held.instrument == instrument })
     found += held.page_count()
   }
 
@@ -331,8 +388,13 @@ fn Catalog.take_for_room(
   priority: Priority,
   needed: Size,
 ) -> List<Candidate> {
+  claim if succeeds and @describes(own, instrument) { @describes(result, instrument) }
+
   var taken = List<Candidate>(), found = own.sum(each => each.pages), own_left = own
   for (_, id) in @by_value.iter().descending() {
+    invariant @describes(taken, instrument)
+    invariant if @describes(own, instrument) { @describes(own_left, instrument) }
+
     held = @observations[id]
     if found >= needed or held.priority >= priority { break }
     is_own = instrument is not none and held.instrument == instrument
@@ -450,6 +512,8 @@ pub fn Catalog.admit(edit self, admission: Admission) {
   claim every id, held in old @observations {
     admission.victims.has(id) or @observations.get(id) == held
   }
+
+  claim if succeeds { keeps_to_limit(old self, admission.instrument, self) }
 
   Admission { priority, size, runs, victims, instrument } = admission
   if size == 0 or not @bounds.plan.allows(instrument) { fail Inconsistent {} }
@@ -587,25 +651,35 @@ pub fn Catalog.insert(edit self, id: Id, take parts: Parts) {
   @observations.put(id, added)
 }
 
-// Edits an observation's ranges, and keeps what's worked out from them in step.
-fn Catalog.update(edit self, id: Id, change: fn(edit Observation)) {
+// Edits an observation's ranges, and keeps what's worked out from them in step. `change` returns
+// the pages that it no longer needs.
+fn Catalog.update(edit self, id: Id, change: fn(edit Observation) -> List<Range>) {
   edit held = @observations[id]
   had_due = held.has_due()
   @splits -= held.splits()
-  change(edit held)
+  freed = change(edit held)
   @splits += held.splits()
-  if held.has_due() != had_due {
-    key = rank(id, held.priority)
+  has_due = held.has_due()
+  key = rank(id, held.priority)
+  for run in freed { @pool.release(run) }
+  if has_due != had_due {
     _ = if had_due { @to_send.remove(key) } else { @to_send.put(key, ()) }
-    if held.instrument is some(named) {
-      edit share = @shares[named]
+  }
+
+  if held.instrument is some(named) {
+    edit share = @shares[named]
+    share.pages -= freed.sum(run => run.size())
+    if has_due != had_due {
       _ = if had_due { share.to_send.remove(key) } else { share.to_send.put(key, ()) }
     }
   }
 }
 
 pub fn Catalog.mark_sent(edit self, sending: Sending) {
-  @update(sending.id, (edit held) => held.mark_sent(sending.end, sending.time))
+  @update(sending.id, (edit held) => {
+    held.mark_sent(sending.end, sending.time)
+    []
+  })
 }
 
 fn Catalog.may_split(self) -> Bool { @splits < @bounds.plan.max_splits }
@@ -704,14 +778,24 @@ fn Catalog.confirm(edit self, span: Span) -> Bool {
   bytes = span.range() else return true
   if not @may_split() and held.would_split(bytes) { return false }
 
-  instrument = held.instrument
-  page_size = @bounds.page_size
-  var freed = List<Range>()
-  @update(span.id, (edit each) => { freed = each.confirm(bytes, page_size) })
-  for run in freed { @pool.release(run) }
-  if instrument is some(named) { @shares[named].pages -= freed.sum(run => run.size()) }
+  @mark_confirmed(span.id, bytes)
   if @observations[span.id].unconfirmed.is_empty() { @remove(span.id) }
   true
+}
+
+fn Catalog.mark_confirmed(edit self, id: Id, bytes: Range) {
+  proved require @observations.get(id) is some(held)
+    and (@may_split() or not held.unconfirmed.surrounds(bytes))
+
+  claim adds_and_revises_none(old self, self)
+  claim every other: Id, n: Int {
+    @is_unconfirmed(other, n)
+      == ((old self).is_unconfirmed(other, n)
+        and not (other == id and bytes.start <= n < bytes.end))
+  }
+
+  page_size = @bounds.page_size
+  @update(id, (edit held) => held.confirm(bytes, page_size))
 }
 
 fn Catalog.requeue(edit self, span: Span) {
@@ -720,7 +804,10 @@ fn Catalog.requeue(edit self, span: Span) {
   if not @observations.has(span.id) { return }
   bytes = span.range() else return
   may_split = @may_split()
-  @update(span.id, (edit held) => held.requeue(bytes, may_split))
+  @update(span.id, (edit held) => {
+    held.requeue(bytes, may_split)
+    []
+  })
 }
 
 pub fn Catalog.overdue(self, cutoff: Moment) -> List<Id> {
@@ -777,6 +864,11 @@ pub fn Catalog.set_limit(edit self, instrument: Instrument, pages: Size?) -> Boo
 }
 
 fn Catalog.remove(edit self, id: Id) {
+  claim not @observations.has(id)
+  claim every other: Id {
+    other == id or @observations.get(other) == (old @observations).get(other)
+  }
+
   removed = @observations.swap_remove(id) else panic("only what's held is removed")
   for extent in removed.extents { @pool.release(extent.pages) }
   @splits -= removed.splits()

@@ -14,6 +14,8 @@ pub data Extent { index: Size, pages: Range }
 
 fn Extent.end_index(self) -> Int { @index + @pages.size() }
 
+pub spec fn pages_in(extents: [Extent]) -> Int { extents.sum(extent => extent.pages.size()) }
+
 // Each byte is in one of three states. It's confirmed if it isn't in `unconfirmed`. Otherwise it's
 // due to be sent if it's in `queued`, and awaits a receipt if not. `queued` may cover confirmed
 // bytes, so that a receipt never has to split it, but it never starts with one.
@@ -27,7 +29,9 @@ pub type Observation {
   // Just the pages that have an unconfirmed byte, in the observation's order.
   pub readonly extents: List<Extent>,
 }
-  claim every pub method except [confirm] { @unconfirmed == old @unconfirmed }
+  claim every pub method except [confirm] {
+    @unconfirmed == old @unconfirmed and @extents == old @extents
+  }
 
 // What has to be saved to rebuild an observation. `runs` has the pages of each extent.
 pub data Parts {
@@ -155,6 +159,8 @@ pub fn Observation.confirm(edit self, bytes: Range, page_size: Size) -> List<Ran
 
   claim @splits() <= (old self).splits() + if (old @unconfirmed).surrounds(bytes) { 1 } else { 0 }
 
+  claim pages_in(@extents) + result.sum(run => run.size()) == pages_in(old @extents)
+
   @unconfirmed.remove(bytes)
   @skip_confirmed()
 
@@ -176,10 +182,14 @@ pub fn Observation.confirm(edit self, bytes: Range, page_size: Size) -> List<Ran
 
 // Takes the pages with these indexes out of the extents, and returns them.
 fn cut_out(edit extents: List<Extent>, indexes: Range) -> List<Range> {
+  claim pages_in(extents) + result.sum(run => run.size()) == pages_in(old extents)
+
   first = extents.partition_point(extent => extent.end_index() <= indexes.start)
   after = extents.partition_point(extent => extent.index < indexes.end)
   var freed = List<Range>(), kept = List<Extent>()
-  for extent in extents[first..after] {
+  for at, extent in extents[first..after] {
+    invariant pages_in(kept) + freed.sum(run => run.size()) == pages_in(extents[first..after][..at])
+
     Extent { index, pages } = extent
     start = pages.start + max(indexes.start - index, 0)
     end = pages.end - max(extent.end_index() - indexes.end, 0)

@@ -3,6 +3,7 @@
 import ../core/layout
 import ../device { Memory }
 import ../downlink { Id, Instrument, Plan, Priority, Receipt, Store }
+import ../simulated { Tear }
 import ./helpers { holdings, large_memory, sample, shared_plan, span }
 import ./worn { WornMemory }
 
@@ -127,6 +128,27 @@ test "losses are logged least valuable first, whichever step took them" {
   store.set_limit(0, 3)
   _ = add(edit store, 9, 3, instrument: 0)
   expect lost_ids(store) == [2, 0, 1]
+}
+
+// NOTES.md asks the owner about this.
+test "what a limit takes can change which of the others' a full store gives up" {
+  var store = full_store([(1, 2, 1), (2, 4, 2), (3, 2, 0)])
+  is_limited = each(false, true)
+  if is_limited { store.set_limit(0, 4) }
+  _ = add(edit store, 9, 4, instrument: 0)
+  expect lost_ids(store) == if is_limited { [0, 2] } else { [1] }
+}
+
+test "a reset can't leave a limit's eviction without its observation, or the other way round" {
+  var store = store_at_limit(Plan { ..shared_plan, journal_pages: each(u32(0), 16) })
+  Memory.cut_power_after(each(0..3), each(Tear.untouched, :finished, :mixed(1), :mixed(2)))
+  _ = add(edit store, 11, 2, instrument: 0) catch :memory_failed {}
+  Memory.restore_power()
+
+  store = Store.open()
+  expect (store.ids(), lost_ids(store)) == ([0, 1, 2], [])
+    or (store.ids(), lost_ids(store)) == ([0, 1, 3], [2])
+  expect store.usage(0).pages == 4 and store.usage(0).limit == 4
 }
 
 test "a limit is refused before ids that have run out" {

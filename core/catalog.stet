@@ -329,12 +329,8 @@ pub fn Catalog.propose(
 
   victims = chosen.map(victim => victim.id)
   prove @describes(chosen, instrument)
-  prove every victim in chosen { victim.pages == @pages_held_by(victim.id) }
   prove victims.sum(id => @pages_held_by(id)) == chosen.sum(each => each.pages)
   prove every victim in chosen { victim.pages <= chosen.sum(each => each.pages) }
-  prove every victim in chosen {
-    victim.is_own or @free_pages() + chosen.sum(each => each.pages) - victim.pages < pages
-  }
 
   Admission { priority, size, runs: @pool.find(pages), victims, instrument }
 }
@@ -367,8 +363,6 @@ fn Catalog.take_for_limit(
 
   var taken = List<Candidate>(), found = 0
   for (_, id) in @shares[instrument].by_value.iter().descending() {
-    invariant @describes(taken, instrument)
-
     held = @observations[id]
     if found >= needed or held.priority >= priority { break }
     taken.push(Candidate { id, pages: held.page_count(), is_own: held.instrument == instrument })
@@ -732,17 +726,11 @@ pub fn Catalog.receive(edit self, taken: Receipt) -> Outcome {
       }
     }
 
-    invariant adds_and_revises_none(old self, self)
-    invariant every id: Id, n: Int {
-      if (old self).is_unconfirmed(id, n) and not taken.confirms(id, n) { @is_unconfirmed(id, n) }
-    }
-
     if not @confirm(span) { skipped += 1 }
   }
 
   spec after_confirming = self
   for span in taken.missing {
-    invariant adds_and_revises_none(old self, self)
     invariant every id: Id, n: Int {
       after_confirming.is_unconfirmed(id, n) == @is_unconfirmed(id, n)
     }

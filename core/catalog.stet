@@ -821,6 +821,10 @@ pub fn Catalog.set_priority(edit self, id: Id, priority: Priority) -> Bool {
   if @to_send.remove(before) is not none { _ = @to_send.put(after, ()) }
   if held.instrument is some(named) {
     edit share = @shares[named]
+
+    // Without this, the proof about the instrument's queue takes a long search.
+    prove share.to_send.has(before) == held.has_due()
+
     if share.by_value.remove(before) { _ = share.by_value.add(after) }
     if share.to_send.remove(before) is not none { _ = share.to_send.put(after, ()) }
   }

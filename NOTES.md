@@ -1,7 +1,7 @@
 # Notes
 
 ## Open questions
-- **May a limit change which of the others' observations a full store gives up?** The store takes "a limit never costs another instrument a byte" to mean rule 14, and follows the ticket's three steps. Say that a full store needs 4 pages, and the least valuable are A, of 2 pages, and then B, of 4. With no limit, B goes and A is spared. If a limit takes 2 of the recording instrument's own pages, A goes and B stays, though they may be different instruments'. The alternative is to evict B anyway, which loses more, and of higher priority.
+- **May an observation replace one of the same or a higher priority?** The ticket for replacements sets no condition on priorities, but SPEC.md and rule 1 give up unconfirmed data only for something of strictly higher priority. The ticket doesn't lift that rule, and all its cases keep it, so such a call is refused as `:priority_too_low`, and the old one stays. A camera that gives both versions the same priority will meet this, and so will one whose rough pictures operators have raised. To allow it, rule 1 and SPEC.md need an exception, and the journal has to say which victim was replaced, which rule 16 forbids today.
 
 ## Rules that must always hold
 1. Data that Earth hasn't confirmed is only given up for something of strictly higher priority.
@@ -17,9 +17,11 @@
 11. A reset while `record` is working round a bad page leaves that call done completely or not at all.
 12. A bad data page costs no unconfirmed byte on any other page, and never keeps one from being sent.
 13. Recording never takes an instrument above its limit, or further above it.
-14. A limit never costs another instrument a byte: an observation that isn't the recording instrument's goes only if the store would be short of room with it. Rules 1 and 2 hold for whatever a limit evicts.
+14. A limit never costs another instrument a byte: an observation that isn't the recording instrument's goes only if the store would be short of room with it. Rules 1 and 2 hold for whatever a limit evicts. One that's replaced is always the recorder's own, even if neither has an instrument.
 15. Limits, revisions and each observation's and loss's instrument survive a reset. A revision that's interrupted changes all of its observations or none.
 16. A store with no instruments is saved just as it was before there were any, so one in flight opens with all that it held, and has as much room.
+17. A replacement happens completely or not at all, whenever a reset strikes. If the new observation is refused or can't be written, the old one stays as it was. Rules 1 and 2 hold for the old one.
+18. Recording that replaces nothing works as it did before there were replacements, and is as fast.
 
 ## Other rules
 - The memory's pages can be rewritten one at a time, and a reset can ruin only those being written.
@@ -44,7 +46,9 @@
 - At `max_splits`, a confirmation that would split a range is skipped and counted in the outcome, and a report of missing bytes is widened to the neighboring range.
 - `resend_unanswered` goes by when any part of an observation was last sent. An `:unreadable` frame counts for that only if no other bytes of the observation await a receipt, since Earth may keep reporting any page as missing. That's for rule 12.
 - A plan has 0 to 64 instruments. A call that names another is refused as `:no_such_instrument`, before any other refusal. `:needs_reopening` still comes first.
-- `record`'s other refusals come in the order `:empty`, `:too_large`, `:over_limit`, `:full`, `:loss_log_full`.
-- To make room, `record` takes the instrument's own observations until it's within its limit or what it held, whichever is more, and then anyone's until the store has room. It spares each that neither still needs, most valuable first, and logs the rest, least valuable first.
+- `record`'s other refusals come in the order `:empty`, `:too_large`, `:no_such_observation`, `:wrong_instrument`, `:priority_too_low`, `:over_limit`, `:full`, `:loss_log_full`.
+- To make room, `record` takes the instrument's own observations until it's within its limit or what it held, whichever is more, and then anyone's until the store has room. It spares each that neither still needs, most valuable first, and logs the rest, least valuable first. So a limit may change which of the others' observations a full store gives up.
+- An observation that's replaced goes before those steps, and is never spared. The pages that it still has count toward both the room and the limit, and they're part of what its instrument held. Its loss takes its place among the others, least valuable first.
+- Replacing an observation that has gone is plain recording, whatever its instrument and priority were. An id below the store's `first_id` counts as one that has gone, as it does in a receipt.
 - A limit may be 0, or more than the store has. An instrument that's above its limit stays there until receipts or evictions bring it down.
 - Revising an instrument counts only the observations whose priority was different. A revision or a limit that changes nothing writes nothing.

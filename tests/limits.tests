@@ -130,7 +130,6 @@ test "losses are logged least valuable first, whichever step took them" {
   expect lost_ids(store) == [2, 0, 1]
 }
 
-// NOTES.md asks the owner about this.
 test "what a limit takes can change which of the others' a full store gives up" {
   var store = full_store([(1, 2, 1), (2, 4, 2), (3, 2, 0)])
   is_limited = each(false, true)

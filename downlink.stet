@@ -185,6 +185,10 @@ pub fn Store.open() -> Store fails Fault | Refusal uses device.Memory {
 // gives up its own observations of lower priority to stay within that, or is refused as
 // `:over_limit`.
 //
+// If the observation that it `replaces` is still held, that's evicted in the same change, and its
+// pages count toward both the room and the limit. It has to have the same instrument, or the call
+// is refused as `:wrong_instrument`, and a lower priority, or it's refused as `:priority_too_low`.
+//
 // It works round data pages that won't take a write. If too few of the unused ones do, or 256 have
 // failed, it fails with `:memory_failed`, and the store is as it was and stays open.
 pub fn Store.record(
@@ -192,6 +196,7 @@ pub fn Store.record(
   priority: Priority,
   bytes: [u8],
   instrument: Instrument? = none,
+  replaces: Id? = none,
 ) -> Id fails Fault | Refusal uses device.Memory {
   claim if succeeds {
     result == old @catalog.next_id
@@ -208,7 +213,7 @@ pub fn Store.record(
   claim before Catalog.admit(_, admission) {
     admission.size == bytes.size
       and admission.instrument == instrument
-      and (old @catalog).takes_others_only_for_room(admission)
+      and (old @catalog).takes_others_only_for_room(admission, replaces)
   }
 
   // Nothing is given up for an observation that's refused, or whose bytes couldn't be written.
@@ -234,7 +239,7 @@ pub fn Store.record(
   }
 
   @check_sound()
-  var admission = @catalog.propose(priority, bytes.size, instrument)
+  var admission = @catalog.propose(priority, bytes.size, instrument, replaces)
   admission.runs = data_pages.write(edit @catalog, admission.runs, bytes)
 
   id = @catalog.next_id

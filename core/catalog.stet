@@ -148,12 +148,14 @@ pub spec fn keeps_to_limit(before: Catalog, instrument: Instrument?, after: Cata
   }
 }
 
-// Whether each victim is the recording instrument's, or the store would be short of room with it.
-pub spec fn Catalog.takes_others_only_for_room(self, admission: Admission) -> Bool {
+// Whether each victim is the recorder's own, or the store would be short of room with it. With no
+// instrument, only the one that it replaces is its own.
+pub spec fn Catalog.takes_others_only_for_room(self, admission: Admission, replaces: Id?) -> Bool {
   freed = admission.victims.sum(id => @pages_held_by(id))
   every id in admission.victims {
     @observations.get(id) is some(held)
-      and ((admission.instrument is not none and held.instrument == admission.instrument)
+      and (((admission.instrument is not none or id == replaces)
+          and held.instrument == admission.instrument)
         or @free_pages() + freed - pages_in(held.extents) < @bounds.pages_for(admission.size))
   }
 }
@@ -303,36 +305,58 @@ pub fn Catalog.propose(
   priority: Priority,
   size: Size,
   instrument: Instrument? = none,
+  replaces: Id? = none,
 ) -> Admission {
   claim if succeeds {
     result.size == size
       and result.instrument == instrument
-      and (old self).takes_others_only_for_room(result)
+      and (old self).takes_others_only_for_room(result, replaces)
   }
 
   if instrument is some(named) { @check_instrument(named) }
   if size == 0 { fail Refusal.empty }
   if size > @bounds.plan.largest_observation { fail Refusal.too_large }
 
+  replaced = @to_replace(replaces, priority, instrument)
   pages = @bounds.pages_for(size)
-  need = Need { for_room: max(pages - @free_pages(), 0), for_limit: @excess(instrument, pages) }
+  growth = pages - if replaced is some(id) { @observations[id].page_count() } else { 0 }
+  need = Need { for_room: max(growth - @free_pages(), 0), for_limit: @excess(instrument, growth) }
   own = if instrument is some(named) {
-    @take_for_limit(named, priority, need.for_limit)
+    @take_for_limit(named, priority, need.for_limit, replaced)
   } else {
     []
   }
 
   if Id.of(@next_id + 1) is none { fail Refusal.full }
 
-  chosen = eviction.choose(@take_for_room(own, instrument, priority, need.for_room), need)
-  if @losses.size + chosen.size > @bounds.plan.max_losses { fail Refusal.loss_log_full }
-
-  victims = chosen.map(victim => victim.id)
+  chosen = eviction.choose(@take_for_room(own, instrument, priority, need.for_room, replaced), need)
+  var victims = chosen.map(victim => victim.id)
   prove @describes(chosen, instrument)
   prove victims.sum(id => @pages_held_by(id)) == chosen.sum(each => each.pages)
   prove every victim in chosen { victim.pages <= chosen.sum(each => each.pages) }
 
+  if replaced is some(id) {
+    victims.insert(victims.partition_point(victim => @rank_of(victim) > @rank_of(id)), id)
+  }
+
+  if @losses.size + victims.size > @bounds.plan.max_losses { fail Refusal.loss_log_full }
+
   Admission { priority, size, runs: @pool.find(pages), victims, instrument }
+}
+
+fn Catalog.rank_of(self, id: Id) -> Rank { rank(id, @observations[id].priority) }
+
+// Checks the observation that a new one names, and returns its id unless it has already gone.
+fn Catalog.to_replace(self, replaces: Id?, priority: Priority, instrument: Instrument?) -> Id? {
+  id = try replaces
+  if id >= @next_id { fail Refusal.no_such_observation(id) }
+
+  held = try @observations.get(id)
+  if held.instrument != instrument { fail Refusal.wrong_instrument }
+
+  // Even for a better version, unconfirmed data is only given up for a higher priority.
+  if held.priority >= priority { fail Refusal.priority_too_low }
+  id
 }
 
 // Returns the unused page after the last that was proposed. None comes up twice until all have.
@@ -344,20 +368,21 @@ fn Catalog.allowance(self, instrument: Instrument?) -> Size? {
   max(try @limits[named], @shares[named].pages)
 }
 
-// How many pages past its allowance these would take an instrument.
-fn Catalog.excess(self, instrument: Instrument?, pages: Size) -> Size {
+// How many pages past its allowance an instrument would be if it grew by this many.
+fn Catalog.excess(self, instrument: Instrument?, growth: Int) -> Size {
   named = instrument else return 0
   most = @allowance(named) else return 0
-  max(@shares[named].pages + pages - most, 0)
+  max(@shares[named].pages + growth - most, 0)
 }
 
 // Takes an instrument's observations of lower priority, least valuable first, until they have this
-// many pages.
+// many pages. The one that's replaced has been counted already.
 fn Catalog.take_for_limit(
   self,
   instrument: Instrument,
   priority: Priority,
   needed: Size,
+  replaced: Id?,
 ) -> List<Candidate> {
   claim if succeeds { @describes(result, instrument) }
 
@@ -365,6 +390,7 @@ fn Catalog.take_for_limit(
   for (_, id) in @shares[instrument].by_value.iter().descending() {
     held = @observations[id]
     if found >= needed or held.priority >= priority { break }
+    if id == replaced { continue }
     taken.push(Candidate { id, pages: held.page_count(), is_own: held.instrument == instrument })
     found += held.page_count()
   }
@@ -381,6 +407,7 @@ fn Catalog.take_for_room(
   instrument: Instrument?,
   priority: Priority,
   needed: Size,
+  replaced: Id?,
 ) -> List<Candidate> {
   claim if succeeds and @describes(own, instrument) { @describes(result, instrument) }
 
@@ -391,6 +418,7 @@ fn Catalog.take_for_room(
 
     held = @observations[id]
     if found >= needed or held.priority >= priority { break }
+    if id == replaced { continue }
     is_own = instrument is not none and held.instrument == instrument
     taken.push(Candidate { id, pages: held.page_count(), is_own })
     if own_left.first()?.id == id { own_left = own_left[1..] } else { found += held.page_count() }

@@ -7,6 +7,8 @@ pub type Refusal =
   | no_such_instrument(Instrument)
   | empty
   | too_large
+  | wrong_instrument
+  | priority_too_low
   | over_limit
   | full
   | loss_log_full
@@ -21,6 +23,8 @@ pub Refusal is Shown {
       :no_such_instrument(instrument) => "the plan has no instrument {instrument}"
       :empty => "the observation has no bytes"
       :too_large => "the observation is larger than the plan's largest_observation"
+      :wrong_instrument => "the observation doesn't have the instrument of the one that it replaces"
+      :priority_too_low => "the observation needs a higher priority than the one that it replaces"
       :over_limit =>
         "the instrument is over its limit, and has too little of lower priority to give up"
       :full => "the store is full, and has too little data of lower priority to give up"

@@ -1,0 +1,174 @@
+// Recording an observation in place of another.
+
+import ../device { Memory }
+import ../downlink { Id, Instrument, Loss, Plan, Priority, Receipt, Store }
+import ./helpers { holdings, large_memory, large_plan, range, sample, send, shared_plan, span }
+
+with Memory = large_memory()
+
+fn add(
+  edit store: Store,
+  priority: Priority,
+  pages: Size,
+  instrument: Instrument?,
+  replaces: Id? = none,
+) -> Id {
+  store.record(priority, sample(0, pages * 4096), instrument, replaces)
+}
+
+fn lost_ids(store: Store) -> List<Id> { store.losses().map(loss => loss.id) }
+
+fn fill(edit store: Store) {
+  while store.free_bytes() > 0 {
+    _ = add(edit store, 255, min(store.free_bytes() / 4096, 16), none)
+  }
+}
+
+// Id 0 is instrument 2's, at priority 50. Its first bytes may have been sent and confirmed.
+fn store_with_rough(confirmed: Size = 0, plan: Plan = shared_plan) -> Store {
+  var store = Store.format(plan)
+  expect store.record(50, sample(0, 10_000), instrument: 2) == 0
+  if confirmed > 0 {
+    expect send(edit store, confirmed)?.span() == span(0, 0, confirmed)
+    _ = store.receive(Receipt { number: 0, confirmed: [span(0, 0, confirmed)] })
+  }
+
+  store
+}
+
+fn record_cleaned(edit store: Store) -> Id {
+  store.record(60, sample(1, 5000), instrument: 2, replaces: 0)
+}
+
+const rough_loss = Loss {
+  number: 0,
+  id: 0,
+  instrument: 2,
+  priority: 50,
+  size: 10_000,
+  lost: [range(0, 10_000)],
+  displaced_by: 1,
+  displaced_by_priority: 60,
+}
+
+test "the old one goes though the store has room, and is logged as a loss" {
+  var store = store_with_rough(plan: Plan { ..shared_plan, journal_pages: each(u32(0), 16) })
+  expect record_cleaned(edit store) == 1
+  if each(false, true) { store = Store.open() }
+  expect store.usage(2).observations == 1 and store.usage(2).pages == 2
+  expect store.losses() == [rough_loss]
+}
+
+test "the loss has just the unconfirmed bytes, and none of them is sent" {
+  var store = store_with_rough(confirmed: 4096)
+  expect record_cleaned(edit store) == 1
+  if each(false, true) { store = Store.open() }
+  expect store.losses() == [Loss { ..rough_loss, lost: [range(4096, 10_000)] }]
+  expect send(edit store, 10_000)?.span() == span(1, 0, 5000)
+  expect send(edit store, 10_000) is none
+}
+
+test "one that's confirmed isn't a loss, and an unknown id or another's is refused" {
+  var store = store_with_rough(confirmed: 10_000)
+  expect record_cleaned(edit store) == 1
+  expect store.losses() == []
+
+  expect store.record(70, "x", instrument: 2, replaces: 2) fails :no_such_observation(2)
+  expect store.record(70, "x", instrument: 0, replaces: 1) fails :wrong_instrument
+  expect store.record(70, "x", replaces: 1) fails :wrong_instrument
+  expect store.ids() == [1]
+}
+
+test "naming one that has gone is plain recording, whatever its instrument and priority were" {
+  var store = store_with_rough()
+  _ = record_cleaned(edit store)
+  expect store.record(0, "x", instrument: each(none, some(u8(0)), some(2)), replaces: 0) == 2
+  expect store.ids() == [1, 2] and store.losses() == [rough_loss]
+}
+
+test "an id from before the store's first counts as one that has gone" {
+  var store = Store.format(shared_plan, first_id: 100)
+  expect store.record(1, "x", replaces: 100) fails :no_such_observation(100)
+  expect store.record(1, "x", replaces: 99) == 100
+}
+
+// NOTES.md asks the owner about this.
+test "unconfirmed data isn't given up for a version of the same priority, or a lower one" {
+  var store = store_with_rough()
+  before = holdings(store)
+  expect store.record(each(u8(0), 49, 50), "x", instrument: 2, replaces: 0) fails :priority_too_low
+  expect holdings(store) == before
+
+  store.set_priority(0, 49)
+  expect store.record(50, "x", instrument: 2, replaces: 0) == 1
+  expect lost_ids(store) == [0]
+}
+
+test "a replacement's refusals come after too large, and before the limit's" {
+  var store = store_with_rough()
+  _ = add(edit store, 50, 1, none)
+  for named in 0..3 { store.set_limit(u8(named), 0) }
+  before = holdings(store)
+  expect add(edit store, 1, 17, instrument: 3, replaces: 9) fails :no_such_instrument(3)
+  expect add(edit store, 1, 0, instrument: 0, replaces: each(0, 9)) fails :empty
+  expect add(edit store, 1, 17, instrument: 0, replaces: each(0, 9)) fails :too_large
+  expect add(edit store, 1, 16, instrument: 0, replaces: 9) fails :no_such_observation(9)
+  expect add(edit store, 1, 16, instrument: 0, replaces: each(0, 1)) fails :wrong_instrument
+  expect add(edit store, 1, 16, instrument: 2, replaces: 0) fails :priority_too_low
+  expect add(edit store, 60, 16, instrument: 2, replaces: 0) fails :over_limit
+  expect holdings(store) == before
+}
+
+test "the old one's pages count toward the limit" {
+  var store = Store.format(shared_plan)
+  store.set_limit(0, 4)
+  expect add(edit store, 1, 2, instrument: 0) == 0
+  expect add(edit store, 10, 2, instrument: 0) == 1
+  expect add(edit store, 20, 5, instrument: 0, replaces: 1) fails :over_limit
+  expect store.ids() == [0, 1]
+
+  pages = each(2, 3)
+  expect add(edit store, 20, pages, instrument: 0, replaces: 1) == 2
+  expect lost_ids(store) == if pages == 2 { [1] } else { [0, 1] }
+}
+
+test "the old one's pages count toward the room, and it's never spared" {
+  var store = Store.format(shared_plan)
+  expect add(edit store, 1, 1, instrument: 1) == 0
+  expect add(edit store, 2, 4, instrument: 1) == 1
+  expect add(edit store, 5, 1, instrument: 0) == 2
+  fill(edit store)
+  _ = add(edit store, 9, 4, instrument: 0, replaces: 2)
+  expect lost_ids(store) == [1, 2] and store.ids()[0] == 0 and store.free_bytes() == 4096
+}
+
+test "only the pages that the old one still has count, and just once" {
+  var store = store_with_rough(confirmed: 4096)
+  fill(edit store)
+  expect add(edit store, 60, 3, instrument: 2, replaces: 0) fails :full
+  _ = add(edit store, 60, 2, instrument: 2, replaces: 0)
+  expect lost_ids(store) == [0] and store.free_bytes() == 0
+}
+
+test "the old one's loss takes its place among the others, least valuable first" {
+  var store = Store.format(shared_plan)
+  for priority in [u8(2), 2, 1, 2, 3] { _ = add(edit store, priority, 1, instrument: 0) }
+  if each(false, true) { fill(edit store) } else { store.set_limit(0, 5) }
+  _ = add(edit store, 9, 5, instrument: 0, replaces: each(0..5))
+  expect lost_ids(store) == [2, 3, 1, 0, 4]
+}
+
+test "a plan with no instruments can replace" {
+  var store = Store.format(large_plan)
+  expect store.record(1, sample(0, 10)) == 0
+  expect store.record(2, sample(1, 10), replaces: 0) == 1
+  store = Store.open()
+  expect store.ids() == [1] and lost_ids(store) == [0]
+}
+
+test "a full loss log stops a replacement" {
+  var store = Store.format(Plan { ..large_plan, max_losses: 0 })
+  expect store.record(1, sample(0, 10)) == 0
+  expect store.record(2, sample(1, 10), replaces: 0) fails :loss_log_full
+  expect store.ids() == [0] and Store.open().ids() == [0]
+}

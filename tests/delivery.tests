@@ -31,8 +31,14 @@ fn Mission.observe(edit self, edit store: Store) {
   priority = u8(@rng.below(4))
   size = 1 + @rng.below(4 * page_size)
   @offered = Fate { priority, received: List.filled(size, false) }
-  id = store.record(priority, sample(@fates.size, size)) catch :full | :loss_log_full { return }
+  replaces = if @rng.chance(0.3) { @rng.choice(store.ids()) } else { none }
+  id = store.record(priority, sample(@fates.size, size), replaces: replaces) catch :priority_too_low
+      | :full | :loss_log_full {
+    return
+  }
+
   expect id == @fates.size and store.status(id) is not none
+  if replaces is some(outdated) { expect store.status(outdated) is none }
 }
 
 fn Mission.transmit(edit self, edit store: Store, now: Moment) {

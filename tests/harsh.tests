@@ -3,7 +3,7 @@
 
 import random { Rng }
 import ../device { Geometry, Memory }
-import ../downlink { Id, Plan, Receipt, Span, Store }
+import ../downlink { Id, Instrument, Plan, Priority, Receipt, Span, Store }
 import ./helpers { holdings, random_instrument, random_limit, sample, send, span, start }
 
 // Leaves old bytes, zeros or noise after a write's end, and tears a write in pieces of any size.
@@ -63,6 +63,22 @@ fn random_spans(edit rng: Rng, store: Store) -> List<Span> {
   spans
 }
 
+// Now and then, picks an observation that a new one may replace.
+fn random_outdated(
+  edit rng: Rng,
+  store: Store,
+  priority: Priority,
+  instrument: Instrument?,
+) -> Id? {
+  id = try rng.choice(store.ids())
+  held = store.status(id) else panic("it's held")
+  if held.priority < priority and held.instrument == instrument and rng.chance(0.5) {
+    id
+  } else {
+    none
+  }
+}
+
 // Counts the pages that have an unconfirmed byte.
 fn pages_owed(store: Store, page_size: Int) -> Int {
   var pages = Set<(Id, Int)>()
@@ -97,7 +113,8 @@ test "on any memory and plan, no page leaks, and open finds just what was flushe
           0..=3 => {
             bytes = sample(next_id, 1 + rng.below(plan.largest_observation))
             priority = u8(minute / 20 + rng.below(3))
-            _ = store.record(priority, bytes, instrument) catch :over_limit | :full
+            replaces = random_outdated(edit rng, store, priority, instrument)
+            _ = store.record(priority, bytes, instrument, replaces) catch :over_limit | :full
               | :loss_log_full {}
           }
           4..=6 => for _ in 0..rng.below(8) {

@@ -5,7 +5,7 @@ import random { Rng }
 import ../core/journal
 import ../core/layout
 import ../device { Memory }
-import ../downlink { Id, Instrument, Plan, Priority, Range, Receipt, Span, Status, Store }
+import ../downlink { Id, Instrument, Plan, Priority, Range, Receipt, Refusal, Span, Status, Store }
 import ./helpers {
   page_size, random_instrument, random_limit, random_tear, sample, send, small_plan, span, start,
 }
@@ -18,7 +18,7 @@ with Memory = WornMemory.new(page_size, 90)
 const roomy_plan = Plan { ..small_plan, max_splits: 200, max_receipt_gaps: 40 }
 
 type Call =
-  | record(Priority, Size, Instrument?)
+  | record(Priority, Size, Instrument?, Id?)
   | send(Size, Moment, Instrument?)
   | receive(Receipt)
   | resend(Moment)
@@ -47,6 +47,22 @@ fn random_spans(edit rng: Rng, expected: Model) -> List<Span> {
   spans
 }
 
+// Most replace nothing. The rest name an observation that's held, or any id up to the next.
+fn random_recording(
+  edit rng: Rng,
+  priority: Priority,
+  instrument: Instrument?,
+  expected: Model,
+) -> Call {
+  size = 1 + rng.below(4 * page_size)
+  if rng.chance(0.3) and rng.choice(expected.items) is some(item) {
+    return :record(priority, size, item.instrument, item.id)
+  }
+
+  replaces = if rng.chance(0.15) { some(rng.below(expected.next_id + 1)) } else { none }
+  :record(priority, size, instrument, replaces)
+}
+
 fn random_call(edit rng: Rng, plan: Plan, expected: Model, now: Moment) -> Call {
   instrument = random_instrument(edit rng, plan)
   priority = [u8(0), 1, 2, 255][rng.below(4)]
@@ -56,7 +72,7 @@ fn random_call(edit rng: Rng, plan: Plan, expected: Model, now: Moment) -> Call 
   }
 
   match rng.below(20) {
-    0..=5 => :record(priority, 1 + rng.below(4 * page_size), instrument)
+    0..=5 => random_recording(edit rng, priority, instrument, expected)
     6..=12 => :send(1 + rng.below(150), now, instrument)
     13..=15 => :receive(Receipt {
       number: u32(rng.below(40)),
@@ -77,14 +93,12 @@ fn random_call(edit rng: Rng, plan: Plan, expected: Model, now: Moment) -> Call 
 // The model goes first, so that it has the whole change even if the store's power is cut.
 fn make(call: Call, edit store: Store, edit expected: Model, wear: Wear) {
   match call {
-    :record(priority, size, instrument) => {
+    :record(priority, size, instrument, replaces) => {
       bytes = sample(expected.next_id, size)
-      outcome = expected.record(priority, size, instrument, wear)
-      given = Recorded.stored(store.record(priority, bytes, instrument)) catch problem {
+      outcome = expected.record(priority, size, instrument, replaces, wear)
+      given = Recorded.stored(store.record(priority, bytes, instrument, replaces)) catch problem {
         match problem {
-          :over_limit => :over_limit
-          :full => :full
-          :loss_log_full => :loss_log_full
+          Refusal(why) => :refused(why)
           :memory_failed if Memory.chip.is_powered => :memory_failed
           else => fail problem
         }

@@ -2,7 +2,7 @@
 // byte.
 
 import ../downlink {
-  Frame, Id, Instrument, Loss, Outcome, Priority, Range, Receipt, Span, Status, Usage,
+  Frame, Id, Instrument, Loss, Outcome, Priority, Range, Receipt, Refusal, Span, Status, Usage,
 }
 import ./helpers { page_size, range, small_plan }
 
@@ -24,7 +24,7 @@ pub data Wear {
   unreadable: Set<(Id, Int)>,
 }
 
-pub type Recorded = stored(Id) | over_limit | full | loss_log_full | memory_failed
+pub type Recorded = stored(Id) | refused(Refusal) | memory_failed
 
 pub type Sent = frame(Frame) | unreadable(Id) | nothing
 
@@ -99,30 +99,36 @@ pub fn Model.record(
   priority: Priority,
   size: Size,
   instrument: Instrument?,
+  replaces: Id?,
   wear: Wear,
 ) -> Recorded {
+  if replaces is some(id) and id >= @next_id { return :refused(:no_such_observation(id)) }
+  var victims = @items.filter(item => item.id == replaces)
+  if victims.any(item => item.instrument != instrument) { return :refused(:wrong_instrument) }
+  if victims.any(item => item.priority >= priority) { return :refused(:priority_too_low) }
+
   pages = size.ceil_div(page_size)
   lower = @items.filter(item => item.priority < priority).sorted_by(item => item.value())
-  var victims = List<Item>()
   for item in lower {
     if item.instrument == instrument and not @is_within_limit(instrument, pages, victims) {
-      victims.push(item)
+      victims.push_unique(item)
     }
   }
 
-  if not @is_within_limit(instrument, pages, victims) { return :over_limit }
+  if not @is_within_limit(instrument, pages, victims) { return :refused(:over_limit) }
   for item in lower {
     if not @has_room(pages, victims) { victims.push_unique(item) }
   }
 
-  if not @has_room(pages, victims) { return :full }
+  if not @has_room(pages, victims) { return :refused(:full) }
   victims.sort_by(item => item.value())
   for at in reverse 0..victims.size {
+    if victims[at].id == replaces { continue }
     others = victims[..at] + victims[at + 1..]
     if @is_within_limit(instrument, pages, others) and @has_room(pages, others) { victims = others }
   }
 
-  if @losses.size + victims.size > small_plan.max_losses { return :loss_log_full }
+  if @losses.size + victims.size > small_plan.max_losses { return :refused(:loss_log_full) }
   if wear.good_free_pages < pages { return :memory_failed }
   for victim in victims {
     @items.retain(item => item.id != victim.id)

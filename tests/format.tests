@@ -49,6 +49,18 @@ test "a store that's already in flight has no instruments" with Memory = new_mem
   expect holdings(Store.open()) == holdings(store)
 }
 
+test "a store that's already in flight can replace what it holds" with Memory = new_memory() {
+  Memory.contents = copy in_flight
+  var store = Store.open()
+  expect store.record(1, sample(5, 10), replaces: 4) == 5
+
+  store = Store.open()
+  expect store.losses()[2..].map(loss => (loss.id, loss.lost, loss.displaced_by))
+    == [(4, [range(0, 9), range(140, 200)], 5)]
+
+  expect send_all(edit store).map(frame => frame.span()) == [span(3, 0, 200), span(5, 0, 10)]
+}
+
 test "a plan with no instruments has as much room as ever" with Memory = large_memory() {
   expect Store.format(large_plan).free_bytes() == 3_649_536
 }

@@ -1,8 +1,11 @@
 // Recording an observation in place of another.
 
+import ../core/layout
 import ../device { Memory }
 import ../downlink { Id, Instrument, Loss, Plan, Priority, Receipt, Store }
+import ../simulated { Tear }
 import ./helpers { holdings, large_memory, large_plan, range, sample, send, shared_plan, span }
+import ./worn { WornMemory }
 
 with Memory = large_memory()
 
@@ -171,4 +174,35 @@ test "a full loss log stops a replacement" {
   expect store.record(1, sample(0, 10)) == 0
   expect store.record(2, sample(1, 10), replaces: 0) fails :loss_log_full
   expect store.ids() == [0] and Store.open().ids() == [0]
+}
+
+test "the old one stays as it was if the new one can't be written"
+    with Memory = WornMemory.new(4096, 1024) {
+  var store = store_with_rough(confirmed: 100)
+  before = holdings(store)
+  for page in layout.read_label().bounds.pages.start..1024 { Memory.unwritable.add(page) }
+  expect record_cleaned(edit store) fails :memory_failed
+  expect holdings(store) == before and holdings(Store.open()) == before
+  expect send(edit store, 10_000)?.span() == span(0, 100, 10_000)
+}
+
+test "a reset leaves the old one whole, or else the new one and the loss" {
+  var store = store_with_rough(plan: Plan { ..shared_plan, journal_pages: each(u32(0), 16) })
+  if each(false, true) { fill(edit store) }
+  before = holdings(store)
+  new_id = store.ids().size
+  Memory.cut_power_after(each(0..4), each(Tear.untouched, :finished, :mixed(1), :mixed(2)))
+  _ = store.record(60, sample(new_id, 5000), instrument: 2, replaces: 0) catch :memory_failed {}
+  has_returned = Memory.is_powered
+  Memory.restore_power()
+
+  store = Store.open()
+  if has_returned or store.status(0) is none {
+    expect store.losses() == [Loss { ..rough_loss, displaced_by: new_id }]
+    expect store.usage(2).observations == 1
+    expect send(edit store, 10_000, only: 2)?.span() == span(new_id, 0, 5000)
+  } else {
+    expect holdings(store) == before
+    expect send(edit store, 10_000, only: 2)?.span() == span(0, 0, 10_000)
+  }
 }

@@ -69,6 +69,25 @@ fn run(size: Size) {
   if not store.ids().is_empty() { panic("every frame was confirmed") }
 }
 
+// Replaces each observation in a full store with one of the same size.
+fn run_replacements(size: Size) {
+  var rng = random.new(1), store = Store.format(Plan { largest_observation: 16 << 20 })
+  bytes = rng.bytes(size)
+  count = store.free_bytes() / size
+  for _ in 0..count { _ = store.record(u8(rng.below(200)), bytes) }
+
+  measure("record, replacing", () => {
+    for id in 0..count {
+      _ = store.record(u8(200 + rng.below(56)), bytes, replaces: id)
+      if store.losses().size == 1000 { store.acknowledge_losses(store.losses()[999].number) }
+    }
+
+    count
+  })
+
+  if store.ids().size != count { panic("each took the place of just one") }
+}
+
 // Instrument 0 fills nearly all of the store. The others hold a little, of lower priority.
 fn run_instruments() {
   var rng = random.new(1)
@@ -129,6 +148,7 @@ fn main() {
     var memory = SimulatedMemory.new(page_size, 1 << 18)
     with Memory = edit memory { run(size) }
     Console.print("  {memory.pages_written.with_commas()} pages written")
+    with Memory = edit memory { run_replacements(size) }
   }
 
   with Memory = SimulatedMemory.new(page_size, 1 << 18) { run_instruments() }

@@ -216,6 +216,16 @@ pub fn Store.record(
       and (old @catalog).takes_others_only_for_room(admission, replaces)
   }
 
+  // The one that's replaced goes, and in the one change that stores the new one.
+  claim if succeeds and replaces is some(outdated) and (old @catalog).observations.has(outdated) {
+    not @catalog.observations.has(outdated)
+  }
+
+  claim Store.save.calls.size <= 1
+  claim before Catalog.admit(_, admission) {
+    if replaces is some(outdated) { (old @catalog).is_replaced_by(outdated, admission) }
+  }
+
   // Nothing is given up for an observation that's refused, or whose bytes couldn't be written.
   claim if fails Refusal(_) { identical(self, old self) and Memory.write never called }
   claim before data_pages.write(bytes: given) { given == bytes }

@@ -160,6 +160,19 @@ pub spec fn Catalog.takes_others_only_for_room(self, admission: Admission, repla
   }
 }
 
+// Whether the id has been given out, and if it's still held, is a victim with the same instrument.
+// It's the only victim if the store isn't overfull, and its pages are enough for the new one.
+pub spec fn Catalog.is_replaced_by(self, id: Id, admission: Admission) -> Bool {
+  id < @next_id
+    and if @observations.get(id) is some(held) {
+      held.instrument == admission.instrument
+        and admission.victims.has(id)
+        and if @free_pages() >= 0 and @bounds.pages_for(admission.size) <= pages_in(held.extents) {
+          admission.victims == [id]
+        }
+    }
+}
+
 spec fn Catalog.pages_held_by(self, id: Id) -> Int {
   if @observations.get(id) is some(held) { pages_in(held.extents) } else { 0 }
 }
@@ -312,6 +325,8 @@ pub fn Catalog.propose(
       and result.instrument == instrument
       and (old self).takes_others_only_for_room(result, replaces)
   }
+
+  claim if succeeds and replaces is some(id) { (old self).is_replaced_by(id, result) }
 
   if instrument is some(named) { @check_instrument(named) }
   if size == 0 { fail Refusal.empty }
@@ -535,6 +550,10 @@ pub fn Catalog.admit(edit self, admission: Admission) {
     admission.victims.has(id) or @observations.get(id) == held
   }
 
+  claim if succeeds {
+    every id in admission.victims { id == old @next_id or not @observations.has(id) }
+  }
+
   claim if succeeds { keeps_to_limit(old self, admission.instrument, self) }
 
   Admission { priority, size, runs, victims, instrument } = admission
@@ -543,7 +562,8 @@ pub fn Catalog.admit(edit self, admission: Admission) {
   allowed = @allowance(instrument)
   id = @next_id
   @next_id = Id.of(id + 1) else fail Inconsistent {}
-  for victim in victims {
+  for at, victim in victims {
+    invariant every gone in victims[..at] { not @observations.has(gone) }
     invariant every other, held in old @observations {
       victims.has(other) or @observations.get(other) == held
     }
@@ -558,6 +578,7 @@ pub fn Catalog.admit(edit self, admission: Admission) {
 }
 
 fn Catalog.evict(edit self, id: Id, displaced_by: Id, displaced_by_priority: Priority) {
+  claim if succeeds { not @observations.has(id) }
   claim @losses.starts_with(old @losses)
   claim adds_and_revises_none(old self, self)
   claim every other, before in old @observations {

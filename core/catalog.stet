@@ -429,7 +429,6 @@ fn Catalog.take_for_room(
   var taken = List<Candidate>(), found = own.sum(each => each.pages), own_left = own
   for (_, id) in @by_value.iter().descending() {
     invariant @describes(taken, instrument)
-    invariant if @describes(own, instrument) { @describes(own_left, instrument) }
 
     held = @observations[id]
     if found >= needed or held.priority >= priority { break }

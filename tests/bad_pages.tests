@@ -4,9 +4,9 @@ import random
 import ../core/layout
 import ../core/ranges { RangeSet }
 import ../device { Memory }
-import ../downlink { Id, Plan, Range, Receipt, Span, Store }
+import ../downlink { Plan, Range, Receipt, Store }
 import ./helpers {
-  large_plan, page_size, range, sample, send, send_all, shared_plan, small_plan, span, start,
+  gaps, large_plan, page_size, range, sample, send, send_all, shared_plan, small_plan, span, start,
 }
 import ./worn { WornMemory }
 
@@ -145,17 +145,6 @@ test "nor does a last page that Earth keeps asking for" {
 
   expect store.resend_unanswered(start) == 1
   expect send(edit store, 4096)?.span() == span(0, 0, 4096)
-}
-
-// The runs of bytes that Earth lacks, below the last that it has.
-fn gaps(id: Id, heard: RangeSet) -> List<Span> {
-  var found = List<Span>(), from: Size = 0
-  for run in heard.ranges {
-    if run.start > from { found.push(span(id, from, run.start)) }
-    from = run.end
-  }
-
-  found
 }
 
 test "every good page gets through a bad link, however often Earth asks for the bad ones" (

@@ -1,4 +1,5 @@
 import random { Rng }
+import ../core/ranges { RangeSet }
 import ../downlink { Frame, Id, Instrument, Loss, Plan, Range, Span, Status, Store }
 import ../simulated { SimulatedMemory, Tear }
 
@@ -40,6 +41,17 @@ pub fn random_limit(edit rng: Rng) -> Size? {
 pub fn range(from: Size, to: Size) -> Range { Range { start: from, end: to } }
 
 pub fn span(id: Id, from: Size, to: Size) -> Span { Span { id, offset: from, size: to - from } }
+
+// The runs of bytes that Earth lacks, below the last that it has.
+pub fn gaps(id: Id, heard: RangeSet) -> List<Span> {
+  var found = List<Span>(), from: Size = 0
+  for run in heard.ranges {
+    if run.start > from { found.push(span(id, from, run.start)) }
+    from = run.end
+  }
+
+  found
+}
 
 // Bytes that differ from one observation to the next, and from one page to the next.
 pub fn sample(seed: Int, size: Size) -> List<u8> {

@@ -4,8 +4,8 @@ import random
 import ../core/layout
 import ../core/ranges { RangeSet }
 import ../device { Memory }
-import ../downlink { Frame, Id, Plan, Receipt, Store }
-import ./helpers { gaps, large_plan, range, sample, send_all, span, start }
+import ../downlink { Frame, Id, Plan, Range, Receipt, Store }
+import ./helpers { gaps, large_plan, page_size, range, sample, send_all, small_plan, span, start }
 import ./worn { WornMemory }
 
 with Memory = WornMemory.new(4096, 1024)
@@ -94,4 +94,113 @@ test "a lossy link that runs out of splits takes under 300,000 frames to deliver
   }
 
   expect owed == 0
+}
+
+// What a receipt says. It confirms just the pass's frames or all that Earth has, and it may report
+// the holes, or the whole observation and leave the confirmations to say which parts it means.
+type Style = frames | frames_and_holes | all_and_holes | all_and_whole
+
+// `lacking` has the readable bytes that are still to arrive, of the observations that it waits for.
+type Earth { style: Style, heard: Map<Id, RangeSet> = Map(), lacking: List<RangeSet> = [] }
+
+fn Earth.answer(edit self, number: u32, frames: [Frame]) -> Receipt {
+  var receipt = Receipt { number, confirmed: frames.map(frame => frame.span()) }
+  for frame in frames {
+    bytes = range(frame.offset, frame.offset + frame.size)
+    @heard.get_or_insert(frame.id, RangeSet.new()).add(bytes)
+    if frame.id < @lacking.size { @lacking[frame.id].remove(bytes) }
+  }
+
+  for id in 0..@lacking.size {
+    heard = @heard.get(id) else continue
+    if @style is :frames_and_holes | :all_and_holes { receipt.missing.append(gaps(id, heard)) }
+    if @style == :all_and_whole { receipt.missing.push(span(id, 0, observation_size)) }
+    if @style is :all_and_holes | :all_and_whole {
+      receipt.confirmed.append(heard.ranges.map(run => span(id, run.start, run.end)))
+    }
+  }
+
+  receipt
+}
+
+const observation_size = 6 * page_size
+
+// A receipt may make a byte due only by reporting it missing, and not confirming it too.
+fn receive_without_waste(edit store: Store, receipt: Receipt) {
+  var allowed = Map<Id, RangeSet>()
+  for id in store.ids() { allowed[id] = RangeSet.new() }
+  for named in receipt.missing {
+    if edit allowed.get(named.id) is some(bytes) and named.range() is some(run) { bytes.add(run) }
+  }
+
+  for named in receipt.confirmed {
+    if edit allowed.get(named.id) is some(bytes) and named.range() is some(run) {
+      bytes.remove(run)
+    }
+  }
+
+  for id in store.ids() {
+    for run in due(store, id) { allowed[id].add(run) }
+  }
+
+  _ = store.receive(receipt)
+  for id, bytes in allowed {
+    expect due(store, id).all(run => bytes.overlap(RangeSet.of(run)) == [run])
+  }
+}
+
+fn due(store: Store, id: Id) -> List<Range> { store.status(id)?.due else [] }
+
+// With `backlog`, there's always less valuable data to send. With `crowding`, more valuable data
+// takes all but one frame of every pass.
+type Trouble = nothing | resets | backlog | crowding
+
+test "every readable byte reaches Earth, however few splits there are" (seed: u32)
+    with Memory = WornMemory.new(page_size, 400) {
+  set_time_limit(120s)
+  var rng = random.new(seed), earth = Earth { style: Style.all[rng.below(4)] }
+  trouble = each(Trouble.all)
+  plan = Plan { ..small_plan, largest_observation: observation_size, max_splits: u32(rng.below(6)) }
+  var store = Store.format(plan), uplink = Map<Int, Receipt>()
+  for id in 0..1 + rng.below(8) {
+    Memory.written.clear()
+    _ = store.record(u8(1 + rng.below(3)), sample(id, observation_size))
+    earth.lacking.push(RangeSet.of(range(0, observation_size)))
+    for index, page in copy Memory.written[..observation_size / page_size] {
+      if not rng.chance(0.3) { continue }
+      Memory.unreadable.add(page)
+      earth.lacking[id].remove(range(index * page_size, (index + 1) * page_size))
+    }
+  }
+
+  (pass_size, frame_size, delay) = (2 + rng.below(6), 24 + rng.below(80), rng.below(3))
+
+  // The timeout may be shorter than the time between passes, or than a receipt takes. But then the
+  // crowd would be sent twice, and would rightly take the whole link.
+  timeout = rng.below(6) + if trouble == :crowding { delay } else { 0 }
+  for hour in 0..3000 {
+    now = start + 1h * hour
+    if trouble is :backlog | :crowding {
+      for _ in 0..if trouble == :backlog { pass_size + 1 } else { pass_size - 1 } {
+        _ = store.record(if trouble == :backlog { 0 } else { 9 }, "x") catch :full { break }
+      }
+    }
+
+    // The link drops frames and receipts for 20 hours, and then gets better.
+    chance_of_loss = if hour < 20 { 0.3 } else { 0.0 }
+    var frames = take_pass(edit store, pass_size, frame_size, now)
+    frames.retain(frame => frame.id >= earth.lacking.size or not rng.chance(chance_of_loss))
+    uplink[hour + delay] = earth.answer(u32(hour), frames)
+    if earth.lacking.all(bytes => bytes.is_empty()) { break }
+
+    if uplink.swap_remove(hour) is some(receipt) and not rng.chance(chance_of_loss) {
+      receive_without_waste(edit store, receipt)
+    }
+
+    if trouble == :resets { store = Store.open() }
+    _ = store.resend_unanswered(now - 1h * timeout)
+  }
+
+  expect earth.lacking.all(bytes => bytes.is_empty())
+  expect store.losses() == []
 }

@@ -357,9 +357,13 @@ pub fn Store.receive(edit self, taken: Receipt) -> Outcome fails Fault | Refusal
     }
   }
 
-  // A receipt that's accepted is saved whole.
+  // A receipt that's accepted is saved with all that it confirms, and the reports that were
+  // followed.
   claim before Store.save(_, latest) {
-    Catalog.receive failed _ or latest == Change.received(taken)
+    Catalog.receive failed _
+      or (latest is some(:received(saved))
+        and saved.confirmed == taken.confirmed
+        and Catalog.requeue_missing returned saved.missing)
   }
 
   claim if old @is_sound { @catalog.receipts.holds(taken.number) }
@@ -373,7 +377,10 @@ pub fn Store.receive(edit self, taken: Receipt) -> Outcome fails Fault | Refusal
     fail refused
   }
 
-  if outcome != :repeated { @save(Change.received(taken)) }
+  if outcome == :repeated { return outcome }
+
+  missing = @catalog.requeue_missing(taken, outcome)
+  @save(Change.received(Receipt { ..taken, missing }))
   outcome
 }
 

@@ -524,7 +524,9 @@ pub fn Catalog.apply(edit self, change: Change) {
       if sending.end == 0 or not @observations.has(sending.id) { fail Inconsistent {} }
       @mark_sent(sending)
     }
-    :received(taken) => { _ = @receive(taken) }
+    :received(taken) => if @receive(taken) != :repeated {
+      for span in taken.missing { @requeue(span) }
+    }
     :losses_acknowledged(through) => { _ = @acknowledge_losses(through) }
     :revised(id, priority) => { _ = @set_priority(id, priority) }
     :revised_together(ids, priority) => @set_priorities(ids, priority)
@@ -726,6 +728,7 @@ pub fn Catalog.mark_sent(edit self, sending: Sending) {
 
 fn Catalog.may_split(self) -> Bool { @splits < @bounds.plan.max_splits }
 
+// Checks a receipt, and applies all of it but its reports of missing bytes.
 pub fn Catalog.receive(edit self, taken: Receipt) -> Outcome {
   // A receipt is remembered even if it's refused, and once it is, it changes nothing.
   claim @receipts.holds(taken.number)
@@ -777,16 +780,55 @@ pub fn Catalog.receive(edit self, taken: Receipt) -> Outcome {
     if not @confirm(span) { skipped += 1 }
   }
 
-  spec after_confirming = self
-  for span in taken.missing {
-    invariant every id: Id, n: Int {
-      after_confirming.is_unconfirmed(id, n) == @is_unconfirmed(id, n)
-    }
+  if skipped == 0 { :applied } else { :partly_applied(skipped) }
+}
 
+// Makes due the bytes that a receipt reports missing, once `receive` has given this outcome for it.
+// Returns the reports that it acted on, which are the ones to save.
+//
+// With no splits left, a report is passed over if other bytes would come due with it. Earth may ask
+// for a bad page in every receipt, and those others would then be sent for ever.
+pub fn Catalog.requeue_missing(edit self, taken: Receipt, outcome: Outcome) -> List<Span> {
+  claim every id: Id, n: Int { @is_unconfirmed(id, n) == (old self).is_unconfirmed(id, n) }
+
+  var followed = List<Span>()
+  for span in if outcome == :applied { taken.missing } else { @missing_alone(taken) } {
+    if not @may_split() and @would_widen(span) { continue }
     @requeue(span)
+    followed.push(span)
   }
 
-  if skipped == 0 { :applied } else { :partly_applied(skipped) }
+  followed
+}
+
+// Bytes that are in both of a receipt's lists aren't missing, even if their confirmation was
+// skipped.
+fn Catalog.missing_alone(self, taken: Receipt) -> List<Span> {
+  var missing = Map<Id, RangeSet>()
+  for span in taken.missing.sorted_by(each => each.offset) {
+    if @observations.has(span.id) and span.range() is some(bytes) {
+      missing.get_or_insert(span.id, RangeSet.new()).add(bytes)
+    }
+  }
+
+  for span in taken.confirmed.sorted_by(each => each.offset) {
+    if edit missing.get(span.id) is some(set) and span.range() is some(bytes) { set.remove(bytes) }
+  }
+
+  var spans = List<Span>()
+  for id, set in missing {
+    for bytes in set.ranges {
+      spans.push(Span { id, offset: bytes.start, size: bytes.size() })
+    }
+  }
+
+  spans
+}
+
+fn Catalog.would_widen(self, span: Span) -> Bool {
+  @observations.get(span.id) is some(held)
+    and span.range() is some(bytes)
+    and held.would_widen(bytes)
 }
 
 // An observation that has gone is no mistake, since receipts are hours behind.

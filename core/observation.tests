@@ -43,7 +43,12 @@ test "an observation agrees with a state for each byte" (steps: List<Step>) {
         states[bytes.start..bytes.end].fill(:confirmed)
       }
       :requeue(a, b) => {
-        observation.requeue(range(min(a, b), max(a, b) + 1), may_split: true)
+        bytes = range(min(a, b), max(a, b) + 1)
+        var unsplit = copy observation
+        unsplit.requeue(bytes, may_split: false)
+        would_widen = observation.would_widen(bytes)
+        observation.requeue(bytes, may_split: true)
+        expect would_widen == (unsplit.due() != observation.due())
         for edit state in states[min(a, b)..max(a, b) + 1] {
           if state == :awaiting { state = :due }
         }

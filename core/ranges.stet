@@ -47,6 +47,11 @@ pub fn RangeSet.has(self, n: Size) -> Bool {
   @first_from(n) is some(range) and range.start == n
 }
 
+// Whether it has a number from `start` up to, but not including, `end`.
+pub fn RangeSet.has_any(self, start: Size, end: Size) -> Bool {
+  @first_from(start) is some(range) and range.start < end
+}
+
 pub fn RangeSet.add(edit self, added: Range) {
   claim every n: Int {
     @holds(n) == ((old self).holds(n) or added.start <= n < added.end)

@@ -13,7 +13,7 @@ pub type Outcome =
   // A receipt with this number was seen before, so nothing changed.
   | repeated
   // This many confirmed spans were left unconfirmed, as the plan's `max_splits` was reached. They
-  // can be confirmed by a later receipt. The rest was applied.
+  // can be confirmed by a later receipt.
   | partly_applied(Size)
 
 // Returns none if the span is empty.

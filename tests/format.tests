@@ -1,6 +1,10 @@
 import crc
+import ../core/change { Change }
+import ../core/journal
+import ../core/layout
+import ../core/wire { Writer }
 import ../device { Memory }
-import ../downlink { Receipt, Status, Store }
+import ../downlink { Plan, Receipt, Status, Store }
 import ./helpers {
   holdings, large_memory, large_plan, new_memory, range, sample, send_all, small_plan, span, start,
 }
@@ -59,6 +63,20 @@ test "a store that's already in flight can replace what it holds" with Memory = 
     == [(4, [range(0, 9), range(140, 200)], 5)]
 
   expect send_all(edit store).map(frame => frame.span()) == [span(3, 0, 200), span(5, 0, 10)]
+}
+
+test "a report that a store in flight widened at max_splits replays as it was made"
+    with Memory = new_memory() {
+  var store = Store.format(Plan { ..small_plan, max_splits: 0 })
+  _ = store.record(1, sample(0, 200))
+  _ = send_all(edit store)
+  store.flush()
+
+  var entry = Writer.new(), found = journal.recover(layout.read_label().areas)
+  Change.received(Receipt { number: 0, missing: [span(0, 0, 10), span(0, 50, 60)] })
+    .encode(edit entry)
+  found.journal.append(entry.bytes)
+  expect Store.open().status(0)?.due == [range(0, 60)]
 }
 
 test "a plan with no instruments has as much room as ever" with Memory = large_memory() {

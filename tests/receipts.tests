@@ -122,6 +122,28 @@ test "when ranges run out, bytes stay unconfirmed, and it says so" {
   expect store.ids() == []
 }
 
+test "when ranges run out, a report is followed only if no other bytes come due with it" {
+  var store = awaiting(Plan { ..small_plan, max_splits: 1 })
+  confirmed = [span(0, 10, 20)]
+  missing = [span(0, 0, 10), span(0, 20, 30), span(0, 30, 40), span(0, 50, 60)]
+  expect store.receive(Receipt { number: 0, confirmed, missing }) == :applied
+
+  if each(false, true) { store = Store.open() }
+  expect store.status(0)?.due == [range(0, 10), range(20, 40)]
+}
+
+test "a confirmation that's skipped still overrules a report of the same bytes" {
+  var store = awaiting(Plan { ..small_plan, max_splits: 0 })
+  _ = store.record(1, sample(1, 10))
+  _ = store.receive(Receipt { number: 0, confirmed: [span(1, 0, 10)] })
+  missing = [span(0, 0, 200), Span { id: 1, offset: 1 << 56, size: 1 << 56 }]
+  expect store.receive(Receipt { number: 1, confirmed: [span(0, 10, 200)], missing })
+    == :partly_applied(1)
+
+  if each(false, true) { store = Store.open() }
+  expect store.status(0)?.due == [range(0, 10)]
+}
+
 test "a receipt that's larger than the whole journal is saved" {
   var store = awaiting()
   confirmed = List.filled_by(200, i => span(0, i, i + 1))

@@ -15,7 +15,7 @@
 9. An id that Earth has seen isn't given out again, even if one of the store's records is damaged.
 10. An observation is stored only if all its bytes went into writes that succeeded, and a frame has only bytes from reads that succeeded.
 11. A reset while `record` is working round a bad page leaves that call done completely or not at all.
-12. A bad data page costs no unconfirmed byte on any other page, and never keeps one from being sent.
+12. A bad data page costs no unconfirmed byte on any other page, and never keeps one from reaching Earth, even at `max_splits`.
 13. Recording never takes an instrument above its limit, or further above it.
 14. A limit never costs another instrument a byte: an observation that isn't the recording instrument's goes only if the store would be short of room with it. Rules 1 and 2 hold for whatever a limit evicts. One that's replaced is always the recorder's own, even if neither has an instrument.
 15. Limits, revisions and each observation's and loss's instrument survive a reset. A revision that's interrupted changes all of its observations or none.
@@ -44,6 +44,7 @@
 - A receipt that names an id not yet given out, or bytes past a held observation's end, is refused whole.
 - A new receipt that reports bytes missing makes them due, even if they were just sent again.
 - At `max_splits`, a confirmation that would split a range is skipped and counted in the outcome, and a report of missing bytes is passed over, uncounted, unless it can join the due ones without taking in any others. Bytes that a receipt both confirms and reports missing never come due by it.
+- At `max_splits`, an overdue observation whose first unconfirmed byte can't be read is *stalled*. `resend_unanswered` leaves the stalled ones while any readable byte is due, until the store has sent twice their unconfirmed bytes since it last resent any or was opened. That factor doubles each time, and starts again after a lull, a reset, or a call that finds a split to spare.
 - `resend_unanswered` goes by when any part of an observation was last sent. An `:unreadable` frame counts for that only if no other bytes of the observation await a receipt, since Earth may keep reporting any page as missing. That's for rule 12.
 - A plan has 0 to 64 instruments. A call that names another is refused as `:no_such_instrument`, before any other refusal. `:needs_reopening` still comes first.
 - `record`'s other refusals come in the order `:empty`, `:too_large`, `:no_such_observation`, `:wrong_instrument`, `:priority_too_low`, `:over_limit`, `:full`, `:loss_log_full`.

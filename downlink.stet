@@ -20,6 +20,7 @@ import ./core/plan
 import ./core/ranges
 import ./core/receipt
 import ./core/refusal
+import ./core/stalls { Ration }
 import ./core/wire { Writer }
 import ./device { Memory }
 
@@ -58,6 +59,7 @@ pub unique type Store {
   journal: Journal,
   // Losing these only means sending the bytes again, so they wait to share a journal page.
   unsaved: List<Sending> = [],
+  ration: Ration = Ration.new(),
   // False while the catalog may be ahead of what's saved.
   is_sound: Bool = true,
 }
@@ -330,6 +332,7 @@ fn Store.take_frame(edit self, only: Instrument?, edit buffer: [u8], now: Moment
   }
 
   @note_sent(Sending { id, end: due.start + size, time: now })
+  @ration.note_sent(size)
   frame
 }
 
@@ -387,6 +390,9 @@ pub fn Store.receive(edit self, taken: Receipt) -> Outcome fails Fault | Refusal
 // Makes the bytes that await a receipt due again, in each observation that was last sent at or
 // before `cutoff`. Call it now and then, since frames and receipts can both vanish without a trace.
 // Returns how many observations that was.
+//
+// At the plan's `max_splits`, one whose first unconfirmed byte can't be read may be left for a
+// later call, so that it doesn't take the link from the rest.
 pub fn Store.resend_unanswered(edit self, cutoff: Moment) -> Size fails Fault uses device.Memory {
   claim before Store.save(_, latest) {
     latest is some(:timed_out(saved))
@@ -394,7 +400,7 @@ pub fn Store.resend_unanswered(edit self, cutoff: Moment) -> Size fails Fault us
   }
 
   @check_sound()
-  ids = @catalog.overdue(cutoff)
+  ids = @ration.allow(@catalog, @catalog.overdue(cutoff))
   @catalog.requeue_whole(ids)
   if not ids.is_empty() { @save(Change.timed_out(ids)) }
   ids.size

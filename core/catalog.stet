@@ -291,7 +291,7 @@ pub fn Catalog.usage(self, instrument: Instrument) -> Usage {
   for (_, id) in share.by_value.iter() {
     held = @observations[id]
     total.observations += 1
-    total.unconfirmed_bytes += held.unconfirmed.ranges.sum(bytes => bytes.size())
+    total.unconfirmed_bytes += held.unconfirmed_bytes()
     total.due_bytes += held.due().sum(bytes => bytes.size())
   }
 
@@ -726,7 +726,7 @@ pub fn Catalog.mark_sent(edit self, sending: Sending) {
   })
 }
 
-fn Catalog.may_split(self) -> Bool { @splits < @bounds.plan.max_splits }
+pub fn Catalog.may_split(self) -> Bool { @splits < @bounds.plan.max_splits }
 
 // Checks a receipt, and applies all of it but its reports of missing bytes.
 pub fn Catalog.receive(edit self, taken: Receipt) -> Outcome {

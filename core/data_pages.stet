@@ -111,6 +111,11 @@ pub fn read(held: Observation, offset: Size, edit buffer: [u8], page_size: Size)
   done
 }
 
+pub fn is_readable(held: Observation, offset: Size, page_size: Size) -> Bool {
+  var byte = [u8(0)]
+  read(held, offset, edit byte, page_size) == 1
+}
+
 // Whether each byte is where a read that succeeded put it.
 spec fn all_were_read(bytes: [u8]) -> Bool {
   every n in 0..bytes.size {

@@ -90,6 +90,10 @@ pub fn Observation.of(take parts: Parts, page_size: Size) -> Observation? {
 
 pub fn Observation.page_count(self) -> Size { @extents.sum(extent => extent.pages.size()) }
 
+pub fn Observation.unconfirmed_bytes(self) -> Size {
+  @unconfirmed.ranges.sum(bytes => bytes.size())
+}
+
 // Counts the ranges beyond the first in each list. Those are what make a checkpoint grow.
 pub fn Observation.splits(self) -> Size { @unconfirmed.gap_count() + @queued.gap_count() }
 

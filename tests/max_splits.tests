@@ -21,6 +21,8 @@ fn take_pass(edit store: Store, count: Size, frame_size: Size, now: Moment) -> L
   frames
 }
 
+fn data_page(number: Size) -> Size { layout.read_label().bounds.pages.start + number }
+
 // Id 0 has the lowest priority, and all 4,096 splits.
 fn store_at_limit() -> Store {
   var store = Store.format(large_plan)
@@ -50,13 +52,44 @@ test "a bad page that Earth keeps asking for doesn't stop the downlink" {
   expect store.losses() == []
 }
 
+test "an observation that's stalled waits for a lull, or for ever more of other data" {
+  var store = Store.format(Plan { ..large_plan, max_splits: 0 })
+  _ = store.record(200, sample(0, 8192))
+  _ = store.record(1, sample(1, 65_536))
+  Memory.unreadable.add(data_page(0))
+  expect take_pass(edit store, 4, 1024, start).size == 4
+
+  // Twice its 8 frames have to be sent, and then four times. Those include its own 4.
+  for others in [12, 28] {
+    _ = take_pass(edit store, others - 1, 1024, start + 1h)
+    expect store.resend_unanswered(start) == 0
+    _ = take_pass(edit store, 1, 1024, start + 1h)
+    expect store.resend_unanswered(start) == 1
+    expect take_pass(edit store, 4, 1024, start).all(frame => frame.id == 0)
+  }
+
+  _ = take_pass(edit store, 23, 1024, start + 1h)
+  expect store.resend_unanswered(start) == 0
+  _ = take_pass(edit store, 1, 1024, start + 1h)
+  _ = store.receive(Receipt { number: 0, missing: [span(0, 0, 4096)] })
+  expect store.resend_unanswered(start) == 1
+}
+
+test "one doesn't wait if there's a split to spare, or its first page can be read" {
+  (max_splits, bad_page) = each((u32(1), 0), (0, 1))
+  var store = Store.format(Plan { ..large_plan, max_splits })
+  _ = store.record(200, sample(0, 3 * 4096))
+  _ = store.record(1, sample(1, 10))
+  Memory.unreadable.add(data_page(bad_page))
+  _ = take_pass(edit store, 8, 1024, start)
+  expect store.resend_unanswered(start) == 1
+}
+
 test "a lossy link that runs out of splits takes under 300,000 frames to deliver 196,608"
     with Memory = WornMemory.new(4096, 65_536) {
   set_time_limit(120s)
   var rng = random.new(1), store = Store.format(Plan { largest_observation: 16 << 20 })
-  if each(false, true) {
-    Memory.unreadable.add(layout.read_label().bounds.pages.start + 9 * 4096 + 100)
-  }
+  if each(false, true) { Memory.unreadable.add(data_page(9 * 4096 + 100)) }
 
   bytes = List.filled(16 << 20, u8(0))
   var owed = 12 * bytes.size - Memory.unreadable.size * 4096, frames = 0
@@ -178,11 +211,12 @@ test "every readable byte reaches Earth, however few splits there are" (seed: u3
   // The timeout may be shorter than the time between passes, or than a receipt takes. But then the
   // crowd would be sent twice, and would rightly take the whole link.
   timeout = rng.below(6) + if trouble == :crowding { delay } else { 0 }
+  one_frame = sample(0, min(frame_size, page_size))
   for hour in 0..3000 {
     now = start + 1h * hour
     if trouble is :backlog | :crowding {
       for _ in 0..if trouble == :backlog { pass_size + 1 } else { pass_size - 1 } {
-        _ = store.record(if trouble == :backlog { 0 } else { 9 }, "x") catch :full { break }
+        _ = store.record(if trouble == :backlog { 0 } else { 9 }, one_frame) catch :full { break }
       }
     }
 

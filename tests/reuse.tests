@@ -1,9 +1,16 @@
 // Damage may undo the last write, and bring back an observation that had gone. Its pages mustn't
 // have been used for another by then.
 
+import random { Rng }
+import ../core/layout
 import ../device { Memory }
-import ../downlink { Id, Instrument, Priority, Receipt, Store }
-import ./helpers { large_memory, shared_plan, span, start }
+import ../downlink { Id, Instrument, Plan, Priority, Receipt, Store }
+import ../simulated { SimulatedMemory }
+import ./helpers {
+  large_memory, page_size, random_tear, sample, send, send_all, shared_plan, small_plan, span,
+  start,
+}
+import ./worn { WornMemory }
 
 with Memory = large_memory()
 
@@ -47,5 +54,72 @@ test "an observation that damage brings back isn't sent with a later one's bytes
   var buffer = List.filled(65_536, u8(0))
   while store.next_frame(edit buffer, start) is some(frame) {
     if frame.id == 0 { expect buffer[..frame.size].count(byte => byte != 'R') == 0 }
+  }
+}
+
+// Damages each record in turn, and then sends all that's held. `send_all` checks the bytes.
+fn expect_own_bytes_whatever_rots(chip: SimulatedMemory, edit rng: Rng) {
+  areas = with Memory = copy chip { layout.read_label().areas }
+  pages = List.filled_by(areas.entries.page_count, n => areas.entries.first_page + n)
+  for page in pages + areas.slots.map(slot => slot.first_page) {
+    var rotted = copy chip
+    rotted.contents[page * page_size + rng.below(24)] ^= 1
+    with Memory = edit rotted {
+      var store = Store.open() catch :damaged | :not_formatted { continue }
+      _ = store.resend_unanswered(start)
+      _ = send_all(edit store)
+    }
+  }
+}
+
+// Confirms some or all of an observation. It may be repeated, to make an entry of several pages.
+fn random_receipt(edit rng: Rng, store: Store, number: u32) -> Receipt {
+  id = rng.choice(store.ids()) else return Receipt { number }
+  size = store.status(id)?.size else panic("it's held")
+  confirmed = span(id, if rng.chance(0.7) { 0 } else { rng.below(size) }, size)
+  Receipt {
+    number,
+    confirmed: List.filled(1 + if rng.chance(0.3) { rng.below(50) } else { 0 }, confirmed),
+  }
+}
+
+test "whichever record rots, after any resets, an id is only sent with its own bytes" (seed: u32)
+    with Memory = WornMemory.new(page_size, 50) {
+  set_time_limit(120s)
+  var rng = random.new(seed), next_id = 0
+  var store = Store.format(Plan { ..small_plan, journal_pages: u32(rng.below(6)) })
+  data_pages = layout.read_label().bounds.pages
+  for step in 0..60 {
+    // A page that won't take a write makes `record` turn to pages that it hadn't planned on.
+    Memory.unwritable.clear()
+    for _ in 0..rng.below(4) {
+      Memory.unwritable.add(data_pages.start + rng.below(data_pages.size()))
+    }
+
+    if rng.chance(0.3) {
+      Memory.chip.cut_power_after(rng.below(4), random_tear(edit rng))
+    }
+
+    {
+      match rng.below(8) {
+        0..=4 => {
+          replaces = if rng.chance(0.3) { rng.choice(store.ids()) } else { none }
+          bytes = sample(next_id, 1 + rng.below(4 * page_size))
+          _ = store.record(u8(step), bytes, replaces: replaces) catch :loss_log_full {
+            store.acknowledge_losses(store.losses()[store.losses().size - 1].number)
+          }
+        }
+        5 | 6 => {
+          _ = store.receive(random_receipt(edit rng, store, u32(step)))
+        }
+        else => { _ = send(edit store, 100) }
+      }
+    } catch :memory_failed {}
+
+    was_cut = not Memory.chip.is_powered
+    Memory.chip.restore_power()
+    if was_cut or rng.chance(0.1) { store = Store.open() }
+    if store.status(next_id) is not none { next_id += 1 }
+    expect_own_bytes_whatever_rots(Memory.chip, edit rng)
   }
 }

@@ -9,7 +9,7 @@
 3. No byte counts as received unless a receipt confirmed it, whenever a reset strikes.
 4. A repeated receipt changes nothing.
 5. A reset undoes no call that has returned, except that bytes may be sent again. A call that it interrupts happens completely or not at all.
-6. What is sent is exactly what was recorded, most valuable first, among the observations that the request is for.
+6. What is sent under an id is exactly what was recorded under it, even after resets and one damaged record. It's sent most valuable first, among the observations that the request is for.
 7. Recovery reads one checkpoint and a journal of fixed size, however long the mission has run.
 8. A store whose label is damaged doesn't pass for a blank memory, which a caller would format, while any of its records is whole.
 9. An id that Earth has seen isn't given out again, even if one of the store's records is damaged.
@@ -21,7 +21,7 @@
 15. Limits, revisions and each observation's and loss's instrument survive a reset. A revision that's interrupted changes all of its observations or none.
 16. A store with no instruments is saved just as it was before there were any, so one in flight opens with all that it held, and has as much room.
 17. A replacement happens completely or not at all, whenever a reset strikes. If the new observation is refused or can't be written, the old one stays as it was. Rules 1 and 2 hold for the old one.
-18. Recording that replaces nothing works as it did before there were replacements, and is as fast.
+18. Recording that replaces nothing works as it did before there were replacements, and is as fast, but for the one page that rule 6 may cost.
 
 ## Other rules
 - The memory's pages can be rewritten one at a time, and a reset can ruin only those being written.
@@ -34,6 +34,7 @@
 - A `:damaged` store can be formatted. Its data then goes with no loss on record, and the caller has to choose a `first_id` that's above its ids.
 - Among equal priorities, the oldest is sent first and the newest is evicted first. Within an observation, the lowest due offset goes first.
 - The first frame of the newest observation costs a journal page, for rule 9, and isn't given out if that can't be written.
+- For rule 6, `record` writes one more journal page before it reuses a page that the last write freed, even if it then fails. If `open` finds that the last write was a checkpoint, other than `format`'s, any free page counts as such a page.
 - An observation is evicted whole. A less valuable one is spared if those that have to go anyway make enough room.
 - A new observation that can't displace enough is refused. That isn't logged as a loss, since the caller still has it.
 - A failed read or write of several data pages is tried again a page at a time. Only a page that fails by itself ends a frame, or counts toward `record`'s 256.

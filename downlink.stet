@@ -17,7 +17,7 @@ import ./core/journal { Journal }
 import ./core/layout { Layout }
 import ./core/observation
 import ./core/plan
-import ./core/ranges
+import ./core/ranges { RangeSet }
 import ./core/receipt
 import ./core/refusal
 import ./core/stalls { Ration }
@@ -59,6 +59,8 @@ pub unique type Store {
   journal: Journal,
   // Losing these only means sending the bytes again, so they wait to share a journal page.
   unsaved: List<Sending> = [],
+  // The pages that the last write freed, or may have. See `secure_pages`.
+  just_freed: RangeSet = RangeSet.new(),
   ration: Ration = Ration.new(),
   // False while the catalog may be ahead of what's saved.
   is_sound: Bool = true,
@@ -173,8 +175,20 @@ pub fn Store.open() -> Store fails Fault | Refusal uses device.Memory {
   if found.checkpoint.is_empty() { fail Fault.not_formatted }  // A reset cut `format` short.
   {
     var restored = checkpoint.decode(bounds, found.checkpoint)
-    for entry in found.entries { catalog.replay(edit restored, entry) }
-    Store { catalog: restored, journal: found.journal }
+
+    // A checkpoint doesn't say what it freed, though the one that `format` writes frees nothing.
+    var just_freed = if found.journal.is_first() {
+      RangeSet.new()
+    } else {
+      RangeSet.of(bounds.pages)
+    }
+
+    for entry in found.entries {
+      catalog.replay(edit restored, entry)
+      just_freed = restored.take_freed()
+    }
+
+    Store { catalog: restored, journal: found.journal, just_freed }
   } catch _ {
     fail Fault.damaged
   }
@@ -193,6 +207,8 @@ pub fn Store.open() -> Store fails Fault | Refusal uses device.Memory {
 //
 // It works round data pages that won't take a write. If too few of the unused ones do, or 256 have
 // failed, it fails with `:memory_failed`, and the store is as it was and stays open.
+//
+// Before it reuses a page that the last saved change freed, it does what `flush` does.
 pub fn Store.record(
   edit self,
   priority: Priority,
@@ -223,7 +239,10 @@ pub fn Store.record(
     not @catalog.observations.has(outdated)
   }
 
-  claim Store.save.calls.size <= 1
+  claim before Store.save(_, _) {
+    every Store.save(_, earlier) returned _ { earlier is none }
+  }
+
   claim before Catalog.admit(_, admission) {
     if replaces is some(outdated) { (old @catalog).is_replaced_by(outdated, admission) }
   }
@@ -232,31 +251,46 @@ pub fn Store.record(
   claim if fails Refusal(_) { identical(self, old self) and Memory.write never called }
   claim before data_pages.write(bytes: given) { given == bytes }
   claim before Catalog.admit(_, admission) { data_pages.write returned admission.runs }
-  claim if data_pages.write failed _ {
-    fails Fault.memory_failed
-      and @is_sound
-      and @catalog.next_id == old @catalog.next_id
+  claim if data_pages.write failed _ { fails Fault.memory_failed }
+  claim if Catalog.admit never called {
+    @catalog.next_id == old @catalog.next_id
       and @catalog.observations == old @catalog.observations
       and @catalog.losses == old @catalog.losses
-      and Store.save never called
   }
+
+  claim @is_sound == old @is_sound or Store.save failed _
 
   // Only the writing of its bytes can carry on after a failure.
   claim never uses Memory.write except [data_pages.write, Store.save]
 
   // What's saved is what was admitted, and no write is left for after that.
-  claim before Memory.write(_, _) { not Store.save returned _ }
+  claim before Memory.write(_, _) {
+    every Store.save(_, latest) returned _ { latest is none }
+  }
+
   claim before Store.save(_, latest) {
-    latest is some(:admitted(saved)) and Catalog.admit(admission: saved) returned _
+    if Catalog.admit never called {
+      latest is none
+    } else {
+      latest is some(:admitted(saved)) and Catalog.admit(admission: saved) returned _
+    }
   }
 
   @check_sound()
   var admission = @catalog.propose(priority, bytes.size, instrument, replaces)
-  admission.runs = data_pages.write(edit @catalog, admission.runs, bytes)
+  @secure_pages(admission.runs)
+  page_size = @catalog.bounds.page_size
+  to_spare = @catalog.unused_pages() - @catalog.bounds.pages_for(bytes.size)
+  admission.runs = data_pages.write(admission.runs, bytes, page_size, to_spare, () => {
+    page = @catalog.propose_another_page()
+    @secure_pages([Range { start: page, end: page + 1 }])
+    page
+  })
 
   id = @catalog.next_id
   @catalog.admit(admission) catch Inconsistent {} { panic("what was proposed can be admitted") }
-  @save(Change.admitted(admission))
+  freed = @catalog.take_freed()
+  @save(Change.admitted(admission), freed)
   id
 }
 
@@ -383,7 +417,8 @@ pub fn Store.receive(edit self, taken: Receipt) -> Outcome fails Fault | Refusal
   if outcome == :repeated { return outcome }
 
   missing = @catalog.requeue_missing(taken, outcome)
-  @save(Change.received(Receipt { ..taken, missing }))
+  freed = @catalog.take_freed()
+  @save(Change.received(Receipt { ..taken, missing }), freed)
   outcome
 }
 
@@ -530,6 +565,12 @@ fn Store.secure_id(edit self, id: Id) {
   if id == @catalog.next_id - 1 and @catalog.observations[id].last_sent is none { @save(none) }
 }
 
+// If damage undid a write that had freed pages, their observation would be back, and would be sent
+// with whatever they held. So before one is reused, another write follows the one that freed it.
+fn Store.secure_pages(edit self, runs: [Range]) {
+  if runs.any(run => @just_freed.has_any(run.start, run.end)) { @save(none) }
+}
+
 fn Store.note_sent(edit self, sending: Sending) {
   // A later frame of an observation implies those just before it.
   if @unsaved.last()?.id == sending.id { @unsaved.pop() }
@@ -541,10 +582,11 @@ fn Store.note_sent(edit self, sending: Sending) {
   @unsaved.push(sending)
 }
 
-// Saves the unsaved frames and then a change, all of which the catalog already has.
-fn Store.save(edit self, latest: Change?) {
+// Saves the unsaved frames and then a change, all of which the catalog already has. `freed` has the
+// pages that the change let go of.
+fn Store.save(edit self, latest: Change?, take freed: RangeSet = RangeSet.new()) {
   claim identical(@catalog, old @catalog)
-  claim if fails { not @is_sound }
+  claim if fails { fails Fault.memory_failed and not @is_sound }
   claim before Journal.append(_, entry) {
     entry
       == (old @unsaved).flat_map(sending => change_bytes(:sent(sending)))
@@ -567,5 +609,6 @@ fn Store.save(edit self, latest: Change?) {
   }
 
   @unsaved.clear()
+  @just_freed = freed
   @is_sound = true
 }

@@ -278,6 +278,9 @@ pub fn Catalog.free_pages(self) -> Int { @bounds.capacity() - @pool.used }
 // Unlike `free_pages`, this counts the spare ones.
 pub fn Catalog.unused_pages(self) -> Int { @bounds.pages.size() - @pool.used }
 
+// Returns the pages that have been freed since this was last called.
+pub fn Catalog.take_freed(edit self) -> RangeSet { @pool.take_released() }
+
 pub fn Catalog.next_loss(self) -> Size { @first_loss + @losses.size }
 
 pub fn Catalog.check_instrument(self, instrument: Instrument) {

@@ -1,7 +1,6 @@
 // Moves observations' bytes to and from the data pages, any of which may have gone bad.
 
 import ../device { Memory }
-import ./catalog { Catalog }
 import ./fault { Fault }
 import ./observation { Observation }
 import ./ranges { Range }
@@ -9,16 +8,22 @@ import ./ranges { Range }
 // If this many pages fail in one call, the whole memory may have, so it stops trying.
 const most_bad_pages = 256
 
-// Writes the bytes to the proposed runs, and takes another free page for each one that fails.
-// Returns the pages that have the bytes, in order. They're still free.
-pub fn write(edit catalog: Catalog, take proposed: List<Range>, bytes: [u8]) -> List<Range> {
-  require proposed.sum(run => run.size()) == catalog.bounds.pages_for(bytes.size)
+// Writes the bytes to the proposed runs, and takes another free page for each one that fails, up to
+// `to_spare` of them. Returns the pages that have the bytes, in order. They're still free.
+pub fn write(
+  take proposed: List<Range>,
+  bytes: [u8],
+  page_size: Size,
+  to_spare: Int,
+  another_page: fn() -> Size fails Fault,
+) -> List<Range> {
+  require page_size >= 1, proposed.sum(run => run.size()) == bytes.size.ceil_div(page_size)
 
   // Each byte went into a write that succeeded, and each page that's returned took such a write.
-  claim if succeeds { bytes_written() == bytes }
-  claim if succeeds { all_took_writes(result, catalog.bounds.page_size) }
+  // What `another_page` writes to the journal isn't among those.
+  claim if succeeds { bytes_written() == bytes } except [another_page]
+  claim if succeeds { all_took_writes(result, page_size) } except [another_page]
 
-  page_size = catalog.bounds.page_size
   var untried = proposed, written = List<Range>(), rest = bytes, bad_pages = 0
   untried.reverse()  // The next is at the end.
   while untried.pop() is some(run) {
@@ -33,12 +38,16 @@ pub fn write(edit catalog: Catalog, take proposed: List<Range>, bytes: [u8]) -> 
       rest = rest[part.size..]
     } else if run.size() > 1 {
       // The memory doesn't say which page failed, and any of them may be spoiled.
-      for page in reverse run.start..run.end { untried.push(single(page)) }
+      for page in reverse run.start..run.end {
+        invariant untried.sum(each => each.size()) + page - run.start
+          == rest.size.ceil_div(page_size)
+
+        untried.push(single(page))
+      }
     } else {
       bad_pages += 1
-      to_spare = catalog.unused_pages() - catalog.bounds.pages_for(bytes.size)
       if bad_pages > to_spare or bad_pages == most_bad_pages { fail Fault.memory_failed }
-      untried.insert(0, single(catalog.propose_another_page()))
+      untried.insert(0, single(another_page()))
     }
   }
 

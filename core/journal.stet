@@ -36,6 +36,9 @@ fn Journal.erase_all_but_checkpoint(self) {
   block.erase(@areas.slots[1 - @generation % 2])
 }
 
+// Whether its checkpoint is the first to have replaced the empty one that it started with.
+pub fn Journal.is_first(self) -> Bool { @generation == 1 }
+
 fn Journal.unused(self) -> Area { @areas.entries.after(@pages_used) }
 
 pub fn Journal.has_room(self, entry_size: Size) -> Bool { @unused().fits(entry_size) }

@@ -1,9 +1,14 @@
 // Keeps track of which pages are free.
 
 import bitset { BitSet }
-import ./ranges { Range }
+import ./ranges { Range, RangeSet }
 
-pub type Pool { free: BitSet, next: Size = 0, pub readonly used: Size = 0 }
+pub type Pool {
+  free: BitSet,
+  next: Size = 0,
+  pub readonly used: Size = 0,
+  released: List<Range> = [],
+}
 
 pub fn Pool.new(pages: Range) -> Pool {
   var free = BitSet.new()
@@ -39,4 +44,14 @@ pub fn Pool.occupy(edit self, run: Range) -> Bool {
 pub fn Pool.release(edit self, run: Range) {
   _ = @free.add_range(run.start, run.end)
   @used -= run.size()
+  @released.push(run)
+}
+
+// Returns the pages that have been released since this was last called.
+pub fn Pool.take_released(edit self) -> RangeSet {
+  var pages = RangeSet.new()
+  @released.sort_by_int(run => run.start)
+  for run in @released { pages.add(run) }
+  @released.clear()
+  pages
 }

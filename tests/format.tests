@@ -13,14 +13,18 @@ import ./helpers {
 // a new version in the label, and a way to read the old one.
 test "the saved format hasn't changed" with Memory = new_memory() {
   var store = Store.format(small_plan)
-  for id in 0..5 { _ = store.record(u8(id), sample(id, 200)) }
+  for id in 0..5 {
+    _ = store.record(9, sample(id, 200))
+    store.set_priority(id, u8(id))  // So the next doesn't reuse pages that the last write freed.
+  }
+
   _ = send_all(edit store, now: start + 1h)
   _ = store.receive(Receipt { number: 5, confirmed: [span(4, 9, 140)], missing: [span(3, 1, 2)] })
   store.set_priority(4, 0)
   _ = store.resend_unanswered(start + 1h)
   store.acknowledge_losses(0)
 
-  expect crc.crc32c(0, Memory.contents) == 3745368573
+  expect crc.crc32c(0, Memory.contents) == 3316116704
 }
 
 // The memory of a store that the first version left. It must never be written again.

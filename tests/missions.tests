@@ -209,9 +209,12 @@ test "a mission agrees with the model, and a reset only forgets frames" (seed: u
     was_cut = not Memory.chip.is_powered
     Memory.chip.restore_power()
 
-    // A call that returns owes a saved change. Sending a frame saves at most the earlier ones.
+    // A call that returns owes a saved change. Sending a frame saves at most the earlier ones, and
+    // so does a recording that's cut short before its observation is saved.
     did_save = saved_records() != records
-    if call is :send(_, _, _) {
+    is_undone =
+      was_cut and call is :record(_, _, _, _) and Store.open().status(before.next_id) is none
+    if call is :send(_, _, _) or is_undone {
       if did_save { saved = before }
     } else if did_save or (not was_cut and (expected != before or call == :flush)) {
       saved = expected

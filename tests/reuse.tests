@@ -7,8 +7,8 @@ import ../device { Memory }
 import ../downlink { Id, Instrument, Plan, Priority, Receipt, Store }
 import ../simulated { SimulatedMemory }
 import ./helpers {
-  large_memory, page_size, random_tear, sample, send, send_all, shared_plan, small_plan, span,
-  start,
+  holdings, large_memory, page_size, random_tear, sample, send, send_all, shared_plan, small_plan,
+  span, start,
 }
 import ./worn { WornMemory }
 
@@ -55,6 +55,40 @@ test "an observation that damage brings back isn't sent with a later one's bytes
   while store.next_frame(edit buffer, start) is some(frame) {
     if frame.id == 0 { expect buffer[..frame.size].count(byte => byte != 'R') == 0 }
   }
+}
+
+test "record writes one more page just if it reuses one that the last write freed" {
+  var store = Store.format(shared_plan)
+  if each(false, true) { store = Store.open() }
+  written = Memory.pages_written
+  add(edit store, 'R', 1, 0)
+  expect Memory.pages_written - written == 17
+
+  // The next 16 pages are the spare ones, and the 16 after those are id 0's.
+  while store.free_bytes() > 0 {
+    _ = store.record(9, List.filled(min(store.free_bytes(), 65_536), u8(0)))
+  }
+
+  (pages, is_followed, is_reset) = (each(1, 16), each(false, true), each(false, true))
+  _ = store.record(2, List.filled(pages * 4096, u8(0)))
+  if is_followed { store.set_limit(1, 5) }
+  if is_reset { store = Store.open() }  // The search for a page then starts from id 0's.
+  before = Memory.pages_written
+  _ = store.record(9, "x")
+  expect Memory.pages_written - before
+    == if (pages == 16 or is_reset) and not is_followed { 3 } else { 2 }
+}
+
+test "so it does if bad pages drive it to those, and it writes just one though it then fails"
+    with Memory = WornMemory.new(4096, 1024) {
+  var store = Store.format(shared_plan)
+  while store.free_bytes() > 20 * 4096 { _ = store.record(9, List.filled(4096, u8(0))) }
+  _ = store.receive(Receipt { number: 0, confirmed: [span(0, 0, 4096), span(1, 0, 4096)] })
+
+  for page in 119..1024 { Memory.unwritable.add(page) }
+  Memory.written.clear()
+  expect store.record(9, "x") fails :memory_failed
+  expect Memory.written.size == 1 and holdings(Store.open()) == holdings(store)
 }
 
 // Damages each record in turn, and then sends all that's held. `send_all` checks the bytes.

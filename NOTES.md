@@ -35,6 +35,7 @@
 - Among equal priorities, the oldest is sent first and the newest is evicted first. Within an observation, the lowest due offset goes first.
 - The first frame of the newest observation costs a journal page, for rule 9, and isn't given out if that can't be written.
 - For rule 6, `record` writes one more journal page before it reuses a page that the last write freed, even if it then fails. If `open` finds that the last write was a checkpoint, other than `format`'s, any free page counts as such a page.
+- Also for rule 6, the first change after a checkpoint is saved as another checkpoint if its entry would overwrite the last entry from before.
 - An observation is evicted whole. A less valuable one is spared if those that have to go anyway make enough room.
 - A new observation that can't displace enough is refused. That isn't logged as a loss, since the caller still has it.
 - A failed read or write of several data pages is tried again a page at a time. Only a page that fails by itself ends a frame, or counts toward `record`'s 256.

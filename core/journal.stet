@@ -11,7 +11,14 @@ pub data Areas { entries: Area, slots: [Area; 2] }
 
 pub fn Areas.slots_fit(self, size: Size) -> Bool { @slots[0].fits(size) and @slots[1].fits(size) }
 
-pub type Journal { areas: Areas, generation: u64, pages_used: Size }
+pub type Journal {
+  areas: Areas,
+  generation: u64,
+  pages_used: Size,
+  // The page that the last entry starts on, or an earlier one. Until this generation has an entry,
+  // it's that of the generation before, if that had any.
+  last_entry: Size? = none,
+}
 
 pub data Recovered { journal: Journal, checkpoint: List<u8>, entries: List<List<u8>> }
 
@@ -41,12 +48,22 @@ pub fn Journal.is_first(self) -> Bool { @generation == 1 }
 
 fn Journal.unused(self) -> Area { @areas.entries.after(@pages_used) }
 
-pub fn Journal.has_room(self, entry_size: Size) -> Bool { @unused().fits(entry_size) }
+// If a checkpoint is damaged before any entry follows it, recovery goes back to the one before, and
+// its entries. A torn write over the last of those would undo them and leave no hole to show for
+// it, so a generation's first entry has to stop short of that one.
+pub fn Journal.has_room(self, entry_size: Size) -> Bool {
+  if @pages_used == 0 and @last_entry is some(page) {
+    @areas.entries.pages_for(entry_size) <= page
+  } else {
+    @unused().fits(entry_size)
+  }
+}
 
 pub fn Journal.append(edit self, entry: [u8]) {
   require @has_room(entry.size)
 
   block.write(@unused(), @generation, entry)
+  @last_entry = @pages_used
   @pages_used += @areas.entries.pages_for(entry.size)
 }
 
@@ -56,13 +73,14 @@ pub fn Journal.replace_with(edit self, checkpoint: [u8]) {
   generation = @generation + 1
   block.write(@areas.slots[generation % 2], generation, checkpoint)
   @generation = generation
+  if @pages_used == 0 { @last_entry = none }
   @pages_used = 0
 }
 
 pub fn recover(areas: Areas) -> Recovered {
   (generation, checkpoint) = newest_checkpoint(areas.slots)
   var journal = Journal { areas, generation, pages_used: 0 }, entries = List<List<u8>>()
-  var page = 0
+  var page = 0, older = List<Size>()
   while page < areas.entries.page_count {
     header = block.read_header(areas.entries.after(page))
     if header.generation() >= generation and header.payload() is some(entry) {
@@ -70,13 +88,19 @@ pub fn recover(areas: Areas) -> Recovered {
       // observations whose pages have been reused, and hand out their ids again.
       if header.generation() > generation or page > journal.pages_used { fail Fault.damaged }
 
+      journal.last_entry = page
       page += areas.entries.pages_for(entry.size)
       journal.pages_used = page
       entries.push(entry)
     } else {
+      // An erased page reads as generation 0, which is why that's left out.
+      if generation > 1 and header.generation() == generation - 1 { older.push(page) }
       page += 1
     }
   }
+
+  // Only their headers were read, and the very last may be that of an entry that was torn.
+  if entries.is_empty() { journal.last_entry = older.last_items(2).first() }
 
   Recovered { journal, checkpoint, entries }
 }

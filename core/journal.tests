@@ -70,3 +70,32 @@ test "damage to anything but the last write is reported" {
 }
 
 test "blank memory has no checkpoint" { expect recover(areas) fails :damaged }
+
+test "damage to a checkpoint undoes no entry before it, however the next write is torn" {
+  var journal = create(areas), state = copy "first".bytes
+  journal.replace_with(state)
+  for number in 0..each(1..=3) {
+    entry = List.filled(each(1, 20), u8(number))
+    journal.append(entry)
+    state.extend(entry)
+  }
+
+  // A torn entry may leave its header behind.
+  if each(false, true) and journal.has_room(1) {
+    Memory.contents[journal.pages_used * page_size + 4..][..8].copy_from(u64(1).le_bytes())
+  }
+
+  journal.replace_with("second")
+  if each(false, true) { journal = copy recover(areas).journal }
+
+  next = List.filled(each(1, 20, 50, 150), u8(9))
+  Memory.cut_power_after(each(0, 1), each(Tear.untouched, :mixed(1), :mixed(2), :mixed(3)))
+  {
+    if journal.has_room(next.size) { journal.append(next) } else { journal.replace_with("third") }
+  } catch :memory_failed {}
+
+  Memory.restore_power()
+  Memory.contents[areas.slots[0].first_page * page_size] ^= 1
+  found = recover(areas) catch :damaged { return }
+  expect found.state() == state or found.state() == "third".bytes
+}

@@ -1,6 +1,6 @@
 import ../device { Memory }
 import ../downlink { Id, Loss, Plan, Priority, Receipt, Store }
-import ../simulated { Tear }
+import ../simulated { SimulatedMemory, Tear }
 import ./helpers { new_memory, page_size, range, sample, send_all, small_plan, span }
 
 with Memory = new_memory()
@@ -76,6 +76,36 @@ test "eviction waits for room in the loss log" {
   _ = add(edit store, 9, 1)
   store.acknowledge_losses(0)
   expect Store.open().losses().map(loss => (loss.number, loss.id)) == [(1, 1), (2, 0)]
+}
+
+fn store_of_single_pages(plan: Plan) -> Store {
+  var store = Store.format(plan)
+  page = sample(0, Memory.geometry().page_size)
+  while store.free_bytes() > 0 { _ = store.record(0, page) }
+  store
+}
+
+const plan_for_32_mib = Plan { largest_observation: 32 << 20 }
+
+test "the default loss log has room for all that a large observation evicts"
+    with Memory = SimulatedMemory.new(4096, 32_768) {
+  set_time_limit(120s)
+  var store = store_of_single_pages(plan_for_32_mib)
+  _ = store.record(255, List.filled(20 << 20, u8(0)))
+  expect store.losses().size == 5120
+
+  store.acknowledge_losses(5119)
+  store = Store.open()
+  _ = store.record(255, List.filled(32 << 20, u8(0)))
+  expect Store.open().losses().size == 8192
+}
+
+test "a plan that gives its own size for the loss log keeps it"
+    with Memory = SimulatedMemory.new(4096, 32_768) {
+  set_time_limit(120s)
+  var store = store_of_single_pages(Plan { ..plan_for_32_mib, max_losses: 4096 })
+  expect store.record(255, List.filled(20 << 20, u8(0))) fails :loss_log_full
+  expect Store.open().record(255, List.filled(20 << 20, u8(0))) fails :loss_log_full
 }
 
 test "a loss's ranges count toward max_splits until it's acknowledged" {

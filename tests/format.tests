@@ -6,7 +6,8 @@ import ../core/wire { Writer }
 import ../device { Memory }
 import ../downlink { Plan, Receipt, Status, Store }
 import ./helpers {
-  holdings, large_memory, large_plan, new_memory, range, sample, send_all, small_plan, span, start,
+  holdings, large_memory, large_plan, new_memory, range, sample, send_all, shared_plan, small_plan,
+  span, start,
 }
 
 // If this fails, stores that are already in flight may no longer open. A change to the format needs
@@ -85,4 +86,8 @@ test "a report that a store in flight widened at max_splits replays as it was ma
 
 test "a plan with no instruments has as much room as ever" with Memory = large_memory() {
   expect Store.format(large_plan).free_bytes() == 3_649_536
+}
+
+test "and so has one with instruments" with Memory = large_memory() {
+  expect Store.format(shared_plan).free_bytes() == 889 * 4096
 }

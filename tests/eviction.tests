@@ -80,8 +80,7 @@ test "eviction waits for room in the loss log" {
 
 fn store_of_single_pages(plan: Plan) -> Store {
   var store = Store.format(plan)
-  page = sample(0, Memory.geometry().page_size)
-  while store.free_bytes() > 0 { _ = store.record(0, page) }
+  while store.free_bytes() > 0 { _ = store.record(0, "x") }
   store
 }
 
@@ -98,6 +97,19 @@ test "the default loss log has room for all that a large observation evicts"
   store = Store.open()
   _ = store.record(255, List.filled(32 << 20, u8(0)))
   expect Store.open().losses().size == 8192
+}
+
+test "by default, an empty loss log never turns away the largest observation" {
+  set_time_limit(120s)
+
+  // The last page may be full, or have just one byte.
+  (pages, bytes_a_page) = (each(1, 4096, 4097, 6000), each(page_size, 1000))
+  size = (pages - 1) * bytes_a_page + each(1, bytes_a_page)
+  with Memory = SimulatedMemory.new(u32(bytes_a_page), u32(6000 + 8 * pages)) {
+    var store = store_of_single_pages(Plan { largest_observation: u32(size) })
+    _ = store.record(255, List.filled(size, u8(0)))
+    expect Store.open().losses().size == pages
+  }
 }
 
 test "a plan that gives its own size for the loss log keeps it"

@@ -28,6 +28,7 @@
 - A data page may go bad for good, but the memory has to keep the pages of the store's own records good. One that can't be read fails `open`.
 - Damage to the last write may undo it, even though its call has returned.
 - The caller drops garbled receipts. A repeat is known by its number, and a refused receipt uses its number up, so a good copy of it is a repeat.
+- By default, the loss log holds 4,096 losses, or one for each page of the largest observation, whichever is more. A store keeps the number that it was formatted with.
 - Eviction stops while the loss log is full, even though that turns away better data.
 - A reset during `format` leaves the old store, the new one, or a memory that's `:not_formatted`. If the old store was damaged, or a read failed during this `format` or the last, it can also leave one that's `:damaged`.
 - With no whole label, `open` reads through the memory once in search of records, and any that's whole makes it `:damaged`. `format` makes the same search, and erases what it finds.

@@ -1,5 +1,6 @@
 // Writes a whole catalog as bytes, and says how large that can get.
 
+import ../device { Geometry }
 import ./catalog { Catalog }
 import ./eviction { Loss }
 import ./fault { Inconsistent }
@@ -15,12 +16,13 @@ import ./wire {
 pub data SizeLimit { fixed: Size, per_page: Size }
 
 // This has to be kept in step with `encode`. At worst, each page is an observation of its own.
-pub fn size_limit(plan: Plan, page_count: u32) -> SizeLimit {
+pub fn size_limit(plan: Plan, shape: Geometry) -> SizeLimit {
   offset = width(plan.largest_observation)
   one_range_set = 3 * offset
-  one_run_list = 3 * width(page_count)
+  one_run_list = 3 * width(shape.page_count)
   instrument = if plan.has_instruments() { 1 } else { 0 }
-  losses = Int(plan.max_losses) * (instrument + 2 * (widest + 1) + offset + one_range_set)
+  one_loss = instrument + 2 * (widest + 1) + offset + one_range_set
+  losses = Int(plan.loss_log_size(shape.page_size)) * one_loss
   splits = Int(plan.max_splits) * 2 * offset
   receipt_numbers = widest + (Int(plan.max_receipt_gaps) + 1) * 2 * width(1 << 32)
   limits = Int(plan.instruments) * (1 + widest)

@@ -9,7 +9,7 @@ const bounds = Bounds { plan: tiny, page_size: 50, pages: Range { start: 100, en
 fn crowded() -> Catalog {
   var catalog = Catalog.new(bounds, 1 << 55, first_loss: 1 << 55)
   time = Moment.from_seconds(500_000_000_000)
-  for priority in 0..bounds.capacity() + tiny.max_losses {
+  for priority in 0..bounds.capacity() + bounds.max_losses() {
     id = catalog.next_id
     catalog.admit(catalog.propose(u8(priority), 50))
     catalog.mark_sent(Sending { id, end: 7, time })
@@ -33,7 +33,7 @@ test "a checkpoint reads back" {
 }
 
 test "a crowded checkpoint is within the limit, and near it" {
-  limit = size_limit(tiny, 121)
+  limit = size_limit(tiny, Geometry { page_size: 50, page_count: 121 })
   most = limit.fixed + limit.per_page * bounds.capacity()
 
   // It falls a little short, since its counts and ids don't need a number's full width.
@@ -46,7 +46,7 @@ fn crowded_widely(plan: Plan, pages: Range) -> Catalog {
   var catalog = Catalog.new(Bounds { plan, page_size: size, pages }, 1 << 55, first_loss: 1 << 55)
   for named in 0..plan.instruments { _ = catalog.set_limit(u8(named), 1 << 56) }
   step = size / (2 * (Int(plan.max_splits) + 2))
-  for priority in 0..pages.size() - 1 + plan.max_losses {
+  for priority in 0..pages.size() - 1 + catalog.bounds.max_losses() {
     id = catalog.next_id
     instrument = if priority < plan.instruments { some(u8(priority)) } else { none }
     catalog.admit(catalog.propose(u8(priority), size, instrument))
@@ -79,7 +79,7 @@ test "a checkpoint is within the limit, whichever part of it is large" {
   expect catalog.observations.size == observations and catalog.losses.size == losses
 
   bytes = encode(catalog).bytes
-  limit = size_limit(plan, u32(page_count))
+  limit = size_limit(plan, Geometry { page_size: largest_observation, page_count: u32(page_count) })
   expect bytes.size <= limit.fixed + limit.per_page * observations
   expect encode(decode(catalog.bounds, bytes)).bytes == bytes
 }

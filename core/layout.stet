@@ -37,7 +37,7 @@ pub fn Layout.of(plan: Plan, shape: Geometry) -> Layout? {
   _ = try Size.of(try page_size.checked_mul(page_count))  // Every address has to be a Size.
 
   // Each data page also costs room in both slots. Two pages are left over for rounding.
-  limit = checkpoint.size_limit(plan, shape.page_count)
+  limit = checkpoint.size_limit(plan, shape)
   journal_pages = plan.journal_size(shape.page_count)
   first_slot = 1 + Int(journal_pages)
   shared_pages = page_count - first_slot
@@ -69,7 +69,7 @@ fn label(plan: Plan, shape: Geometry) -> List<u8> {
   bytes.put_le32(shape.page_count)
   bytes.put_le32(plan.largest_observation)
   bytes.put_le32(plan.journal_size(shape.page_count))
-  bytes.put_le32(plan.max_losses)
+  bytes.put_le32(plan.loss_log_size(shape.page_size))
   bytes.put_le32(plan.max_splits)
   bytes.put_le32(plan.max_receipt_gaps)
   if plan.has_instruments() { bytes.push(plan.instruments) }
@@ -120,7 +120,7 @@ fn plan_in(bytes: [u8]) -> Plan? {
   Plan {
     largest_observation,
     journal_pages: some(try bytes.le32(16)),
-    max_losses: try bytes.le32(20),
+    max_losses: some(try bytes.le32(20)),
     max_splits: try bytes.le32(24),
     max_receipt_gaps: try bytes.le32(28),
     instruments: try InstrumentCount.of(bytes.get(32) else 0),  // The first version ends before it.

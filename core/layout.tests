@@ -2,7 +2,7 @@ import ../simulated { SimulatedMemory }
 
 fn expect_room(plan: Plan, shape: Geometry) {
   Layout { areas, bounds } = Layout.of(plan, shape) else return
-  limit = checkpoint.size_limit(plan, shape.page_count)
+  limit = checkpoint.size_limit(plan, shape)
   expect areas.slots.all(slot => slot.fits(limit.fixed + limit.per_page * bounds.capacity()))
   expect bounds.capacity() * bounds.page_size >= plan.largest_observation
 }

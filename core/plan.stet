@@ -15,8 +15,8 @@ pub data Plan {
   // is written when they run out. The default is 1/256 of the memory, and at least 16 pages.
   journal_pages: u32? = none,
   // How many losses can wait to be acknowledged. An eviction that wouldn't fit is refused, so allow
-  // at least one for each page of the largest observation.
-  max_losses: u32 = 4096,
+  // at least one for each page of the largest observation. The default is that, and at least 4,096.
+  max_losses: u32? = none,
   // How many times, in all, receipts may split the lists of ranges. Past that, the store remembers
   // less and sends more again.
   max_splits: u32 = 4096,
@@ -41,10 +41,19 @@ pub fn Plan.journal_size(self, page_count: u32) -> u32 {
   @journal_pages else max(page_count / 256, 16)
 }
 
+// At worst, each page of the largest observation evicts one of its own.
+pub fn Plan.loss_log_size(self, page_size: Size) -> u32 {
+  require page_size >= 1
+
+  @max_losses else u32(max(Int(@largest_observation).ceil_div(page_size), 4096))
+}
+
 // What a plan comes to in a particular memory. `pages` are the ones for observations.
 pub data Bounds { plan: Plan, page_size: Size where it >= 1, pages: Range }
 
 pub fn Bounds.pages_for(self, size: Size) -> Size { size.ceil_div(@page_size) }
+
+pub fn Bounds.max_losses(self) -> u32 { @plan.loss_log_size(@page_size) }
 
 // The most pages that observations may hold between calls.
 pub fn Bounds.capacity(self) -> Int { @pages.size() - @pages_for(@plan.largest_observation) }

@@ -5,12 +5,13 @@ import ../simulated { SimulatedMemory, Tear }
 
 pub const page_size = 64
 pub const journal_pages = 8
+pub const max_losses = 6
 pub const start = Moment.epoch()
 
 pub const small_plan = Plan {
   largest_observation: 4 * page_size,
   journal_pages,
-  max_losses: 6,
+  max_losses,
   max_splits: 8,
   max_receipt_gaps: 2,
 }

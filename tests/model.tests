@@ -4,7 +4,7 @@
 import ../downlink {
   Frame, Id, Instrument, Loss, Outcome, Priority, Range, Receipt, Refusal, Span, Status, Usage,
 }
-import ./helpers { page_size, range, small_plan }
+import ./helpers { max_losses, page_size, range }
 
 pub type State = due | awaiting | confirmed
 
@@ -128,7 +128,7 @@ pub fn Model.record(
     if @is_within_limit(instrument, pages, others) and @has_room(pages, others) { victims = others }
   }
 
-  if @losses.size + victims.size > small_plan.max_losses { return :refused(:loss_log_full) }
+  if @losses.size + victims.size > max_losses { return :refused(:loss_log_full) }
   if wear.good_free_pages < pages { return :memory_failed }
   for victim in victims {
     @items.retain(item => item.id != victim.id)

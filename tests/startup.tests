@@ -1,0 +1,42 @@
+// What `open` and `format` make of a memory with no label, and with pages that can't be read.
+
+import ../device { Memory }
+import ../downlink { Store }
+import ./helpers { large_plan, sample }
+import ./worn { WornMemory }
+
+with Memory = WornMemory.new(4096, 1024)
+
+test "a reset during format leaves the old store, the new one or none, despite a bad page" {
+  var store = Store.format(large_plan)
+  _ = store.record(1, sample(0, 4096))
+  Memory.unreadable.add(900)
+  writes = each(0..=39)
+  Memory.chip.cut_power_after(writes, :untouched)
+  _ = Store.format(large_plan) catch :memory_failed { expect writes < 39 }
+  Memory.chip.restore_power()
+
+  held = Store.open().ids() catch :not_formatted { return }
+  expect held == [0] or held == []
+}
+
+test "a blank memory isn't formatted, though up to 255 pages can't be read" {
+  (from, to) = each((900, 901), (700, 955))
+  for page in from..to { Memory.unreadable.add(page) }
+  expect Store.open() fails :not_formatted
+}
+
+test "it has failed if 256 pages can't be read, or the label's can't" {
+  (from, to) = each((700, 956), (0, 1))
+  for page in from..to { Memory.unreadable.add(page) }
+  expect Store.open() fails :memory_failed
+}
+
+test "a store with no label is damaged, however many of its data pages can't be read" {
+  var store = Store.format(large_plan)
+  _ = store.record(1, sample(0, 4096))
+  Memory.chip.contents[..4096].fill(0xff)
+  (from, to) = each((900, 901), (700, 1000))
+  for page in from..to { Memory.unreadable.add(page) }
+  expect Store.open() fails :damaged
+}

@@ -11,7 +11,7 @@
 5. A reset undoes no call that has returned, except that bytes may be sent again. A call that it interrupts happens completely or not at all.
 6. What is sent under an id is exactly what was recorded under it, even after resets and one damaged record. It's sent most valuable first, among the observations that the request is for.
 7. Recovery reads one checkpoint and a journal of fixed size, however long the mission has run.
-8. A store whose label is damaged doesn't pass for a blank memory, which a caller would format, while any of its records is whole.
+8. A store whose label is damaged doesn't pass for a blank memory, which a caller would format, while any of its records is whole and can be read.
 9. An id that Earth has seen isn't given out again, even if one of the store's records is damaged.
 10. An observation is stored only if all its bytes went into writes that succeeded, and a frame has only bytes from reads that succeeded.
 11. A reset while `record` is working round a bad page leaves that call done completely or not at all.
@@ -25,13 +25,13 @@
 
 ## Other rules
 - The memory's pages can be rewritten one at a time, and a reset can ruin only those being written.
-- A data page may go bad for good, but the memory has to keep the pages of the store's own records good. One that can't be read fails `open`.
+- A data page may go bad for good, but the memory has to keep the pages of the store's own records good. With a whole label, one that can't be read fails `open`.
 - Damage to the last write may undo it, even though its call has returned.
 - The caller drops garbled receipts. A repeat is known by its number, and a refused receipt uses its number up, so a good copy of it is a repeat.
 - By default, the loss log holds 4,096 losses, or one for each page of the largest observation, whichever is more. A store keeps the number that it was formatted with.
 - Eviction stops while the loss log is full, even though that turns away better data.
 - A reset during `format` leaves the old store, the new one, or a memory that's `:not_formatted`. If the old store was damaged, or a read failed during this `format` or the last, it can also leave one that's `:damaged`.
-- With no whole label, `open` reads through the memory once in search of records, and any that's whole makes it `:damaged`. `format` makes the same search, and erases what it finds.
+- With no whole label, `open` reads through the memory once in search of records, and any that's whole makes it `:damaged`. It passes over pages that can't be read, and stops at the 256th. It's `:memory_failed` only if it has found no record by then, or can't read the label's own page. `format` makes the same search, and erases what it finds.
 - A `:damaged` store can be formatted. Its data then goes with no loss on record, and the caller has to choose a `first_id` that's above its ids.
 - Among equal priorities, the oldest is sent first and the newest is evicted first. Within an observation, the lowest due offset goes first.
 - The first frame of the newest observation costs a journal page, for rule 9, and isn't given out if that can't be written.

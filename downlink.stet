@@ -20,6 +20,7 @@ import ./core/plan
 import ./core/ranges { RangeSet }
 import ./core/receipt
 import ./core/refusal
+import ./core/search
 import ./core/stalls { Ration }
 import ./core/wire { Writer }
 import ./device { Memory }
@@ -163,12 +164,18 @@ fn discard_old_store() {
 
 // Recovers the store after a reset. It writes nothing, and reads only the store's own records. If
 // there's no label, it looks through the memory for those, to tell `:damaged` from
-// `:not_formatted`.
+// `:not_formatted`, and passes over up to 255 pages that can't be read.
 pub fn Store.open() -> Store fails Fault | Refusal uses device.Memory {
   claim Memory.write never called
 
-  // A read that fails is never taken for a torn write, a blank memory or damage.
-  claim if block.read_bytes failed _ { fails Fault.memory_failed }
+  // A read that fails is never taken for a torn write, a blank memory or damage, except by the
+  // search that's made when the label was read and isn't whole. That never ends in a store.
+  claim fails Fault.memory_failed or block.read_bytes never failed or search.find_blocks called
+  claim before search.find_blocks(_) {
+    block.read_bytes never failed and block.Header.payload returned none
+  }
+
+  claim fails or search.find_blocks never called
 
   Layout { areas, bounds } = layout.read_label()
   found = journal.recover(areas)

@@ -12,19 +12,33 @@ import ./fault { Fault }
 // block's last page.
 type Candidate { area: Area, tail: Size, sum: u32 }
 
-// Returns an area that starts at each whole block, if that has a payload.
+// If this many pages can't be read, the whole memory may have failed, so the search stops.
+const most_unreadable = 256
+
+// Returns an area that starts at each whole block, if that has a payload. It passes over pages that
+// can't be read, and so over any block that has one. It fails only if it stops with nothing found.
 pub fn find_blocks(area: Area) -> List<Area> {
   claim if fails { fails Fault.memory_failed }
 
   var found = List<Area>(), by_last_page = Map<Int, List<Candidate>>()
-  var page = List.filled(area.page_size, u8(0)), sum = u32(0)
+  var page = List.filled(area.page_size, u8(0)), sum = u32(0), unreadable = 0
   for number in 0..area.page_count {
     rest = area.after(number)
-    header = block.read_header(rest)
-    size = header.payload_size() else 0
-    if size == 0 and by_last_page.is_empty() { continue }
+    (header, size) = {
+      first = block.read_header(rest)
+      stated = first.payload_size() else 0
+      if stated == 0 and by_last_page.is_empty() { continue }
 
-    block.read_bytes(rest.first_page * area.page_size, edit page)
+      block.read_bytes(rest.first_page * area.page_size, edit page)
+      (first, stated)
+    } catch :memory_failed {
+      by_last_page.clear()
+      unreadable += 1
+      if unreadable < most_unreadable { continue }
+      if found.is_empty() { fail Fault.memory_failed }
+      break
+    }
+
     if size > 0 {
       // The running checksum and the block's own start out apart, and take in the same payload.
       difference = crc.crc32c(sum, page[..header_size]) ^ header.sum_before_payload()

@@ -1,0 +1,73 @@
+// Runs README.md's way to divide a pass.
+
+import ../device { Memory }
+import ../downlink { Frame, Instrument, Receipt, Store }
+import ./helpers { sample, shared_plan, span, start }
+import ./worn { WornMemory }
+
+with Memory = WornMemory.new(4096, 1024)
+
+port Radio {
+  send(frame: Frame)
+}
+
+fn transmit(frame: Frame, _bytes: [u8]) { Radio.send(frame) }
+
+const spectrometer: Instrument = 0
+const camera: Instrument = 1
+
+// Of a pass of 40 frames, the camera has at least 25 and the spectrometer 10, if they can use them.
+fn send_pass(edit store: Store, now: Moment) {
+  var buffer = [u8(0); 1024], left = 40
+  for (instrument, part) in [(camera, 25), (spectrometer, 10)] {
+    for _ in 0..part {
+      next = store.next_frame_of(instrument, edit buffer, now) catch :unreadable(_) { continue }
+      frame = next else break
+      transmit(frame, buffer[..frame.size])
+      left -= 1
+    }
+  }
+
+  for _ in 0..left {
+    next = store.next_frame(edit buffer, now) catch :unreadable(_) { continue }
+    frame = next else break
+    transmit(frame, buffer[..frame.size])
+  }
+
+  store.flush()
+}
+
+const readme: [u8] = embed "../README.md"
+const these_tests: [u8] = embed "pass.tests"
+
+test "the code above is README.md's" {
+  from = readme.find_bytes("const spectrometer") else panic("README.md has the example")
+  expect these_tests.contains(readme[from..].cut_bytes("```").0)
+}
+
+fn frames_since(count: Size) -> List<Frame> {
+  Radio.send.calls[count..].map(call => call.args.frame)
+}
+
+test "the camera has its 25 frames though its first 17 pages can't be read" {
+  var store = Store.format(shared_plan)
+  for id in 0..10 { _ = store.record(50, sample(id, 65_536), camera) }
+  for id in 10..20 { _ = store.record(100, sample(id, 65_536), spectrometer) }
+  for page in 119..=135 { Memory.unreadable.add(page) }
+
+  for number in 0..31 {
+    before = Radio.send.calls.size
+    send_pass(edit store, start)
+    frames = frames_since(before)
+    if number < 22 {
+      expect frames.count(frame => frame.instrument == camera) == 25
+      expect frames.count(frame => frame.instrument == spectrometer) == 15
+    }
+
+    confirmed = frames.map(frame => frame.span())
+    missing = [span(0, 0, 65_536), span(1, 0, 4096)]
+    _ = store.receive(Receipt { number: u32(number), confirmed, missing })
+  }
+
+  expect Set.of(frames_since(0).map(frame => (frame.id, frame.offset))).size == 1212
+}

@@ -28,3 +28,11 @@ test "a pass gives each instrument its part, and the rest to the most valuable"
   expect Sensor.all.map(sensor => sent.count(frame => frame.instrument == sensor.number))
     == [12, 12, 16]
 }
+
+test "a frame that can't be read uses up none of the pass"
+    with Memory = SimulatedMemory.new(4096, 512) {
+  var store = new_store()
+  _ = store.record(1, List.filled(60_000, u8(0)), each(none, some(Sensor.camera.number)))
+  Memory.read.answer_next(:failed)
+  expect send_pass(edit store, Moment.epoch()).size == 40
+}

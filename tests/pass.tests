@@ -1,5 +1,6 @@
 // Runs README.md's way to divide a pass.
 
+import random
 import ../device { Memory }
 import ../downlink { Frame, Instrument, Receipt, Store }
 import ./helpers { sample, shared_plan, span, start }
@@ -70,4 +71,22 @@ test "the camera has its 25 frames though its first 17 pages can't be read" {
   }
 
   expect Set.of(frames_since(0).map(frame => (frame.id, frame.offset))).size == 1212
+}
+
+test "each instrument has its part and the pass is full, if there's that much to read" (seed: u32) {
+  set_time_limit(120s)
+  var rng = random.new(seed), store = Store.format(shared_plan), readable = [0; 3], page = 119
+  for instrument in 0..3 {
+    for _ in 0..rng.below(16) {
+      _ = store.record(u8(rng.below(3)), sample(0, 4096), u8(instrument))
+      if rng.chance(0.4) { Memory.unreadable.add(page) } else { readable[instrument] += 4 }
+      page += 1
+    }
+  }
+
+  send_pass(edit store, start)
+  frames = frames_since(0)
+  expect frames.count(frame => frame.instrument == camera) >= min(readable[camera], 25)
+  expect frames.count(frame => frame.instrument == spectrometer) >= min(readable[spectrometer], 10)
+  expect frames.size == min(readable.sum(), 40)
 }

@@ -60,19 +60,21 @@ fn Mission.run_probe(edit self, edit store: Store, hour: Int) {
   store.flush()
 }
 
-// Each instrument has its part, and then the most valuable data has what's left.
+// Each instrument has its part, and then the most valuable data has what's left. A frame that can't
+// be read uses up neither.
 fn send_pass(edit store: Store, now: Moment) -> List<Frame> {
   var sent = List<Frame>(), buffer = [u8(0); frame_size]
   for sensor in Sensor.all {
-    for _ in 0..sensor.frames {
-      frame = store.next_frame_of(sensor.number, edit buffer, now) else break
-      sent.push(frame)
+    end_of_part = sent.size + sensor.frames
+    while sent.size < end_of_part {
+      next = store.next_frame_of(sensor.number, edit buffer, now) catch :unreadable(_) { continue }
+      sent.push(next else break)
     }
   }
 
   while sent.size < frames_an_hour {
-    frame = store.next_frame(edit buffer, now) else break
-    sent.push(frame)
+    next = store.next_frame(edit buffer, now) catch :unreadable(_) { continue }
+    sent.push(next else break)
   }
 
   sent

@@ -1,7 +1,7 @@
 # Notes
 
 ## Open questions
-- **May an observation replace one of the same or a higher priority?** The ticket for replacements sets no condition on priorities, but SPEC.md and rule 1 give up unconfirmed data only for something of strictly higher priority. The ticket doesn't lift that rule, and all its cases keep it, so such a call is refused as `:priority_too_low`, and the old one stays. A camera that gives both versions the same priority will meet this, and so will one whose rough pictures operators have raised. To allow it, rule 1 and SPEC.md need an exception, and the journal has to say which victim was replaced, which rule 16 forbids today.
+None.
 
 ## Rules that must always hold
 1. Data that Earth hasn't confirmed is only given up for something of strictly higher priority.
@@ -52,6 +52,7 @@
 - A plan has 0 to 64 instruments. A call that names another is refused as `:no_such_instrument`, before any other refusal. `:needs_reopening` still comes first.
 - `record`'s other refusals come in the order `:empty`, `:too_large`, `:no_such_observation`, `:wrong_instrument`, `:priority_too_low`, `:over_limit`, `:full`, `:loss_log_full`.
 - To make room, `record` takes the instrument's own observations until it's within its limit or what it held, whichever is more, and then anyone's until the store has room. It spares each that neither still needs, most valuable first, and logs the rest, least valuable first. So a limit may change which of the others' observations a full store gives up.
+- An observation may not replace one of the same or a higher priority. That's refused as `:priority_too_low`, by rule 1.
 - An observation that's replaced goes before those steps, and is never spared. The pages that it still has count toward both the room and the limit, and they're part of what its instrument held. Its loss takes its place among the others, least valuable first.
 - Replacing an observation that has gone is plain recording, whatever its instrument and priority were. An id below the store's `first_id` counts as one that has gone, as it does in a receipt.
 - A limit may be 0, or more than the store has. An instrument that's above its limit stays there until receipts or evictions bring it down.

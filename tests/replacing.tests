@@ -95,7 +95,6 @@ test "an id from before the store's first counts as one that has gone" {
   expect store.record(1, "x", replaces: 99) == 100
 }
 
-// NOTES.md asks the owner about this.
 test "unconfirmed data isn't given up for a version of the same priority, or a lower one" {
   var store = store_with_rough()
   before = holdings(store)
@@ -103,6 +102,8 @@ test "unconfirmed data isn't given up for a version of the same priority, or a l
   expect holdings(store) == before
 
   store.set_priority(0, 49)
+  expect store.record(50, "", instrument: 2, replaces: 0) fails :empty
+  expect store.status(0)?.priority == 49
   expect store.record(50, "x", instrument: 2, replaces: 0) == 1
   expect lost_ids(store) == [0]
 }

@@ -67,7 +67,10 @@ fn send_pass(edit store: Store, now: Moment) -> List<Frame> {
   for sensor in Sensor.all {
     end_of_part = sent.size + sensor.frames
     while sent.size < end_of_part {
-      next = store.next_frame_of(sensor.number, edit buffer, now) catch :unreadable(_) { continue }
+      next = store.next_frame_of(sensor.number, edit buffer, now) catch Fault.unreadable(_) {
+        continue
+      }
+
       sent.push(next else break)
     }
   }

@@ -807,25 +807,26 @@ pub fn Catalog.requeue_missing(edit self, taken: Receipt, outcome: Outcome) -> L
 // Bytes that are in both of a receipt's lists aren't missing, even if their confirmation was
 // skipped.
 fn Catalog.missing_alone(self, taken: Receipt) -> List<Span> {
-  var missing = Map<Id, RangeSet>()
-  for span in taken.missing.sorted_by(each => each.offset) {
-    if @observations.has(span.id) and span.range() is some(bytes) {
-      missing.get_or_insert(span.id, RangeSet.new()).add(bytes)
-    }
-  }
-
-  for span in taken.confirmed.sorted_by(each => each.offset) {
-    if edit missing.get(span.id) is some(set) and span.range() is some(bytes) { set.remove(bytes) }
-  }
-
+  confirmed = @held_bytes_in(taken.confirmed)
   var spans = List<Span>()
-  for id, set in missing {
-    for bytes in set.ranges {
+  for id, missing in @held_bytes_in(taken.missing) {
+    for bytes in missing.without(confirmed.get(id) else RangeSet.new()) {
       spans.push(Span { id, offset: bytes.start, size: bytes.size() })
     }
   }
 
   spans
+}
+
+fn Catalog.held_bytes_in(self, spans: [Span]) -> Map<Id, RangeSet> {
+  var found = Map<Id, RangeSet>()
+  for span in spans.sorted_by(each => each.offset) {  // A set is quickest to build in order.
+    if @observations.has(span.id) and span.range() is some(bytes) {
+      found.get_or_insert(span.id, RangeSet.new()).add(bytes)
+    }
+  }
+
+  found
 }
 
 fn Catalog.would_widen(self, span: Span) -> Bool {

@@ -119,6 +119,22 @@ pub fn RangeSet.overlap(self, other: RangeSet) -> List<Range> {
   shared
 }
 
+// Returns the ranges of the numbers that aren't in the other set.
+pub fn RangeSet.without(self, other: RangeSet) -> List<Range> {
+  var left = List<Range>()
+  for range in @ranges {
+    var start = range.start
+    while other.first_from(start) is some(taken) and taken.start < range.end {
+      if start < taken.start { left.push(Range { start, end: taken.start }) }
+      start = taken.end
+    }
+
+    if start < range.end { left.push(Range { start, end: range.end }) }
+  }
+
+  left
+}
+
 // Adds the numbers between the range at this position and the next.
 pub fn RangeSet.close_gap(edit self, position: Size) {
   claim @ranges.size == old @ranges.size - 1

@@ -47,6 +47,12 @@ test "the overlap is what both sets have" (left: List<Edit>, right: List<Edit>) 
   expect a.overlap(b) == runs(List.filled_by(world, n => a_flags[n] and b_flags[n]))
 }
 
+test "a set without another is what only the first has" (left: List<Edit>, right: List<Edit>) {
+  (a, a_flags) = build(left)
+  (b, b_flags) = build(right)
+  expect a.without(b) == runs(List.filled_by(world, n => a_flags[n] and not b_flags[n]))
+}
+
 test "ranges that touch are joined, and a removal can split one" {
   var set = RangeSet.of(Range { start: 0, end: 4 })
   set.add(Range { start: 4, end: 9 })

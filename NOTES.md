@@ -45,9 +45,9 @@ None.
 - A receipt that arrives after an eviction doesn't change the loss's record.
 - Earth is believed even about bytes that the store doesn't remember sending, since a reset may have forgotten that.
 - A receipt that names an id not yet given out, or bytes past a held observation's end, is refused whole.
-- A new receipt that reports bytes missing makes them due, even if they were just sent again.
+- Below `max_splits`, a new receipt that reports bytes missing makes them due, even if they were just sent again.
 - At `max_splits`, a confirmation that would split a range is skipped and counted in the outcome, and a report of missing bytes is passed over, uncounted, unless it can join the due ones without taking in any others. Bytes that a receipt both confirms and reports missing never come due by it.
-- At `max_splits`, an overdue observation whose first unconfirmed byte can't be read is *stalled*. `resend_unanswered` leaves the stalled ones while any readable byte is due, until the store has sent twice their unconfirmed bytes since it last resent any or was opened. That factor doubles each time, and starts again after a lull, a reset, or a call that finds a split to spare.
+- At `max_splits`, an overdue observation whose first unconfirmed byte can't be read is *stalled*. `resend_unanswered` resends the stalled ones only if no readable byte is due, or if since it last resent any or was opened, `next_frame` has returned none or the store has sent twice their unconfirmed bytes. That factor doubles each time, and starts again after a lull, a reset, or a call that finds a split to spare.
 - `resend_unanswered` goes by when any part of an observation was last sent. An `:unreadable` frame counts for that only if no other bytes of the observation await a receipt, since Earth may keep reporting any page as missing. That's for rule 12.
 - A plan has 0 to 64 instruments. A call that names another is refused as `:no_such_instrument`, before any other refusal. `:needs_reopening` still comes first.
 - `record`'s other refusals come in the order `:empty`, `:too_large`, `:no_such_observation`, `:wrong_instrument`, `:priority_too_low`, `:over_limit`, `:full`, `:loss_log_full`.

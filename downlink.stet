@@ -215,7 +215,7 @@ pub fn Store.open() -> Store fails Fault | Refusal uses device.Memory {
 // It works round data pages that won't take a write. If too few of the unused ones do, or 256 have
 // failed, it fails with `:memory_failed`, and the store is as it was and stays open.
 //
-// Before it reuses a page that the last saved change freed, it does what `flush` does.
+// Before it reuses a page that the last saved change freed, it writes one more journal page.
 pub fn Store.record(
   edit self,
   priority: Priority,
@@ -316,7 +316,9 @@ pub fn Store.next_frame(edit self, edit buffer: [u8], now: Moment) -> Frame? fai
   claim never uses Memory.read except [data_pages.read]
 
   @check_sound()
-  @take_frame(none, edit buffer, now)
+  next = @take_frame(none, edit buffer, now)
+  if next is none { @ration.note_lull() }
+  next
 }
 
 // Does what `next_frame` does, but chooses among one instrument's observations alone.

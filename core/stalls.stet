@@ -9,14 +9,16 @@ import ./catalog { Catalog }
 import ./data_pages
 import ./observation { Id }
 
-// A stalled observation is resent when there's nothing else to send. So that a busy link can't put
-// that off for ever, it's also resent once `cost` times its bytes have been sent, and then the cost
-// doubles. This isn't saved, since a reset only makes the wait start again.
-pub type Ration { bytes_sent: Int = 0, cost: Int = 2 }
+// A stalled observation is resent after a lull, when there was nothing else to send. So that a busy
+// link can't put that off for ever, it's also resent once `cost` times its bytes have been sent,
+// and then the cost doubles. This isn't saved, since a reset only makes the wait start again.
+pub type Ration { bytes_sent: Int = 0, cost: Int = 2, has_had_lull: Bool = false }
 
 pub fn Ration.new() -> Ration { Ration {} }
 
 pub fn Ration.note_sent(edit self, bytes: Size) { @bytes_sent += bytes }
+
+pub fn Ration.note_lull(edit self) { @has_had_lull = true }
 
 // Returns those of the overdue observations that may be resent now.
 pub fn Ration.allow(edit self, catalog: Catalog, take overdue: List<Id>) -> List<Id> {
@@ -29,7 +31,7 @@ pub fn Ration.allow(edit self, catalog: Catalog, take overdue: List<Id>) -> List
   if stalled.is_empty() { return overdue }
 
   bytes = stalled.keys().sum(id => catalog.observations[id].unconfirmed_bytes())
-  if not has_frame_to_send(catalog) {
+  if @has_had_lull or not has_frame_to_send(catalog) {
     self = Ration.new()
   } else if @bytes_sent / @cost >= bytes {
     self = Ration { cost: 2 * @cost }

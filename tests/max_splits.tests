@@ -185,8 +185,9 @@ fn receive_without_waste(edit store: Store, receipt: Receipt) {
 fn due(store: Store, id: Id) -> List<Range> { store.status(id)?.due else [] }
 
 // With `backlog`, there's always less valuable data to send. With `crowding`, more valuable data
-// takes all but one frame of every pass.
-type Trouble = nothing | resets | backlog | crowding
+// takes all but one frame of every pass. With `trickle`, the link is mostly idle, but one byte is
+// due whenever `resend_unanswered` is called.
+type Trouble = nothing | resets | backlog | crowding | trickle
 
 test "every readable byte reaches Earth, however few splits there are" (seed: u32)
     with Memory = WornMemory.new(page_size, 400) {
@@ -232,6 +233,10 @@ test "every readable byte reaches Earth, however few splits there are" (seed: u3
     }
 
     if trouble == :resets { store = Store.open() }
+    if trouble == :trickle {
+      _ = store.record(0, "x") catch :full {}
+    }
+
     _ = store.resend_unanswered(now - 1h * timeout)
   }
 

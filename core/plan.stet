@@ -18,7 +18,7 @@ pub data Plan {
   // at least one for each page of the largest observation. The default is that, and at least 4,096.
   max_losses: u32? = none,
   // How many times, in all, receipts may split the lists of ranges. Past that, the store remembers
-  // less and sends more again.
+  // less and sends more again. README.md says how many to allow.
   max_splits: u32 = 4096,
   // How many gaps in the receipts' numbers are remembered. Past that, the lowest gap is closed, and
   // a receipt from it counts as a repeat.
@@ -44,6 +44,11 @@ pub fn Plan.journal_size(self, page_count: u32) -> u32 {
 // At worst, each page of the largest observation evicts one of its own.
 pub fn Plan.loss_log_size(self, page_size: Size) -> u32 {
   require page_size >= 1
+
+  claim match @max_losses {
+    some(given) => result == given
+    none => result >= 4096 and Int(result) * page_size >= @largest_observation
+  }
 
   @max_losses else u32(max(Int(@largest_observation).ceil_div(page_size), 4096))
 }

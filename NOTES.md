@@ -1,7 +1,7 @@
 # Notes
 
 ## Open questions
-None.
+- **Is one exception to rule 12 acceptable?** A stalled observation's wait isn't saved, since rule 16 leaves no place for it. So its lost frames can wait for as long as three things all last: no split is freed, the link has no lull, and resets come more often than twice the stalled bytes are sent. README.md gives this as a limit. Closing it would take a new field in the checkpoint.
 
 ## Rules that must always hold
 1. Data that Earth hasn't confirmed is only given up for something of strictly higher priority.

@@ -1,4 +1,5 @@
 # Reviews
+These are as they were written. Bugs 1 to 4 and gaps 9 and 11 have since been fixed, and gap 1 is settled.
 
 ## 2027-01-07, of 3cbe7cb
 Two bugs, and each takes two faults. None was found in replacement itself, or on a memory that only suffers resets.

@@ -1,45 +1,35 @@
+// What a full store gives up, and the log of those losses.
+
 import ../device { Memory }
 import ../downlink { Id, Loss, Plan, Priority, Receipt, Store }
 import ../simulated { SimulatedMemory, Tear }
-import ./helpers { new_memory, page_size, range, sample, send_all, small_plan, span }
+import ./helpers {
+  add, fill, full_store, lost_ids, new_memory, page_size, range, sample, send_all, small_plan, span,
+}
 
 with Memory = new_memory()
 
-// Records observations with these priorities and page counts, and fills the rest at top priority.
-fn full_store(first: [(Priority, Size)], plan: Plan = small_plan) -> Store {
-  var store = Store.format(plan)
-  for id, (priority, pages) in first { _ = store.record(priority, sample(id, pages * page_size)) }
-  while store.free_bytes() > 0 { _ = add(edit store, 255, 1) }
-  store
-}
-
-fn add(edit store: Store, priority: Priority, pages: Size) -> Id {
-  store.record(priority, sample((store.ids().last() else -1) + 1, pages * page_size))
-}
-
-fn lost_ids(store: Store) -> List<Id> { store.losses().map(loss => loss.id) }
-
 test "the lowest priority goes first, and the newest among equals" {
-  var store = full_store([(2, 1), (1, 1), (1, 1), (3, 1)])
+  var store = full_store(small_plan, [(2, 1, none), (1, 1, none), (1, 1, none), (3, 1, none)])
   _ = add(edit store, 9, 3)
   expect lost_ids(store) == [2, 1, 0]
 }
 
 test "nothing is evicted for an equal priority, or if it wouldn't make room" {
-  var store = full_store([(1, 1), (5, 2)])
+  var store = full_store(small_plan, [(1, 1, none), (5, 2, none)])
   expect add(edit store, 1, 1) fails :full
   expect add(edit store, 5, 2) fails :full
   expect lost_ids(store) == [] and store.ids()[..2] == [0, 1]
 }
 
 test "a small observation is spared if a larger one has to go anyway" {
-  var store = full_store([(1, 1), (2, 3)])
+  var store = full_store(small_plan, [(1, 1, none), (2, 3, none)])
   _ = add(edit store, 9, 3)
   expect lost_ids(store) == [1]
 }
 
 test "a loss has just the unconfirmed bytes, and a late receipt leaves it alone" {
-  var store = full_store([(1, 2)])
+  var store = full_store(small_plan, [(1, 2, none)])
   _ = store.receive(Receipt { number: 0, confirmed: [span(0, 10, 20)] })
   winner = add(edit store, 2, 1)
   expect store.receive(Receipt { number: 1, confirmed: [span(0, 0, 128)] }) == :applied
@@ -58,7 +48,7 @@ test "a loss has just the unconfirmed bytes, and a late receipt leaves it alone"
 }
 
 test "confirmed pages are reused before anything is evicted" {
-  var store = full_store([(1, 3)])
+  var store = full_store(small_plan, [(1, 3, none)])
   _ = store.receive(Receipt { number: 0, confirmed: [span(0, 64, 128)] })
   _ = add(edit store, 9, 1)
   expect lost_ids(store) == []
@@ -67,7 +57,8 @@ test "confirmed pages are reused before anything is evicted" {
 }
 
 test "eviction waits for room in the loss log" {
-  var store = full_store([(1, 1), (1, 1), (1, 1)], Plan { ..small_plan, max_losses: 2 })
+  var store =
+    full_store(Plan { ..small_plan, max_losses: 2 }, [(1, 1, none), (1, 1, none), (1, 1, none)])
   _ = add(edit store, 9, 2)
   expect add(edit store, 9, 1) fails :loss_log_full
   expect store.acknowledge_losses(2) fails :no_such_loss(2)
@@ -80,7 +71,7 @@ test "eviction waits for room in the loss log" {
 
 fn store_of_single_pages(plan: Plan) -> Store {
   var store = Store.format(plan)
-  while store.free_bytes() > 0 { _ = store.record(0, "x") }
+  fill(edit store, priority: 0, size: 1)
   store
 }
 
@@ -122,7 +113,7 @@ test "a plan that gives its own size for the loss log keeps it"
 
 test "a loss's ranges count toward max_splits until it's acknowledged" {
   plan = Plan { ..small_plan, max_splits: 2, journal_pages: each(u32(0), 8) }
-  var store = full_store([(1, 1)], plan)
+  var store = full_store(plan, [(1, 1, none)])
   is_reset = each(false, true)
   confirmed = [span(0, 10, 20), span(0, 30, 40)]
   expect store.receive(Receipt { number: 0, confirmed }) == :applied
@@ -139,7 +130,8 @@ test "a loss's ranges count toward max_splits until it's acknowledged" {
 }
 
 test "a reset can't evict for an observation that then isn't stored" {
-  var store = full_store([(1, 2), (1, 2)], Plan { ..small_plan, journal_pages: each(u32(0), 8) })
+  var store =
+    full_store(Plan { ..small_plan, journal_pages: each(u32(0), 8) }, [(1, 2, none), (1, 2, none)])
   before = store.ids()
   Memory.cut_power_after(each(0..4), each(Tear.untouched, :finished, :mixed(1), :mixed(2)))
   _ = add(edit store, 9, 4) catch :memory_failed {}
@@ -152,7 +144,7 @@ test "a reset can't evict for an observation that then isn't stored" {
 }
 
 test "a revised priority decides what's evicted" {
-  var store = full_store([(1, 1), (8, 1)])
+  var store = full_store(small_plan, [(1, 1, none), (8, 1, none)])
   store.set_priority(0, 9)
   store.set_priority(1, 0)
   if each(false, true) { store = Store.open() }

@@ -1,6 +1,9 @@
+// What the tests of the whole store share.
+
 import random { Rng }
 import ../core/ranges { RangeSet }
-import ../downlink { Frame, Id, Instrument, Loss, Plan, Range, Span, Status, Store }
+import ../device { Memory }
+import ../downlink { Frame, Id, Instrument, Loss, Plan, Priority, Range, Span, Status, Store }
 import ../simulated { SimulatedMemory, Tear }
 
 pub const page_size = 64
@@ -58,6 +61,39 @@ pub fn gaps(id: Id, heard: RangeSet) -> List<Span> {
 pub fn sample(seed: Int, size: Size) -> List<u8> {
   List.filled_by(size, i => u8((seed * 37 + i) % 251))
 }
+
+// The id that comes next, as long as the newest observation is still held.
+fn next_id(store: Store) -> Id { (store.ids().last() else -1) + 1 }
+
+// Records this many whole pages of the sample for the next id.
+pub fn add(
+  edit store: Store,
+  priority: Priority,
+  pages: Size,
+  instrument: Instrument? = none,
+  replaces: Id? = none,
+) -> Id {
+  bytes = sample(next_id(store), pages * Memory.geometry().page_size)
+  store.record(priority, bytes, instrument, replaces)
+}
+
+// Records samples of up to `size` bytes, until just `room_left` bytes are free.
+pub fn fill(edit store: Store, priority: Priority, size: Size, room_left: Size = 0) {
+  var id = next_id(store)
+  while store.free_bytes() > room_left {
+    id = store.record(priority, sample(id, min(size, store.free_bytes() - room_left))) + 1
+  }
+}
+
+// Records these priorities, page counts and instruments, and fills the rest at top priority.
+pub fn full_store(plan: Plan, first: [(Priority, Size, Instrument?)]) -> Store {
+  var store = Store.format(plan)
+  for (priority, pages, instrument) in first { _ = add(edit store, priority, pages, instrument) }
+  fill(edit store, 255, Memory.geometry().page_size)
+  store
+}
+
+pub fn lost_ids(store: Store) -> List<Id> { store.losses().map(loss => loss.id) }
 
 // Sends a frame of at most `limit` bytes, and checks that it's from the sample for its id.
 pub fn send(

@@ -3,7 +3,9 @@
 import ../device { Memory }
 import ../downlink { Frame, Plan, Receipt, Store, Usage }
 import ../simulated { SimulatedMemory, Tear }
-import ./helpers { large_memory, page_size, sample, send, send_all, shared_plan, small_plan, span }
+import ./helpers {
+  fill, large_memory, page_size, sample, send, send_all, shared_plan, small_plan, span,
+}
 
 with Memory = large_memory()
 
@@ -24,10 +26,7 @@ test "an observation's status, frames and loss give its instrument, even after a
   expect send_all(edit store, 10_000).map(frame => frame.instrument)
     == [some(0), none, some(1), some(1)]
 
-  while store.free_bytes() > 0 {
-    _ = store.record(255, List.filled(min(store.free_bytes(), 65_536), u8(0)))
-  }
-
+  fill(edit store, priority: 255, size: 65_536)
   _ = store.record(255, sample(0, 7 * 4096), instrument: 2)
   expect Store.open().losses().map(loss => loss.instrument) == [some(1), some(1), none, some(0)]
 }

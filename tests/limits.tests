@@ -4,16 +4,10 @@ import ../core/layout
 import ../device { Memory }
 import ../downlink { Id, Instrument, Plan, Priority, Receipt, Store }
 import ../simulated { Tear }
-import ./helpers { holdings, large_memory, sample, shared_plan, span }
+import ./helpers { add, full_store, holdings, large_memory, lost_ids, sample, shared_plan, span }
 import ./worn { WornMemory }
 
 with Memory = large_memory()
-
-fn add(edit store: Store, priority: Priority, pages: Size, instrument: Instrument?) -> Id {
-  store.record(priority, sample(0, pages * 4096), instrument)
-}
-
-fn lost_ids(store: Store) -> List<Id> { store.losses().map(loss => loss.id) }
 
 fn limits(store: Store) -> List<Size?> { List.filled_by(3, named => store.usage(u8(named)).limit) }
 
@@ -45,7 +39,7 @@ test "a limit that changes nothing writes nothing" {
 }
 
 // Instrument 0 is at its limit of 4 pages, with ids 1 and 2. Id 0 is worth less, and isn't its own.
-fn store_at_limit(plan: Plan = shared_plan) -> Store {
+fn store_at_page_limit(plan: Plan = shared_plan) -> Store {
   var store = Store.format(plan)
   store.set_limit(0, 4)
   expect add(edit store, 1, 1, instrument: 1) == 0
@@ -54,7 +48,7 @@ fn store_at_limit(plan: Plan = shared_plan) -> Store {
 }
 
 test "an instrument at its limit gives up its own lower priorities, though the store has room" {
-  var store = store_at_limit()
+  var store = store_at_page_limit()
   expect add(edit store, 10, 1, instrument: 0) fails :over_limit
   expect add(edit store, 11, 1, instrument: 0) == 3
   if each(false, true) { store = Store.open() }
@@ -65,14 +59,14 @@ test "an instrument at its limit gives up its own lower priorities, though the s
 }
 
 test "a full loss log stops a limit from evicting" {
-  var store = store_at_limit(Plan { ..shared_plan, max_losses: 0 })
+  var store = store_at_page_limit(Plan { ..shared_plan, max_losses: 0 })
   expect add(edit store, 11, 1, instrument: 0) fails :loss_log_full
   expect store.ids() == [0, 1, 2]
 }
 
 test "a limit evicts nothing for an observation that can't be written"
     with Memory = WornMemory.new(4096, 1024) {
-  var store = store_at_limit()
+  var store = store_at_page_limit()
   before = holdings(store)
   for page in layout.read_label().bounds.pages.start..1024 { Memory.unwritable.add(page) }
   expect add(edit store, 11, 1, instrument: 0) fails :memory_failed
@@ -96,19 +90,8 @@ test "an instrument that's above its limit may stay there, but go no further" {
   expect add(edit store, 1, 1, instrument: 0) == 8
 }
 
-// Records these priorities, page counts and instruments, and fills the rest at top priority.
-fn full_store(first: [(Priority, Size, Instrument)]) -> Store {
-  var store = Store.format(shared_plan)
-  for (priority, pages, instrument) in first { _ = add(edit store, priority, pages, instrument) }
-  while store.free_bytes() > 0 {
-    _ = add(edit store, 255, min(store.free_bytes() / 4096, 16), none)
-  }
-
-  store
-}
-
 test "a full store takes for the limit, then for room, and spares what neither needs" {
-  var store = full_store([(1, 1, 1), (2, 1, 0), (3, 4, 1)])
+  var store = full_store(shared_plan, [(1, 1, 1), (2, 1, 0), (3, 4, 1)])
   store.set_limit(0, 4)
   expect add(edit store, 2, 4, instrument: 0) fails :over_limit
   expect add(edit store, 3, 4, instrument: 0) fails :full
@@ -117,21 +100,21 @@ test "a full store takes for the limit, then for room, and spares what neither n
 }
 
 test "what was taken for the limit is spared if what was taken for room does as well" {
-  var store = full_store([(1, 1, 1), (2, 1, 0), (3, 4, 0)])
+  var store = full_store(shared_plan, [(1, 1, 1), (2, 1, 0), (3, 4, 0)])
   store.set_limit(0, 8)
   _ = add(edit store, 9, 4, instrument: 0)
   expect lost_ids(store) == [2] and store.free_bytes() == 0
 }
 
 test "losses are logged least valuable first, whichever step took them" {
-  var store = full_store([(1, 1, 1), (5, 1, 0), (1, 1, 2), (3, 1, 1)])
+  var store = full_store(shared_plan, [(1, 1, 1), (5, 1, 0), (1, 1, 2), (3, 1, 1)])
   store.set_limit(0, 3)
   _ = add(edit store, 9, 3, instrument: 0)
   expect lost_ids(store) == [2, 0, 1]
 }
 
 test "what a limit takes can change which of the others' a full store gives up" {
-  var store = full_store([(1, 2, 1), (2, 4, 2), (3, 2, 0)])
+  var store = full_store(shared_plan, [(1, 2, 1), (2, 4, 2), (3, 2, 0)])
   is_limited = each(false, true)
   if is_limited { store.set_limit(0, 4) }
   _ = add(edit store, 9, 4, instrument: 0)
@@ -139,7 +122,7 @@ test "what a limit takes can change which of the others' a full store gives up" 
 }
 
 test "a reset can't leave a limit's eviction without its observation, or the other way round" {
-  var store = store_at_limit(Plan { ..shared_plan, journal_pages: each(u32(0), 16) })
+  var store = store_at_page_limit(Plan { ..shared_plan, journal_pages: each(u32(0), 16) })
   Memory.cut_power_after(each(0..3), each(Tear.untouched, :finished, :mixed(1), :mixed(2)))
   _ = add(edit store, 11, 2, instrument: 0) catch :memory_failed {}
   Memory.restore_power()

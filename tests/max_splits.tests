@@ -24,7 +24,7 @@ fn take_pass(edit store: Store, count: Size, frame_size: Size, now: Moment) -> L
 fn data_page(number: Size) -> Size { layout.read_label().bounds.pages.start + number }
 
 // Id 0 has the lowest priority, and all 4,096 splits.
-fn store_at_limit() -> Store {
+fn store_out_of_splits() -> Store {
   var store = Store.format(large_plan)
   _ = store.record(1, sample(0, 65_536))
   _ = send_all(edit store, 1024)
@@ -36,7 +36,7 @@ fn store_at_limit() -> Store {
 test "a bad page that Earth keeps asking for doesn't stop the downlink" {
   set_time_limit(120s)
   is_reset_hourly = each(false, true)
-  var store = store_at_limit()
+  var store = store_out_of_splits()
   _ = store.record(200, sample(1, 65_536))
   _ = store.record(100, sample(2, 65_536))
   Memory.unreadable.add(133)

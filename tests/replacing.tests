@@ -4,28 +4,12 @@ import ../core/layout
 import ../device { Memory }
 import ../downlink { Id, Instrument, Loss, Plan, Priority, Receipt, Store }
 import ../simulated { Tear }
-import ./helpers { holdings, large_memory, large_plan, range, sample, send, shared_plan, span }
+import ./helpers {
+  add, fill, holdings, large_memory, large_plan, lost_ids, range, sample, send, shared_plan, span,
+}
 import ./worn { WornMemory }
 
 with Memory = large_memory()
-
-fn add(
-  edit store: Store,
-  priority: Priority,
-  pages: Size,
-  instrument: Instrument?,
-  replaces: Id? = none,
-) -> Id {
-  store.record(priority, sample(0, pages * 4096), instrument, replaces)
-}
-
-fn lost_ids(store: Store) -> List<Id> { store.losses().map(loss => loss.id) }
-
-fn fill(edit store: Store) {
-  while store.free_bytes() > 0 {
-    _ = add(edit store, 255, min(store.free_bytes() / 4096, 16), none)
-  }
-}
 
 // Id 0 is instrument 2's, at priority 50. Its first bytes may have been sent and confirmed.
 fn store_with_rough(confirmed: Size = 0, plan: Plan = shared_plan) -> Store {
@@ -141,14 +125,14 @@ test "the old one's pages count toward the room, and it's never spared" {
   expect add(edit store, 1, 1, instrument: 1) == 0
   expect add(edit store, 2, 4, instrument: 1) == 1
   expect add(edit store, 5, 1, instrument: 0) == 2
-  fill(edit store)
+  fill(edit store, priority: 255, size: 65_536)
   _ = add(edit store, 9, 4, instrument: 0, replaces: 2)
   expect lost_ids(store) == [1, 2] and store.ids()[0] == 0 and store.free_bytes() == 4096
 }
 
 test "only the pages that the old one still has count, and just once" {
   var store = store_with_rough(confirmed: 4096)
-  fill(edit store)
+  fill(edit store, priority: 255, size: 65_536)
   expect add(edit store, 60, 3, instrument: 2, replaces: 0) fails :full
   _ = add(edit store, 60, 2, instrument: 2, replaces: 0)
   expect lost_ids(store) == [0] and store.free_bytes() == 0
@@ -157,7 +141,12 @@ test "only the pages that the old one still has count, and just once" {
 test "the old one's loss takes its place among the others, least valuable first" {
   var store = Store.format(shared_plan)
   for priority in [u8(2), 2, 1, 2, 3] { _ = add(edit store, priority, 1, instrument: 0) }
-  if each(false, true) { fill(edit store) } else { store.set_limit(0, 5) }
+  if each(false, true) {
+    fill(edit store, priority: 255, size: 65_536)
+  } else {
+    store.set_limit(0, 5)
+  }
+
   _ = add(edit store, 9, 5, instrument: 0, replaces: each(0..5))
   expect lost_ids(store) == [2, 3, 1, 0, 4]
 }
@@ -189,7 +178,7 @@ test "the old one stays as it was if the new one can't be written"
 
 test "a reset leaves the old one whole, or else the new one and the loss" {
   var store = store_with_rough(plan: Plan { ..shared_plan, journal_pages: each(u32(0), 16) })
-  if each(false, true) { fill(edit store) }
+  if each(false, true) { fill(edit store, priority: 255, size: 65_536) }
   before = holdings(store)
   new_id = store.ids().size
   Memory.cut_power_after(each(0..4), each(Tear.untouched, :finished, :mixed(1), :mixed(2)))

@@ -7,37 +7,24 @@ import ../device { Memory }
 import ../downlink { Id, Instrument, Plan, Priority, Receipt, Store }
 import ../simulated { SimulatedMemory }
 import ./helpers {
-  holdings, large_memory, page_size, random_tear, sample, send, send_all, shared_plan, small_plan,
-  span, start,
+  add, fill, holdings, large_memory, page_size, random_tear, sample, send, send_all, shared_plan,
+  small_plan, span, start,
 }
 import ./worn { WornMemory }
 
 with Memory = large_memory()
-
-fn add(
-  edit store: Store,
-  letter: u8,
-  priority: Priority,
-  instrument: Instrument,
-  replaces: Id? = none,
-) {
-  _ = store.record(priority, List.filled(65_536, letter), instrument, replaces)
-}
 
 type Departure = replaced | evicted | confirmed
 
 test "an observation that damage brings back isn't sent with a later one's bytes" {
   departure = each(Departure.all)
   var store = Store.format(shared_plan)
-  add(edit store, 'R', 50, 0)
-  while store.free_bytes() > 0 {
-    priority = if departure == :evicted { u8(55) } else { 1 }
-    _ = store.record(priority, List.filled(min(store.free_bytes(), 65_536), u8(0)))
-  }
+  _ = add(edit store, 50, 16, instrument: 0)
+  fill(edit store, priority: if departure == :evicted { 55 } else { 1 }, size: 65_536)
 
   match departure {
-    :replaced => add(edit store, 'C', 60, 0, replaces: 0)
-    :evicted => add(edit store, 'C', 60, 0)
+    :replaced => { _ = add(edit store, 60, 16, instrument: 0, replaces: 0) }
+    :evicted => { _ = add(edit store, 60, 16, instrument: 0) }
     :confirmed => {
       _ = store.receive(Receipt { number: 0, confirmed: [span(0, 0, 65_536)] })
       store = Store.open()
@@ -46,31 +33,26 @@ test "an observation that damage brings back isn't sent with a later one's bytes
 
   expect store.status(0) is none
   Memory.cut_power_after(each(0..4), :untouched)
-  add(edit store, 'S', 70, 1) catch :memory_failed {}
+  _ = add(edit store, 70, 16, instrument: 1) catch :memory_failed {}
   Memory.restore_power()
   Memory.contents[each(6, 7) * 4096 + 21] ^= 1  // The entry that id 0 went in, or the next.
 
   store = Store.open() catch :damaged { return }
-  var buffer = List.filled(65_536, u8(0))
-  while store.next_frame(edit buffer, start) is some(frame) {
-    if frame.id == 0 { expect buffer[..frame.size].count(byte => byte != 'R') == 0 }
-  }
+  _ = send_all(edit store, 65_536)  // This checks each frame's bytes.
 }
 
 test "record writes one more page just if it reuses one that the last write freed" {
   var store = Store.format(shared_plan)
   if each(false, true) { store = Store.open() }
   written = Memory.pages_written
-  add(edit store, 'R', 1, 0)
+  _ = add(edit store, 1, 16, instrument: 0)
   expect Memory.pages_written - written == 17
 
   // The next 16 pages are the spare ones, and the 16 after those are id 0's.
-  while store.free_bytes() > 0 {
-    _ = store.record(9, List.filled(min(store.free_bytes(), 65_536), u8(0)))
-  }
+  fill(edit store, priority: 9, size: 65_536)
 
   (pages, is_followed, is_reset) = (each(1, 16), each(false, true), each(false, true))
-  _ = store.record(2, List.filled(pages * 4096, u8(0)))
+  _ = add(edit store, 2, pages)
   if is_followed { store.set_limit(1, 5) }
   if is_reset { store = Store.open() }  // The search for a page then starts from id 0's.
   before = Memory.pages_written
@@ -82,7 +64,7 @@ test "record writes one more page just if it reuses one that the last write free
 test "so it does if bad pages drive it to those, and it writes just one though it then fails"
     with Memory = WornMemory.new(4096, 1024) {
   var store = Store.format(shared_plan)
-  while store.free_bytes() > 20 * 4096 { _ = store.record(9, List.filled(4096, u8(0))) }
+  fill(edit store, priority: 9, size: 4096, room_left: 20 * 4096)
   _ = store.receive(Receipt { number: 0, confirmed: [span(0, 0, 4096), span(1, 0, 4096)] })
 
   for page in 119..1024 { Memory.unwritable.add(page) }

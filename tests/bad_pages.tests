@@ -6,7 +6,8 @@ import ../core/ranges { RangeSet }
 import ../device { Memory }
 import ../downlink { Plan, Range, Receipt, Store }
 import ./helpers {
-  gaps, large_plan, page_size, range, sample, send, send_all, shared_plan, small_plan, span, start,
+  data_page, data_pages, gaps, journal_page, large_plan, page_size, range, sample, send, send_all,
+  shared_plan, small_plan, span, start,
 }
 import ./worn { WornMemory }
 
@@ -15,7 +16,7 @@ with Memory = WornMemory.new(4096, 1024)
 test "a page that won't take a write doesn't stop a caller that reopens after each record" {
   var store = Store.format(large_plan)
   free = store.free_bytes()
-  Memory.unwritable.add(120)
+  Memory.unwritable.add(data_page(3))
   for id in 0..100 {
     expect store.record(1, sample(id, 4096)) == id
     store = Store.open()
@@ -29,7 +30,7 @@ test "a page that won't take a write doesn't stop a caller that reopens after ea
 test "a full store gets round a bad page by its spare ones, and evicts no more for it" {
   set_time_limit(120s)
   var store = Store.format(large_plan)
-  Memory.unwritable.add(120)
+  Memory.unwritable.add(data_page(3))
   for id in 0..891 { expect store.record(1, sample(id, 4096)) == id }
   expect store.record(1, sample(891, 4096)) fails :full
 
@@ -46,7 +47,7 @@ test "a full store gets round a bad page by its spare ones, and evicts no more f
 
 test "record gives up once 256 pages have failed, and the store stays open" {
   var store = Store.format(large_plan)
-  for page in 117..1024 { Memory.unwritable.add(page) }
+  for page in data_page(0)..data_pages().end { Memory.unwritable.add(page) }
   expect store.record(1, sample(0, 10)) fails :memory_failed
   expect Memory.failed_writes.size == 256 and Set.of(Memory.failed_writes).size == 256
 
@@ -59,8 +60,8 @@ test "the limit counts bad pages, and not the good ones that shared a write with
   bad = each(255, 256)
 
   // Only the first 15 pages among them are good, so the observation has to get past them all.
-  for page in 117..132 + bad {
-    if page > 146 or page % 2 == 0 { Memory.unwritable.add(page) }
+  for n in 0..15 + bad {
+    if n >= 30 or n % 2 == 1 { Memory.unwritable.add(data_page(n)) }
   }
 
   expect Memory.unwritable.size == bad
@@ -69,18 +70,16 @@ test "the limit counts bad pages, and not the good ones that shared a write with
   expect send_all(edit store, 65_536).size == store.ids().size
 }
 
-// An observation of 16 pages, whose sixth is at `sixth_page`.
+// Holds one observation, which has the first 16 data pages.
 fn store_with_largest() -> Store {
   var store = Store.format(large_plan)
   _ = store.record(1, sample(0, 65_536))
   store
 }
 
-const sixth_page = 122
-
 test "a page that can't be read holds back only its own bytes, until it can be" {
   var store = store_with_largest()
-  Memory.unreadable.add(sixth_page)
+  Memory.unreadable.add(data_page(5))
   confirmed = [span(0, 0, 20_480), span(0, 24_576, 65_536)]
   expect send(edit store, 65_536)?.span() == confirmed[0]
   expect send(edit store, 65_536) fails :unreadable(0)
@@ -98,7 +97,7 @@ test "a page that can't be read holds back only its own bytes, until it can be" 
 
 test "small frames stop just before a page that can't be read, and start again just after it" {
   var store = store_with_largest()
-  Memory.unreadable.add(sixth_page)
+  Memory.unreadable.add(data_page(5))
   for n in 0..18 {
     expect send(edit store, 1115)?.span() == span(0, n * 1115, (n + 1) * 1115)
   }
@@ -110,7 +109,7 @@ test "small frames stop just before a page that can't be read, and start again j
 
 test "a bad page that Earth keeps asking for doesn't keep a lost frame from being sent again" {
   var store = store_with_largest()
-  Memory.unreadable.add(sixth_page)
+  Memory.unreadable.add(data_page(5))
   for _ in 0..16 {
     _ = send(edit store, 4096) catch :unreadable(_) {}
   }
@@ -132,7 +131,7 @@ test "a bad page that Earth keeps asking for doesn't keep a lost frame from bein
 test "nor does a last page that Earth keeps asking for" {
   var store = Store.format(each(large_plan, shared_plan))
   _ = store.record(1, sample(0, 8192))
-  Memory.unreadable.add(layout.read_label().bounds.pages.start + 1)
+  Memory.unreadable.add(data_page(1))
   expect send(edit store, 4096)?.span() == span(0, 0, 4096)
   expect send(edit store, 4096) fails :unreadable(0)
 
@@ -191,7 +190,7 @@ test "every good page gets through a bad link, however often Earth asks for the 
 
 test "a page that can't be read restarts the timeout only if nothing else awaits a receipt" {
   var store = store_with_largest()
-  Memory.unreadable.add(sixth_page)
+  Memory.unreadable.add(data_page(5))
   _ = send(edit store, 65_536)
   expect send(edit store, 65_536, start + 1h) fails :unreadable(0)
   expect store.resend_unanswered(start - 1us) == 0
@@ -210,7 +209,7 @@ test "a page that can't be read restarts the timeout only if nothing else awaits
 test "a memory with a page that can't be read can be formatted" {
   var store = Store.format(large_plan)
   _ = store.record(1, sample(0, 10))
-  Memory.unreadable.add(each(500, 117, 1023))
+  Memory.unreadable.add(each(data_page(0), data_page(383), data_pages().end - 1))
   _ = Store.format(large_plan)
   expect Store.open().ids() == []
 }
@@ -220,7 +219,8 @@ test "one of the store's own pages that can't be read fails open, but not format
   _ = store.record(1, sample(0, 10))
 
   // The label, the journal's first and last, and the first of each checkpoint slot.
-  Memory.unreadable.add(each(0, 1, 16, 17, 67))
+  slots = layout.read_label().areas.slots.map(slot => slot.first_page)
+  Memory.unreadable.add(each(0, journal_page(0), journal_page(15), slots[0], slots[1]))
   expect Store.open() fails :memory_failed
   _ = Store.format(large_plan)
 

@@ -10,8 +10,8 @@ import ../device { Memory }
 import ../downlink { Id, Plan, Receipt, Store }
 import ../simulated { SimulatedMemory }
 import ./helpers {
-  holdings, large_plan, new_memory, page_size, random_tear, range, sample, send, small_plan, span,
-  start,
+  data_page, holdings, journal_page, large_plan, new_memory, page_size, random_tear, range, sample,
+  send, small_plan, span, start,
 }
 
 with Memory = new_memory()
@@ -62,7 +62,7 @@ test "a wrong byte in any record is reported, is harmless, or undoes just the la
   _ = store.record(99, sample(0, 200))
   after = holdings(store)
 
-  for address in 0..layout.read_label().bounds.pages.start * page_size {
+  for address in 0..data_page(0) * page_size {
     Memory.contents[address] ^= 0x10
     found = some(holdings(Store.open())) catch :damaged { none }
     expect found is none or found == after or found == before
@@ -184,7 +184,7 @@ test "with no label, it's damage just if any record is whole, and one pass tells
 test "a receipt for an observation whose record rotted can't confirm the next one" {
   var store = store_with(1, journal_pages: 8)
   frame = send(edit store, 200) else panic("it's due")
-  Memory.contents[each(1, 2) * page_size] ^= 1  // Its entry, or the one after.
+  Memory.contents[journal_page(each(0, 1)) * page_size] ^= 1  // Its entry, or the one after.
 
   store = Store.open() catch :damaged { return }
   id = store.record(200, sample(1, 200))
@@ -219,7 +219,7 @@ test "whichever record rots, an id that Earth has seen is never given out again"
 
     if highest_sent < 0 { continue }
     whole = copy Memory.contents
-    for page in 0..layout.read_label().bounds.pages.start {
+    for page in 0..data_page(0) {
       Memory.contents[page * page_size] ^= 1
       if id_after_reset() is some(id) { expect id > highest_sent }
       Memory.contents = whole
@@ -232,6 +232,7 @@ test "a store with only long checkpoints left isn't blank"
   set_time_limit(120s)
   var store = Store.format(large_plan)
   for id in 0..10_000 { _ = store.record(1, sample(id, 10)) }
-  Memory.contents[..65 * 4096].fill(0xff)  // The label and the journal.
+  first_slot = layout.read_label().areas.slots[0].first_page
+  Memory.contents[..first_slot * 4096].fill(0xff)  // The label and the journal.
   expect Store.open() fails :damaged
 }

@@ -6,7 +6,7 @@ import ../core/block
 import ../core/journal
 import ../core/layout
 import ../device { Memory }
-import ../downlink { Id, Loss, Plan, Priority, Receipt, Store }
+import ../downlink { Loss, Plan, Priority, Receipt, Store }
 import ./helpers {
   journal_pages, new_memory, page_size, random_tear, sample, send, small_plan, span, start,
 }

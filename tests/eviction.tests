@@ -1,10 +1,10 @@
 // What a full store gives up, and the log of those losses.
 
 import ../device { Memory }
-import ../downlink { Id, Loss, Plan, Priority, Receipt, Store }
+import ../downlink { Loss, Plan, Receipt, Store }
 import ../simulated { SimulatedMemory, Tear }
 import ./helpers {
-  add, fill, full_store, lost_ids, new_memory, page_size, range, sample, send_all, small_plan, span,
+  add, fill, full_store, lost_ids, new_memory, page_size, range, send_all, small_plan, span,
 }
 
 with Memory = new_memory()

@@ -1,6 +1,6 @@
 // What the store does when the memory fails a read or a write.
 
-import ../device { Geometry, Memory }
+import ../device { Memory }
 import ../downlink { Plan, Receipt, Store }
 import ../simulated { Tear }
 import ./helpers { new_memory, sample, send, small_plan, span, start }

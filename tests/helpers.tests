@@ -1,6 +1,7 @@
 // What the tests of the whole store share.
 
 import random { Rng }
+import ../core/layout
 import ../core/ranges { RangeSet }
 import ../device { Memory }
 import ../downlink { Frame, Id, Instrument, Loss, Plan, Priority, Range, Span, Status, Store }
@@ -21,12 +22,19 @@ pub const small_plan = Plan {
 
 pub fn new_memory() -> SimulatedMemory { SimulatedMemory.new(page_size, 54) }
 
-// In this memory, the plan's data pages are 117 to 1,023, and 16 of them are spare.
+// In `large_memory`, this plan has 907 data pages, and 16 of them are spare.
 pub const large_plan = Plan { largest_observation: 65_536 }
 
 pub const shared_plan = Plan { ..large_plan, instruments: 3 }
 
 pub fn large_memory() -> SimulatedMemory { SimulatedMemory.new(4096, 1024) }
+
+// These three read the label, so the memory has to be formatted.
+pub fn data_pages() -> Range { layout.read_label().bounds.pages }
+
+pub fn data_page(number: Size) -> Size { data_pages().start + number }
+
+pub fn journal_page(number: Size) -> Size { layout.read_label().areas.entries.first_page + number }
 
 pub fn random_tear(edit rng: Rng) -> Tear {
   [Tear.untouched, :finished, :mixed(u8.wrap(rng.next()))][rng.below(3)]

@@ -1,10 +1,11 @@
 // Limits on how many pages an instrument holds.
 
-import ../core/layout
 import ../device { Memory }
-import ../downlink { Id, Instrument, Plan, Priority, Receipt, Store }
+import ../downlink { Plan, Receipt, Store }
 import ../simulated { Tear }
-import ./helpers { add, full_store, holdings, large_memory, lost_ids, sample, shared_plan, span }
+import ./helpers {
+  add, data_page, data_pages, full_store, holdings, large_memory, lost_ids, shared_plan, span,
+}
 import ./worn { WornMemory }
 
 with Memory = large_memory()
@@ -68,7 +69,7 @@ test "a limit evicts nothing for an observation that can't be written"
     with Memory = WornMemory.new(4096, 1024) {
   var store = store_at_page_limit()
   before = holdings(store)
-  for page in layout.read_label().bounds.pages.start..1024 { Memory.unwritable.add(page) }
+  for page in data_page(0)..data_pages().end { Memory.unwritable.add(page) }
   expect add(edit store, 11, 1, instrument: 0) fails :memory_failed
   expect holdings(store) == before and holdings(Store.open()) == before
 }

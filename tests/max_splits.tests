@@ -1,11 +1,12 @@
 // Getting data through when the store has no splits left.
 
 import random
-import ../core/layout
 import ../core/ranges { RangeSet }
 import ../device { Memory }
 import ../downlink { Frame, Id, Plan, Range, Receipt, Store }
-import ./helpers { gaps, large_plan, page_size, range, sample, send_all, small_plan, span, start }
+import ./helpers {
+  data_page, gaps, large_plan, page_size, range, sample, send_all, small_plan, span, start,
+}
 import ./worn { WornMemory }
 
 with Memory = WornMemory.new(4096, 1024)
@@ -20,8 +21,6 @@ fn take_pass(edit store: Store, count: Size, frame_size: Size, now: Moment) -> L
 
   frames
 }
-
-fn data_page(number: Size) -> Size { layout.read_label().bounds.pages.start + number }
 
 // Id 0 has the lowest priority, and all 4,096 splits.
 fn store_out_of_splits() -> Store {
@@ -39,7 +38,7 @@ test "a bad page that Earth keeps asking for doesn't stop the downlink" {
   var store = store_out_of_splits()
   _ = store.record(200, sample(1, 65_536))
   _ = store.record(100, sample(2, 65_536))
-  Memory.unreadable.add(133)
+  Memory.unreadable.add(data_page(16))  // Id 1's first page.
   for hour in 1..=200 {
     now = start + 1h * hour
     confirmed = take_pass(edit store, 40, 1024, now).map(frame => frame.span())

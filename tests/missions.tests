@@ -5,9 +5,10 @@ import random { Rng }
 import ../core/journal
 import ../core/layout
 import ../device { Memory }
-import ../downlink { Id, Instrument, Plan, Priority, Range, Receipt, Refusal, Span, Status, Store }
+import ../downlink { Id, Instrument, Plan, Priority, Range, Receipt, Refusal, Span, Store }
 import ./helpers {
-  page_size, random_instrument, random_limit, random_tear, sample, send, small_plan, span, start,
+  data_pages, page_size, random_instrument, random_limit, random_tear, sample, send, small_plan,
+  span, start,
 }
 import ./model { Model, Recorded, Sent, Wear }
 import ./worn { WornMemory }
@@ -186,13 +187,13 @@ test "a mission agrees with the model, and a reset only forgets frames" (seed: u
   var rng = random.new(seed), store = Store.format(plan)
   var expected = Model { capacity: store.free_bytes() / page_size }
   var saved = copy expected, homes = Map<Id, List<Int>>()
-  data_pages = layout.read_label().bounds.pages
+  pages = data_pages()
   for minute in 0..120 {
     call = random_call(edit rng, plan, expected, start + 1m * minute)
     before = copy expected
     records = saved_records()
-    if rng.chance(chance_of_wear) { wear_out(edit Memory.unwritable, edit rng, data_pages) }
-    if rng.chance(chance_of_wear) { wear_out(edit Memory.unreadable, edit rng, data_pages) }
+    if rng.chance(chance_of_wear) { wear_out(edit Memory.unwritable, edit rng, pages) }
+    if rng.chance(chance_of_wear) { wear_out(edit Memory.unreadable, edit rng, pages) }
     if rng.chance(0.15) {
       // Working round a bad page takes more writes, and any of them may be cut.
       writes = rng.below(if Memory.unwritable.is_empty() { 3 } else { 8 })
@@ -200,12 +201,12 @@ test "a mission agrees with the model, and a reset only forgets frames" (seed: u
     }
 
     Memory.written.clear()
-    wear = wear_on(data_pages, expected, homes)
+    wear = wear_on(pages, expected, homes)
     make(call, edit store, edit expected, wear) catch :memory_failed {
       expect not Memory.chip.is_powered
     }
 
-    homes[before.next_id] = Memory.written.filter(page => page >= data_pages.start)
+    homes[before.next_id] = Memory.written.filter(page => page >= pages.start)
     was_cut = not Memory.chip.is_powered
     Memory.chip.restore_power()
 

@@ -3,7 +3,7 @@
 import random
 import ../device { Memory }
 import ../downlink { Frame, Instrument, Receipt, Store }
-import ./helpers { sample, shared_plan, span, start }
+import ./helpers { data_page, sample, shared_plan, span, start }
 import ./worn { WornMemory }
 
 with Memory = WornMemory.new(4096, 1024)
@@ -59,7 +59,7 @@ test "the camera has its 25 frames though its first 17 pages can't be read" {
   var store = Store.format(shared_plan)
   for id in 0..10 { _ = store.record(50, sample(id, 65_536), camera) }
   for id in 10..20 { _ = store.record(100, sample(id, 65_536), spectrometer) }
-  for page in 119..=135 { Memory.unreadable.add(page) }
+  for n in 0..17 { Memory.unreadable.add(data_page(n)) }
 
   for number in 0..31 {
     before = Radio.send.calls.size
@@ -80,7 +80,8 @@ test "the camera has its 25 frames though its first 17 pages can't be read" {
 
 test "each instrument has its part and the pass is full, if there's that much to read" (seed: u32) {
   set_time_limit(120s)
-  var rng = random.new(seed), store = Store.format(shared_plan), readable = [0; 3], page = 119
+  var rng = random.new(seed), store = Store.format(shared_plan)
+  var readable = [0; 3], page = data_page(0)
   for instrument in 0..3 {
     for _ in 0..rng.below(16) {
       _ = store.record(u8(rng.below(3)), sample(0, 4096), u8(instrument))

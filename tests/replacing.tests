@@ -1,11 +1,11 @@
 // Recording an observation in place of another.
 
-import ../core/layout
 import ../device { Memory }
-import ../downlink { Id, Instrument, Loss, Plan, Priority, Receipt, Store }
+import ../downlink { Id, Loss, Plan, Receipt, Store }
 import ../simulated { Tear }
 import ./helpers {
-  add, fill, holdings, large_memory, large_plan, lost_ids, range, sample, send, shared_plan, span,
+  add, data_page, data_pages, fill, holdings, large_memory, large_plan, lost_ids, range, sample,
+  send, shared_plan, span,
 }
 import ./worn { WornMemory }
 
@@ -170,7 +170,7 @@ test "the old one stays as it was if the new one can't be written"
     with Memory = WornMemory.new(4096, 1024) {
   var store = store_with_rough(confirmed: 100)
   before = holdings(store)
-  for page in layout.read_label().bounds.pages.start..1024 { Memory.unwritable.add(page) }
+  for page in data_page(0)..data_pages().end { Memory.unwritable.add(page) }
   expect record_cleaned(edit store) fails :memory_failed
   expect holdings(store) == before and holdings(Store.open()) == before
   expect send(edit store, 10_000)?.span() == span(0, 100, 10_000)

@@ -4,11 +4,11 @@
 import random { Rng }
 import ../core/layout
 import ../device { Memory }
-import ../downlink { Id, Instrument, Plan, Priority, Receipt, Store }
+import ../downlink { Plan, Receipt, Store }
 import ../simulated { SimulatedMemory }
 import ./helpers {
-  add, fill, holdings, large_memory, page_size, random_tear, sample, send, send_all, shared_plan,
-  small_plan, span, start,
+  add, data_page, data_pages, fill, holdings, journal_page, large_memory, page_size, random_tear,
+  sample, send, send_all, shared_plan, small_plan, span, start,
 }
 import ./worn { WornMemory }
 
@@ -35,7 +35,9 @@ test "an observation that damage brings back isn't sent with a later one's bytes
   Memory.cut_power_after(each(0..4), :untouched)
   _ = add(edit store, 70, 16, instrument: 1) catch :memory_failed {}
   Memory.restore_power()
-  Memory.contents[each(6, 7) * 4096 + 21] ^= 1  // The entry that id 0 went in, or the next.
+
+  // Damages the entry that id 0 went in, or the next.
+  Memory.contents[journal_page(each(5, 6)) * 4096 + 21] ^= 1
 
   store = Store.open() catch :damaged { return }
   _ = send_all(edit store, 65_536)  // This checks each frame's bytes.
@@ -67,7 +69,7 @@ test "so it does if bad pages drive it to those, and it writes just one though i
   fill(edit store, priority: 9, size: 4096, room_left: 20 * 4096)
   _ = store.receive(Receipt { number: 0, confirmed: [span(0, 0, 4096), span(1, 0, 4096)] })
 
-  for page in 119..1024 { Memory.unwritable.add(page) }
+  for page in data_page(0)..data_pages().end { Memory.unwritable.add(page) }
   Memory.written.clear()
   expect store.record(9, "x") fails :memory_failed
   expect Memory.written.size == 1 and holdings(Store.open()) == holdings(store)
@@ -104,12 +106,11 @@ test "whichever record rots, after any resets, an id is only sent with its own b
   set_time_limit(120s)
   var rng = random.new(seed), next_id = 0
   var store = Store.format(Plan { ..small_plan, journal_pages: u32(rng.below(6)) })
-  data_pages = layout.read_label().bounds.pages
   for step in 0..60 {
     // A page that won't take a write makes `record` turn to pages that it hadn't planned on.
     Memory.unwritable.clear()
     for _ in 0..rng.below(4) {
-      Memory.unwritable.add(data_pages.start + rng.below(data_pages.size()))
+      Memory.unwritable.add(data_page(rng.below(data_pages().size())))
     }
 
     if rng.chance(0.3) {

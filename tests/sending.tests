@@ -2,9 +2,7 @@ import random
 import ../device { Memory }
 import ../downlink { Frame, Id, Plan, Store }
 import ../simulated { Tear }
-import ./helpers {
-  new_memory, page_size, random_tear, range, sample, send, send_all, small_plan, start,
-}
+import ./helpers { new_memory, random_tear, range, sample, send, send_all, small_plan }
 
 with Memory = new_memory()
 

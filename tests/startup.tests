@@ -5,7 +5,7 @@ import ../core/block { Area }
 import ../core/layout
 import ../device { Memory }
 import ../downlink { Store }
-import ./helpers { large_plan, page_size, sample, small_plan }
+import ./helpers { data_page, large_plan, page_size, sample, small_plan }
 import ./worn { WornMemory }
 
 with Memory = WornMemory.new(4096, 1024)
@@ -13,7 +13,7 @@ with Memory = WornMemory.new(4096, 1024)
 test "a reset during format leaves the old store, the new one or none, despite a bad page" {
   var store = Store.format(large_plan)
   _ = store.record(1, sample(0, 4096))
-  Memory.unreadable.add(900)
+  Memory.unreadable.add(data_page(783))
   writes = each(0..=39)
   Memory.chip.cut_power_after(writes, :untouched)
   _ = Store.format(large_plan) catch :memory_failed { expect writes < 39 }
@@ -24,23 +24,23 @@ test "a reset during format leaves the old store, the new one or none, despite a
 }
 
 test "a blank memory isn't formatted, though up to 255 pages can't be read" {
-  (from, to) = each((900, 901), (700, 955))
-  for page in from..to { Memory.unreadable.add(page) }
+  (first, count) = each((900, 1), (700, 255))
+  for page in first..first + count { Memory.unreadable.add(page) }
   expect Store.open() fails :not_formatted
 }
 
 test "it has failed if 256 pages can't be read, or the label's can't" {
-  (from, to) = each((700, 956), (0, 1))
-  for page in from..to { Memory.unreadable.add(page) }
+  (first, count) = each((700, 256), (0, 1))
+  for page in first..first + count { Memory.unreadable.add(page) }
   expect Store.open() fails :memory_failed
 }
 
 test "a store with no label is damaged, however many of its data pages can't be read" {
   var store = Store.format(large_plan)
   _ = store.record(1, sample(0, 4096))
+  (first, count) = each((783, 1), (583, 300))
+  for n in first..first + count { Memory.unreadable.add(data_page(n)) }
   Memory.chip.contents[..4096].fill(0xff)
-  (from, to) = each((900, 901), (700, 1000))
-  for page in from..to { Memory.unreadable.add(page) }
   expect Store.open() fails :damaged
 }
 

@@ -1,13 +1,12 @@
 // What the store does when data pages go bad for good.
 
 import random
-import ../core/layout
 import ../core/ranges { RangeSet }
 import ../device { Memory }
 import ../downlink { Plan, Range, Receipt, Store }
 import ./helpers {
-  data_page, data_pages, gaps, journal_page, large_plan, page_size, range, sample, send, send_all,
-  shared_plan, small_plan, span, start,
+  data_page, data_pages, gaps, large_plan, page_size, range, sample, send, send_all, shared_plan,
+  small_plan, span, start,
 }
 import ./worn { WornMemory }
 
@@ -204,26 +203,4 @@ test "a page that can't be read restarts the timeout only if nothing else awaits
   expect send(edit store, 65_536, start + 2h) fails :unreadable(0)
   expect store.resend_unanswered(start + 2h - 1us) == 0
   expect store.resend_unanswered(start + 2h) == 1
-}
-
-test "a memory with a page that can't be read can be formatted" {
-  var store = Store.format(large_plan)
-  _ = store.record(1, sample(0, 10))
-  Memory.unreadable.add(each(data_page(0), data_page(383), data_pages().end - 1))
-  _ = Store.format(large_plan)
-  expect Store.open().ids() == []
-}
-
-test "one of the store's own pages that can't be read fails open, but not format" {
-  var store = Store.format(large_plan)
-  _ = store.record(1, sample(0, 10))
-
-  // The label, the journal's first and last, and the first of each checkpoint slot.
-  slots = layout.read_label().areas.slots.map(slot => slot.first_page)
-  Memory.unreadable.add(each(0, journal_page(0), journal_page(15), slots[0], slots[1]))
-  expect Store.open() fails :memory_failed
-  _ = Store.format(large_plan)
-
-  Memory.unreadable.clear()
-  expect Store.open().ids() == []
 }

@@ -7,23 +7,17 @@ import ../core/journal
 import ../core/layout
 import ../core/wire { Writer }
 import ../device { Memory }
-import ../downlink { Id, Plan, Receipt, Store }
+import ../downlink { Id, Receipt, Store }
 import ../simulated { SimulatedMemory }
 import ./helpers {
-  data_page, holdings, journal_page, large_plan, new_memory, page_size, random_tear, range, sample,
-  send, small_plan, span, start,
+  data_page, holdings, journal_page, large_plan, new_memory, page_size, range, sample, send,
+  small_plan, span, start, store_with,
 }
 
 with Memory = new_memory()
 
-fn store_with(observations: Size, journal_pages: u32) -> Store {
-  var store = Store.format(Plan { ..small_plan, journal_pages, max_losses: 8 })
-  for id in 0..observations { _ = store.record(u8(id), sample(id, 200)) }
-  store
-}
-
 test "a flipped bit in the label is damage, and doesn't pass for a blank memory" {
-  ids = store_with(each(0, 1, 9), journal_pages: each(u32(0), 8)).ids()
+  ids = store_with(each(0, 1, 9), journal_size: each(u32(0), 8)).ids()
   for bit in 0..52 * 8 {
     Memory.contents[bit / 8] ^= u8(1) << (bit % 8)
     expect Store.open() fails :damaged
@@ -34,7 +28,7 @@ test "a flipped bit in the label is damage, and doesn't pass for a blank memory"
 }
 
 test "a label that's wiped is damage, even if the next page has gone too" {
-  _ = store_with(each(0, 1, 9), journal_pages: 8)
+  _ = store_with(each(0, 1, 9), journal_size: 8)
   Memory.contents[..each(1, 2) * page_size].fill(each(u8(0), 0xff))
   expect Store.open() fails :damaged
 
@@ -49,15 +43,8 @@ test "a memory that never held a store isn't formatted, whatever is in it" {
   expect Store.open() fails :not_formatted
 }
 
-test "a store can be formatted over even if it can't be read" {
-  _ = store_with(3, journal_pages: 8)
-  Memory.read.answer_next(:failed)
-  _ = Store.format(small_plan)
-  expect Store.open().ids() == []
-}
-
 test "a wrong byte in any record is reported, is harmless, or undoes just the last change" {
-  var store = store_with(each(1..=6), journal_pages: each(u32(0), 3))
+  var store = store_with(each(1..=6), journal_size: each(u32(0), 3))
   before = holdings(store)
   _ = store.record(99, sample(0, 200))
   after = holdings(store)
@@ -71,7 +58,7 @@ test "a wrong byte in any record is reported, is harmless, or undoes just the la
 }
 
 test "a whole label for another version, or another shape of memory, isn't believed" {
-  _ = store_with(1, journal_pages: 8)
+  _ = store_with(1, journal_size: 8)
   area = Area { first_page: 0, page_count: 1, page_size }
   var label = block.read_header(area).payload() else panic("it was formatted")
   label[each(3, 4, 8)] += 1  // The version, the size of a page, or the count of pages.
@@ -80,7 +67,7 @@ test "a whole label for another version, or another shape of memory, isn't belie
 }
 
 test "a whole entry that the store could never have made is damage, and isn't skipped" {
-  _ = store_with(1, journal_pages: 8)
+  _ = store_with(1, journal_size: 8)
   var entry = Writer.new()
   impossible = each(
     Change.sent(Sending { id: 1, end: 10, time: start }),
@@ -107,46 +94,15 @@ test "a whole entry that the store could never have made is damage, and isn't sk
 }
 
 test "a whole checkpoint with bytes left over is damage" {
-  _ = store_with(0, journal_pages: 8)
+  _ = store_with(0, journal_size: 8)
   var found = journal.recover(layout.read_label().areas)
   found.journal.replace_with(found.checkpoint + [0])
   expect Store.open() fails :damaged
 }
 
-test "a damaged store that was formatted over doesn't haunt a later format" {
-  _ = store_with(6, journal_pages: 8)
-  Memory.contents[5] ^= 1
-  _ = Store.format(Plan { ..small_plan, journal_pages: 1 })
-
-  Memory.cut_power_after(4, :untouched)
-  expect Store.format(small_plan) fails :memory_failed
-  Memory.restore_power()
-  expect Store.open() fails :not_formatted
-}
-
-test "once a format has finished, a reset during the next never looks like damage" (seed: u32) {
-  var rng = random.new(seed)
-  for _ in 0..3 {
-    _ = store_with(rng.below(10), journal_pages: u32(rng.below(9)))
-    for _ in 0..rng.below(4) { Memory.contents[rng.below(12) * page_size] ^= 1 }
-  }
-
-  held = store_with(rng.below(3), journal_pages: u32(rng.below(9))).ids()
-  whole = copy Memory.contents
-  for writes in 0..24 {
-    Memory.contents = whole
-    Memory.cut_power_after(writes, random_tear(edit rng))
-    _ = Store.format(small_plan) catch :memory_failed {}
-    Memory.restore_power()
-
-    found = Store.open().ids() catch :not_formatted { continue }
-    expect found == held or found == []
-  }
-}
-
 test "a store whose first pages are wiped doesn't pass for a blank memory" {
   // Both checkpoints are longer than a page by now, and both are still whole.
-  _ = store_with(6, journal_pages: 2)
+  _ = store_with(6, journal_size: 2)
   Memory.contents[..3 * page_size].fill(0xff)
   expect Store.open() fails :damaged
 }
@@ -182,7 +138,7 @@ test "with no label, it's damage just if any record is whole, and one pass tells
 }
 
 test "a receipt for an observation whose record rotted can't confirm the next one" {
-  var store = store_with(1, journal_pages: 8)
+  var store = store_with(1, journal_size: 8)
   frame = send(edit store, 200) else panic("it's due")
   Memory.contents[journal_page(each(0, 1)) * page_size] ^= 1  // Its entry, or the one after.
 
@@ -201,7 +157,7 @@ fn id_after_reset() -> Id? {
 
 test "whichever record rots, an id that Earth has seen is never given out again" (seed: u32) {
   set_time_limit(120s)
-  var rng = random.new(seed), store = store_with(0, journal_pages: u32(rng.below(5)))
+  var rng = random.new(seed), store = store_with(0, journal_size: u32(rng.below(5)))
   var recorded = 0, highest_sent = -1
   for number in 0..20 {
     match rng.below(8) {

@@ -3,7 +3,7 @@
 import ../device { Memory }
 import ../downlink { Plan, Receipt, Store }
 import ../simulated { Tear }
-import ./helpers { new_memory, sample, send, small_plan, span, start }
+import ./helpers { new_memory, range, sample, send, small_plan, span, start }
 
 with Memory = new_memory()
 
@@ -106,4 +106,27 @@ test "after any change fails to be saved, every call fails and writes nothing" {
   expect store.ids() fails :needs_reopening
   expect store.free_bytes() fails :needs_reopening
   expect Memory.pages_written == before
+}
+
+test "after a failed save, nothing works until the store is opened again" {
+  var store = Store.format(small_plan)
+  Memory.cut_power_after(1, :untouched)
+  expect store.record(1, sample(0, 10)) fails :memory_failed
+
+  Memory.restore_power()
+  expect store.record(1, sample(0, 10)) fails :needs_reopening
+  expect store.status(0) fails :needs_reopening
+  expect send(edit store, 10) fails :needs_reopening
+  expect Store.open().ids() == []
+}
+
+test "a bad page holds nothing else up" {
+  var store = Store.format(small_plan)
+  Memory.write.answer_next(:failed)
+  for id in 0..2 { expect store.record(1, sample(id, 10)) == id }
+
+  Memory.read.answer_next(:failed)
+  expect send(edit store, 10) fails :unreadable(0)
+  expect send(edit store, 10)?.id == 1
+  expect store.status(0)?.unconfirmed == [range(0, 10)]
 }

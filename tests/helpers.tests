@@ -101,6 +101,13 @@ pub fn full_store(plan: Plan, first: [(Priority, Size, Instrument?)]) -> Store {
   store
 }
 
+// Holds this many observations of 200 bytes, each of a higher priority than the last.
+pub fn store_with(observations: Size, journal_size: u32) -> Store {
+  var store = Store.format(Plan { ..small_plan, journal_pages: journal_size, max_losses: 8 })
+  for id in 0..observations { _ = store.record(u8(id), sample(id, 200)) }
+  store
+}
+
 pub fn lost_ids(store: Store) -> List<Id> { store.losses().map(loss => loss.id) }
 
 // Sends a frame of at most `limit` bytes, and checks that it's from the sample for its id.

@@ -1,3 +1,5 @@
+// Receipts from Earth, and resending when none comes.
+
 import ../device { Memory }
 import ../downlink { Plan, Receipt, Span, Store }
 import ./helpers {

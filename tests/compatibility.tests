@@ -1,3 +1,5 @@
+// The bytes that are saved, and the stores that earlier versions left in flight.
+
 import crc
 import ../core/change { Change }
 import ../core/journal

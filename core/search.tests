@@ -6,7 +6,7 @@ const whole = Area { first_page: 1, page_count: 11, page_size: 32 }
 
 with Memory = SimulatedMemory.new(32, 12)
 
-test "the same bytes change two checksums' difference as it says" (
+test "difference_after says how the same bytes change two checksums' difference" (
   a: u32,
   b: u32,
   bytes: List<u8>,
@@ -14,13 +14,13 @@ test "the same bytes change two checksums' difference as it says" (
   expect difference_after(a ^ b, bytes.size) == (crc.crc32c(a, bytes) ^ crc.crc32c(b, bytes))
 }
 
-test "it says so for a checkpoint of megabytes too" {
+test "difference_after is right for a checkpoint of megabytes" {
   var rng = random.new(1)
   bytes = rng.bytes((1 << 22) - 1)
   expect difference_after(5 ^ 9, bytes.size) == (crc.crc32c(5, bytes) ^ crc.crc32c(9, bytes))
 }
 
-test "it finds just the blocks that reading from each page would" (seed: u32) {
+test "the search finds just the blocks that reading from each page would" (seed: u32) {
   var rng = random.new(seed)
   areas = List.filled_by(whole.page_count, n => whole.after(n))
   for _ in 0..rng.below(12) {
@@ -33,7 +33,7 @@ test "it finds just the blocks that reading from each page would" (seed: u32) {
     == areas.filter(area => (block.read_header(area).payload()?.size else 0) > 0)
 }
 
-test "it finds a block whatever the width of its size"
+test "the search finds a block whatever the width of its size"
     with Memory = SimulatedMemory.new(4096, 4100) {
   set_time_limit(120s)
   area = Area { first_page: 1, page_count: 4099, page_size: 4096 }

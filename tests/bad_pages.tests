@@ -54,7 +54,7 @@ test "record gives up once 256 pages have failed, and the store stays open" {
   expect store.record(1, sample(0, 10)) == 0
 }
 
-test "the limit counts bad pages, and not the good ones that shared a write with them" {
+test "record's limit of 256 counts bad pages, and not good ones that shared a write with them" {
   var store = Store.format(large_plan)
   bad = each(255, 256)
 
@@ -127,7 +127,7 @@ test "a bad page that Earth keeps asking for doesn't keep a lost frame from bein
   expect store.status(0)?.due == [range(20_480, 24_576), range(61_440, 65_536)]
 }
 
-test "nor does a last page that Earth keeps asking for" {
+test "a bad last page that Earth keeps asking for doesn't keep a lost frame from being resent" {
   var store = Store.format(each(large_plan, shared_plan))
   _ = store.record(1, sample(0, 8192))
   Memory.unreadable.add(data_page(1))

@@ -90,6 +90,6 @@ test "a plan with no instruments has as much room as ever" with Memory = large_m
   expect Store.format(large_plan).free_bytes() == 3_649_536
 }
 
-test "and so has one with instruments" with Memory = large_memory() {
+test "a plan with instruments has as much room as ever" with Memory = large_memory() {
   expect Store.format(shared_plan).free_bytes() == 889 * 4096
 }

@@ -107,7 +107,7 @@ test "a store whose first pages are wiped doesn't pass for a blank memory" {
   expect Store.open() fails :damaged
 }
 
-test "with no label, it's damage just if any record is whole, and one pass tells" (seed: u32) {
+test "a memory with no label is damaged just if a record is whole, and one pass tells" (seed: u32) {
   var rng = random.new(seed)
   page_count = Memory.contents.size / page_size
   areas = List.filled_by(page_count - 1, n => Area {

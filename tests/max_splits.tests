@@ -74,7 +74,7 @@ test "an observation that's stalled waits for a lull, or for ever more of other 
   expect store.resend_unanswered(start) == 1
 }
 
-test "one doesn't wait if there's a split to spare, or its first page can be read" {
+test "an observation isn't stalled if there's a split to spare, or its first page can be read" {
   (max_splits, bad_page) = each((u32(1), 0), (0, 1))
   var store = Store.format(Plan { ..large_plan, max_splits })
   _ = store.record(200, sample(0, 3 * 4096))

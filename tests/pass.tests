@@ -46,7 +46,7 @@ fn send_pass(edit store: Store, now: Moment) {
 const readme: [u8] = embed "../README.md"
 const these_tests: [u8] = embed "pass.tests"
 
-test "the code above is README.md's" {
+test "this file's send_pass is README.md's" {
   from = readme.find_bytes("const spectrometer") else panic("README.md has the example")
   expect these_tests.contains(readme[from..].cut_bytes("```").0)
 }

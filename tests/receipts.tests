@@ -114,7 +114,7 @@ test "a receipt that ran past an observation's end isn't believed once that has 
   expect store.status(1)?.due == [range(0, 100)]
 }
 
-test "when ranges run out, bytes stay unconfirmed, and it says so" {
+test "when ranges run out, bytes stay unconfirmed, and the outcome says so" {
   var store = awaiting(Plan { ..small_plan, max_splits: 1 })
   confirmed = [span(0, 10, 20), span(0, 30, 40), span(0, 240, 250)]
   expect store.receive(Receipt { number: 0, confirmed }) == :partly_applied(1)

@@ -38,7 +38,7 @@ const rough_loss = Loss {
   displaced_by_priority: 60,
 }
 
-test "the old one goes though the store has room, and is logged as a loss" {
+test "a replaced observation goes though the store has room, and is logged as a loss" {
   var store = store_with_rough(plan: Plan { ..shared_plan, journal_pages: each(u32(0), 16) })
   expect record_cleaned(edit store) == 1
   if each(false, true) { store = Store.open() }
@@ -46,7 +46,7 @@ test "the old one goes though the store has room, and is logged as a loss" {
   expect store.losses() == [rough_loss]
 }
 
-test "the loss has just the unconfirmed bytes, and none of them is sent" {
+test "a replaced observation's loss has just its unconfirmed bytes, and none of them is sent" {
   var store = store_with_rough(confirmed: 4096)
   expect record_cleaned(edit store) == 1
   if each(false, true) { store = Store.open() }
@@ -55,7 +55,7 @@ test "the loss has just the unconfirmed bytes, and none of them is sent" {
   expect send(edit store, 10_000) is none
 }
 
-test "one that's confirmed isn't a loss, and an unknown id or another's is refused" {
+test "replacing what's confirmed isn't a loss, and an unknown id or another's is refused" {
   var store = store_with_rough(confirmed: 10_000)
   expect record_cleaned(edit store) == 1
   expect store.losses() == []
@@ -66,7 +66,7 @@ test "one that's confirmed isn't a loss, and an unknown id or another's is refus
   expect store.ids() == [1]
 }
 
-test "naming one that has gone is plain recording, whatever its instrument and priority were" {
+test "replacing what has gone is plain recording, whatever its instrument and priority were" {
   var store = store_with_rough()
   _ = record_cleaned(edit store)
   expect store.record(0, "x", instrument: each(none, some(u8(0)), some(2)), replaces: 0) == 2
@@ -107,7 +107,7 @@ test "a replacement's refusals come after too large, and before the limit's" {
   expect holdings(store) == before
 }
 
-test "the old one's pages count toward the limit" {
+test "a replaced observation's pages count toward the limit" {
   var store = Store.format(shared_plan)
   store.set_limit(0, 4)
   expect add(edit store, 1, 2, instrument: 0) == 0
@@ -120,7 +120,7 @@ test "the old one's pages count toward the limit" {
   expect lost_ids(store) == if pages == 2 { [1] } else { [0, 1] }
 }
 
-test "the old one's pages count toward the room, and it's never spared" {
+test "a replaced observation's pages count toward the room, and it's never spared" {
   var store = Store.format(shared_plan)
   expect add(edit store, 1, 1, instrument: 1) == 0
   expect add(edit store, 2, 4, instrument: 1) == 1
@@ -130,7 +130,7 @@ test "the old one's pages count toward the room, and it's never spared" {
   expect lost_ids(store) == [1, 2] and store.ids()[0] == 0 and store.free_bytes() == 4096
 }
 
-test "only the pages that the old one still has count, and just once" {
+test "only the pages that a replaced observation still has count, and just once" {
   var store = store_with_rough(confirmed: 4096)
   fill(edit store, priority: 255, size: 65_536)
   expect add(edit store, 60, 3, instrument: 2, replaces: 0) fails :full
@@ -138,7 +138,7 @@ test "only the pages that the old one still has count, and just once" {
   expect lost_ids(store) == [0] and store.free_bytes() == 0
 }
 
-test "the old one's loss takes its place among the others, least valuable first" {
+test "a replaced observation's loss takes its place among the others, least valuable first" {
   var store = Store.format(shared_plan)
   for priority in [u8(2), 2, 1, 2, 3] { _ = add(edit store, priority, 1, instrument: 0) }
   if each(false, true) {
@@ -166,7 +166,7 @@ test "a full loss log stops a replacement" {
   expect store.ids() == [0] and Store.open().ids() == [0]
 }
 
-test "the old one stays as it was if the new one can't be written"
+test "an observation stays as it was if its replacement can't be written"
     with Memory = WornMemory.new(4096, 1024) {
   var store = store_with_rough(confirmed: 100)
   before = holdings(store)
@@ -176,7 +176,7 @@ test "the old one stays as it was if the new one can't be written"
   expect send(edit store, 10_000)?.span() == span(0, 100, 10_000)
 }
 
-test "a reset leaves the old one whole, or else the new one and the loss" {
+test "a reset leaves an observation whole, or else its replacement and the loss" {
   var store = store_with_rough(plan: Plan { ..shared_plan, journal_pages: each(u32(0), 16) })
   if each(false, true) { fill(edit store, priority: 255, size: 65_536) }
   before = holdings(store)

@@ -63,7 +63,7 @@ test "record writes one more page just if it reuses one that the last write free
     == if (pages == 16 or is_reset) and not is_followed { 3 } else { 2 }
 }
 
-test "so it does if bad pages drive it to those, and it writes just one though it then fails"
+test "record writes just one more page if bad pages drive it to freed ones, though it then fails"
     with Memory = WornMemory.new(4096, 1024) {
   var store = Store.format(shared_plan)
   fill(edit store, priority: 9, size: 4096, room_left: 20 * 4096)

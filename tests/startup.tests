@@ -13,7 +13,7 @@ test "a blank memory isn't formatted, though up to 255 pages can't be read" {
   expect Store.open() fails :not_formatted
 }
 
-test "it has failed if 256 pages can't be read, or the label's can't" {
+test "a blank memory has failed if 256 pages can't be read, or the label's can't" {
   (first, count) = each((700, 256), (0, 1))
   for page in first..first + count { Memory.unreadable.add(page) }
   expect Store.open() fails :memory_failed

@@ -54,6 +54,16 @@ test "record gives up once 256 pages have failed, and the store stays open" {
   expect store.record(1, sample(0, 10)) == 0
 }
 
+test "a second record gets past 256 bad pages, but reopening goes back to the first of them" {
+  var store = Store.format(large_plan)
+  for n in 0..256 { Memory.unwritable.add(data_page(n)) }
+  for id in 0..2 {
+    expect store.record(1, sample(id, 4096)) fails :memory_failed
+    expect store.record(1, sample(id, 4096)) == id
+    store = Store.open()
+  }
+}
+
 test "record's limit of 256 counts bad pages, and not good ones that shared a write with them" {
   var store = Store.format(large_plan)
   bad = each(255, 256)

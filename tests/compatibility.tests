@@ -7,9 +7,10 @@ import ../core/layout
 import ../core/wire { Writer }
 import ../device { Memory }
 import ../downlink { Plan, Receipt, Status, Store }
+import ../simulated { SimulatedMemory }
 import ./helpers {
-  holdings, large_memory, large_plan, new_memory, range, sample, send_all, shared_plan, small_plan,
-  span, start,
+  data_page, holdings, large_memory, large_plan, new_memory, range, sample, send_all, shared_plan,
+  small_plan, span, start,
 }
 
 // If this fails, stores that are already in flight may no longer open. A change to the format needs
@@ -28,6 +29,27 @@ test "the saved format hasn't changed" with Memory = new_memory() {
   store.acknowledge_losses(0)
 
   expect crc.crc32c(0, Memory.contents) == 3316116704
+}
+
+test "the saved format of a store with instruments hasn't changed" with Memory = large_memory() {
+  var store = Store.format(Plan { ..shared_plan, journal_pages: 4 })
+  store.set_limit(1, 10)
+  expect store.record(50, sample(0, 5000), instrument: 1) == 0
+  expect store.record(20, sample(1, 100), instrument: 2) == 1
+  expect store.record(60, sample(2, 5000), instrument: 1, replaces: 0) == 2
+  _ = store.set_priority_of(2, 30)
+  store.set_limit(0, 7)
+  expect store.record(5, sample(3, 10), instrument: 0) == 3
+  _ = store.set_priority_of(1, 70)
+  expect data_page(0) == 107
+  expect crc.crc32c(0, Memory.contents[..data_page(0) * 4096]) == 375_913_230
+
+  store = Store.open()
+  expect store.ids() == [1, 2, 3]
+  expect store.ids().filter_map(id => store.status(id)?.priority) == [30, 70, 5]
+  expect List.filled_by(3, named => store.usage(u8(named)).limit) == [some(7), some(10), none]
+  expect store.losses().map(loss => (loss.id, loss.lost, loss.displaced_by))
+    == [(0, [range(0, 5000)], 2)]
 }
 
 // The memory of a store that the first version left. It must never be written again.
@@ -92,4 +114,13 @@ test "a plan with no instruments has as much room as ever" with Memory = large_m
 
 test "a plan with instruments has as much room as ever" with Memory = large_memory() {
   expect Store.format(shared_plan).free_bytes() == 889 * 4096
+}
+
+test "each size of loss log leaves as much room as ever"
+    with Memory = SimulatedMemory.new(4096, 32_768) {
+  set_time_limit(120s)
+  (max_losses, pages) = each((none, 23_419), (some(u32(8192)), 23_419), (some(4096), 23_489))
+  store = Store.format(Plan { largest_observation: 32 << 20, max_losses })
+  expect store.free_bytes() == pages * 4096
+  expect Store.open().free_bytes() == pages * 4096
 }

@@ -4,11 +4,11 @@ import random
 import ../core/block { Area }
 import ../core/layout
 import ../device { Memory }
-import ../downlink { Id, Plan, Store }
+import ../downlink { Id, Plan, Receipt, Store }
 import ../simulated { Tear }
 import ./helpers {
-  data_page, data_pages, journal_page, large_plan, new_memory, page_size, random_tear, sample,
-  small_plan, store_with,
+  data_page, data_pages, journal_page, large_memory, large_plan, new_memory, page_size, random_tear,
+  range, sample, send_all, small_plan, span, store_with,
 }
 import ./worn { WornMemory }
 
@@ -48,6 +48,23 @@ test "a reset during format leaves the old store, the new one or none, despite a
 
   held = Store.open().ids() catch :not_formatted { return }
   expect held == [0] or held == []
+}
+
+test "giving first_id again after a format that was cut short keeps old receipts off new data"
+    with Memory = large_memory() {
+  var store = Store.format(large_plan)
+  _ = store.record(1, sample(0, 4096))
+  _ = send_all(edit store, 1024)
+  Memory.cut_power_after(5, :untouched)
+  expect Store.format(large_plan, first_id: 1000) fails :memory_failed
+  Memory.restore_power()
+  expect Store.open() fails :not_formatted
+
+  store = Store.format(large_plan, first_id: 1000)
+  expect store.record(1, sample(1000, 4096)) == 1000
+  expect store.receive(Receipt { number: 0, confirmed: [span(0, 0, 4096)] }) == :applied
+  whole = [range(0, 4096)]
+  expect store.status(1000)?.unconfirmed == whole and store.status(1000)?.due == whole
 }
 
 test "resets during one format after another never look like damage" (seed: u32) {

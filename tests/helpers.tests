@@ -4,7 +4,9 @@ import random { Rng }
 import ../core/layout
 import ../core/ranges { RangeSet }
 import ../device { Memory }
-import ../downlink { Frame, Id, Instrument, Loss, Plan, Priority, Range, Span, Status, Store }
+import ../downlink {
+  Fault, Frame, Id, Instrument, Loss, Plan, Priority, Range, Span, Status, Store,
+}
 import ../simulated { SimulatedMemory, Tear }
 
 pub const page_size = 64
@@ -110,6 +112,13 @@ pub fn store_with(observations: Size, journal_size: u32) -> Store {
 
 pub fn lost_ids(store: Store) -> List<Id> { store.losses().map(loss => loss.id) }
 
+fn request_frame(edit store: Store, edit buffer: [u8], now: Moment, only: Instrument?) -> Frame? {
+  match only {
+    some(instrument) => store.next_frame_of(instrument, edit buffer, now)
+    none => store.next_frame(edit buffer, now)
+  }
+}
+
 // Sends a frame of at most `limit` bytes, and checks that it's from the sample for its id.
 pub fn send(
   edit store: Store,
@@ -118,11 +127,7 @@ pub fn send(
   only: Instrument? = none,
 ) -> Frame? {
   var buffer = List.filled(limit, u8(0))
-  frame = try match only {
-    some(instrument) => store.next_frame_of(instrument, edit buffer, now)
-    none => store.next_frame(edit buffer, now)
-  }
-
+  frame = try request_frame(edit store, edit buffer, now, only)
   expect buffer[..frame.size] == sample(frame.id, frame.total)[frame.offset..][..frame.size]
   frame
 }
@@ -130,6 +135,23 @@ pub fn send(
 pub fn send_all(edit store: Store, limit: Size = 1000, now: Moment = start) -> List<Frame> {
   var frames = List<Frame>()
   while send(edit store, limit, now) is some(frame) { frames.push(frame) }
+  frames
+}
+
+// Takes up to this many frames, and carries on after any that can't be read.
+pub fn take_pass(
+  edit store: Store,
+  count: Size,
+  frame_size: Size,
+  now: Moment,
+  only: Instrument? = none,
+) -> List<Frame> {
+  var frames = List<Frame>(), buffer = List.filled(frame_size, u8(0))
+  while frames.size < count {
+    next = request_frame(edit store, edit buffer, now, only) catch Fault.unreadable(_) { continue }
+    frames.push(next else break)
+  }
+
   frames
 }
 

@@ -6,21 +6,11 @@ import ../device { Memory }
 import ../downlink { Frame, Id, Plan, Range, Receipt, Store }
 import ./helpers {
   data_page, gaps, large_plan, page_size, range, sample, send_all, small_plan, span, start,
+  take_pass,
 }
 import ./worn { WornMemory }
 
 with Memory = WornMemory.new(4096, 1024)
-
-// Takes up to this many frames, and carries on after any that can't be read.
-fn take_pass(edit store: Store, count: Size, frame_size: Size, now: Moment) -> List<Frame> {
-  var frames = List<Frame>(), buffer = List.filled(frame_size, u8(0))
-  while frames.size < count {
-    next = store.next_frame(edit buffer, now) catch :unreadable(_) { continue }
-    frames.push(next else break)
-  }
-
-  frames
-}
 
 // Id 0 has the lowest priority, and all 4,096 splits.
 fn store_out_of_splits() -> Store {
@@ -71,6 +61,43 @@ test "an observation that's stalled waits for a lull, or for ever more of other 
   expect store.resend_unanswered(start) == 0
   _ = take_pass(edit store, 1, 1024, start + 1h)
   _ = store.receive(Receipt { number: 0, missing: [span(0, 0, 4096)] })
+  expect store.resend_unanswered(start) == 1
+}
+
+test "a stalled observation's wait stops doubling once a call finds a split to spare" {
+  var store = Store.format(Plan { ..large_plan, max_splits: 1 })
+  _ = store.record(200, sample(0, 8192))
+  _ = store.record(1, sample(1, 65_536))
+  _ = store.record(0, sample(2, 100))
+  Memory.unreadable.add(data_page(0))
+  _ = store.receive(Receipt { number: 0, confirmed: [span(2, 10, 20)] })
+  _ = take_pass(edit store, 4, 1024, start)
+  _ = take_pass(edit store, 12, 1024, start + 1h)
+  expect store.resend_unanswered(start) == 1
+  _ = take_pass(edit store, 4, 1024, start + 2h)
+
+  // The split is freed, and then taken again.
+  _ = store.receive(Receipt { number: 1, confirmed: [span(2, 0, 10)] })
+  expect store.resend_unanswered(start) == 0
+  _ = store.receive(Receipt { number: 2, confirmed: [span(2, 30, 40)] })
+
+  // So it waits for twice its 8 frames, and not four times.
+  _ = take_pass(edit store, 11, 1024, start + 3h)
+  expect store.resend_unanswered(start + 2h) == 0
+  _ = take_pass(edit store, 1, 1024, start + 3h)
+  expect store.resend_unanswered(start + 2h) == 1
+}
+
+test "it's a lull when the whole store runs out of frames, and not when one instrument does" {
+  var store = Store.format(Plan { ..large_plan, instruments: 2, max_splits: 0 })
+  _ = store.record(200, sample(0, 8192), instrument: 0)
+  _ = store.record(1, sample(1, 4096), instrument: 1)
+  Memory.unreadable.add(data_page(0))
+  expect take_pass(edit store, 100, 1024, start, only: 0).size == 4
+  expect store.resend_unanswered(start) == 0
+
+  expect take_pass(edit store, 100, 1024, start + 1h).size == 4
+  _ = store.record(1, sample(2, 4096), instrument: 1)
   expect store.resend_unanswered(start) == 1
 }
 

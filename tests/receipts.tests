@@ -168,6 +168,23 @@ test "bytes that Earth never answers for are sent again, once they're overdue" {
   expect send_all(edit store).map(frame => frame.span()) == [span(0, 200, 250)]
 }
 
+test "a time that's far ahead holds up resending, until the observation is sent again"
+    with Memory = large_memory() {
+  var store = Store.format(large_plan)
+  _ = store.record(1, sample(0, 4096))
+  _ = send_all(edit store, 1024, start + 1000h)
+  store.flush()
+  store = Store.open()
+  expect store.resend_unanswered(start + 999h) == 0
+
+  _ = store.receive(Receipt { number: 0, missing: [span(0, 0, 1024)] })
+  expect send_all(edit store, 1024, start + 20h).map(frame => frame.span()) == [span(0, 0, 1024)]
+  read = Memory.bytes_read
+  expect store.resend_unanswered(start + 20h) == 1
+  expect Memory.bytes_read == read
+  expect store.status(0)?.due == [range(0, 4096)]
+}
+
 test "a reset keeps all of a long report of missing bytes" with Memory = large_memory() {
   var store = Store.format(large_plan)
   _ = store.record(1, sample(0, 1000))

@@ -1,8 +1,9 @@
 // A spacecraft's record store. It keeps observations until Earth confirms them, chooses what to
 // send next, and gives up the least valuable data when it fills.
 //
-// Every call but `next_frame` has saved its change by the time that it returns. If saving fails,
-// the change may or may not have happened, and later calls fail with `:needs_reopening`.
+// Every call but `next_frame` and `next_frame_of` has saved its change by the time that it returns.
+// If saving fails, the change may or may not have happened, and later calls fail with
+// `:needs_reopening`.
 
 pub module
 

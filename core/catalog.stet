@@ -71,7 +71,7 @@ pub type Catalog {
         .sum(held => extra(held.unconfirmed.ranges) + extra(held.queued.ranges))
       + @losses.sum(loss => extra(loss.lost))
   claim @splits <= @bounds.plan.max_splits
-  claim @losses.size <= @bounds.max_losses()
+  claim @losses.size <= @bounds.loss_log_size()
   claim extra(@receipts.ranges) <= @bounds.plan.max_receipt_gaps
 
   // `to_send` has just the observations that have bytes due.
@@ -357,7 +357,7 @@ pub fn Catalog.propose(
     victims.insert(victims.partition_point(victim => @rank_of(victim) > @rank_of(id)), id)
   }
 
-  if @losses.size + victims.size > @bounds.max_losses() { fail Refusal.loss_log_full }
+  if @losses.size + victims.size > @bounds.loss_log_size() { fail Refusal.loss_log_full }
 
   Admission { priority, size, runs: @pool.find(pages), victims, instrument }
 }
@@ -624,7 +624,7 @@ pub fn Catalog.log(edit self, take loss: Loss) {
     fail Inconsistent {}
   }
 
-  if @losses.size >= @bounds.max_losses() or Size.of(loss.number + 1) is none {
+  if @losses.size >= @bounds.loss_log_size() or Size.of(loss.number + 1) is none {
     fail Inconsistent {}
   }
 

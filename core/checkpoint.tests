@@ -9,7 +9,7 @@ const bounds = Bounds { plan: tiny, page_size: 50, pages: Range { start: 100, en
 fn crowded() -> Catalog {
   var catalog = Catalog.new(bounds, 1 << 55, first_loss: 1 << 55)
   time = Moment.from_seconds(500_000_000_000)
-  for priority in 0..bounds.capacity() + bounds.max_losses() {
+  for priority in 0..bounds.capacity() + bounds.loss_log_size() {
     id = catalog.next_id
     catalog.admit(catalog.propose(u8(priority), 50))
     catalog.mark_sent(Sending { id, end: 7, time })
@@ -46,7 +46,7 @@ fn crowded_widely(plan: Plan, pages: Range) -> Catalog {
   var catalog = Catalog.new(Bounds { plan, page_size: size, pages }, 1 << 55, first_loss: 1 << 55)
   for named in 0..plan.instruments { _ = catalog.set_limit(u8(named), 1 << 56) }
   step = size / (2 * (Int(plan.max_splits) + 2))
-  for priority in 0..pages.size() - 1 + catalog.bounds.max_losses() {
+  for priority in 0..pages.size() - 1 + catalog.bounds.loss_log_size() {
     id = catalog.next_id
     instrument = if priority < plan.instruments { some(u8(priority)) } else { none }
     catalog.admit(catalog.propose(u8(priority), size, instrument))

@@ -41,7 +41,8 @@ pub fn Plan.journal_size(self, page_count: u32) -> u32 {
   @journal_pages else max(page_count / 256, 16)
 }
 
-// At worst, each page of the largest observation evicts one of its own.
+// How many losses the log holds, which is `max_losses` if the plan gives that. The default allows
+// for the worst case, in which each page of the largest observation evicts one of its own.
 pub fn Plan.loss_log_size(self, page_size: Size) -> u32 {
   require page_size >= 1
 
@@ -58,7 +59,7 @@ pub data Bounds { plan: Plan, page_size: Size where it >= 1, pages: Range }
 
 pub fn Bounds.pages_for(self, size: Size) -> Size { size.ceil_div(@page_size) }
 
-pub fn Bounds.max_losses(self) -> u32 { @plan.loss_log_size(@page_size) }
+pub fn Bounds.loss_log_size(self) -> u32 { @plan.loss_log_size(@page_size) }
 
 // The most pages that observations may hold between calls.
 pub fn Bounds.capacity(self) -> Int { @pages.size() - @pages_for(@plan.largest_observation) }

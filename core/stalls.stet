@@ -10,9 +10,9 @@ import ./data_pages
 import ./observation { Id }
 
 // A stalled observation is resent after a lull, when there was nothing else to send. So that a busy
-// link can't put that off for ever, it's also resent once `cost` times its bytes have been sent,
-// and then the cost doubles. This isn't saved, since a reset only makes the wait start again.
-pub type Ration { bytes_sent: Int = 0, cost: Int = 2, has_had_lull: Bool = false }
+// link can't put that off for ever, it's also resent once `multiplier` times its bytes have been
+// sent, and then the multiplier doubles. This isn't saved, so a reset makes the wait start again.
+pub type Ration { bytes_sent: Int = 0, multiplier: Int = 2, has_had_lull: Bool = false }
 
 pub fn Ration.new() -> Ration { Ration {} }
 
@@ -23,7 +23,7 @@ pub fn Ration.note_lull(edit self) { @has_had_lull = true }
 // Returns those of the overdue observations that may be resent now.
 pub fn Ration.allow(edit self, catalog: Catalog, take overdue: List<Id>) -> List<Id> {
   if catalog.may_split() {
-    @cost = Ration.new().cost
+    @multiplier = Ration.new().multiplier
     return overdue
   }
 
@@ -33,8 +33,8 @@ pub fn Ration.allow(edit self, catalog: Catalog, take overdue: List<Id>) -> List
   bytes = stalled.keys().sum(id => catalog.observations[id].unconfirmed_bytes())
   if @has_had_lull or not has_frame_to_send(catalog) {
     self = Ration.new()
-  } else if @bytes_sent / @cost >= bytes {
-    self = Ration { cost: 2 * @cost }
+  } else if @bytes_sent / @multiplier >= bytes {
+    self = Ration { multiplier: 2 * @multiplier }
   } else {
     overdue.retain(id => not stalled.has(id))
   }

@@ -49,8 +49,6 @@ pub type Writer { pub readonly bytes: List<u8> = [] }
 
 pub fn Writer.new() -> Writer { Writer {} }
 
-pub fn Writer.clear(edit self) { @bytes.clear() }
-
 pub fn Writer.byte(edit self, byte: u8) { @bytes.push(byte) }
 
 pub fn Writer.number(edit self, n: Size) {

@@ -3,7 +3,7 @@ test "no number or time is wider than promised" (n: Size, time: Moment) {
   out.number(n)
   expect out.bytes.size == width(n) and width(n) <= widest
 
-  out.clear()
+  out = Writer.new()
   out.time(time)
   expect out.bytes.size <= widest
 }

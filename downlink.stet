@@ -612,7 +612,7 @@ fn Store.save(edit self, latest: Change?, take freed: RangeSet = RangeSet.new())
   if latest is some(made) { made.encode(edit entry) }
 
   @is_sound = false
-  if @journal.has_room(entry.bytes.size) {
+  if @journal.may_append(entry.bytes.size) {
     @journal.append(entry.bytes)
   } else {
     @journal.replace_with(checkpoint.encode(@catalog).bytes)

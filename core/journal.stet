@@ -48,19 +48,20 @@ pub fn Journal.is_first(self) -> Bool { @generation == 1 }
 
 fn Journal.unused(self) -> Area { @areas.entries.after(@pages_used) }
 
+// If it may not, the caller has to save a checkpoint instead.
+pub fn Journal.may_append(self, entry_size: Size) -> Bool {
+  @unused().fits(entry_size) and not @would_overwrite_last_entry(entry_size)
+}
+
 // If a checkpoint is damaged before any entry follows it, recovery goes back to the one before, and
 // its entries. A torn write over the last of those would undo them and leave no hole to show for
 // it, so a generation's first entry has to stop short of that one.
-pub fn Journal.has_room(self, entry_size: Size) -> Bool {
-  if @pages_used == 0 and @last_entry is some(page) {
-    @areas.entries.pages_for(entry_size) <= page
-  } else {
-    @unused().fits(entry_size)
-  }
+fn Journal.would_overwrite_last_entry(self, entry_size: Size) -> Bool {
+  @pages_used == 0 and @last_entry is some(page) and @areas.entries.pages_for(entry_size) > page
 }
 
 pub fn Journal.append(edit self, entry: [u8]) {
-  require @has_room(entry.size)
+  require @may_append(entry.size)
 
   block.write(@unused(), @generation, entry)
   @last_entry = @pages_used
@@ -80,7 +81,7 @@ pub fn Journal.replace_with(edit self, checkpoint: [u8]) {
 pub fn recover(areas: Areas) -> Recovered {
   (generation, checkpoint) = newest_checkpoint(areas.slots)
   var journal = Journal { areas, generation, pages_used: 0 }, entries = List<List<u8>>()
-  var page = 0, older = List<Size>()
+  var page = 0, older_headers = List<Size>()
   while page < areas.entries.page_count {
     header = block.read_header(areas.entries.after(page))
     if header.generation() >= generation and header.payload() is some(entry) {
@@ -94,15 +95,24 @@ pub fn recover(areas: Areas) -> Recovered {
       entries.push(entry)
     } else {
       // An erased page reads as generation 0, which is why that's left out.
-      if generation > 1 and header.generation() == generation - 1 { older.push(page) }
+      if generation > 1 and header.generation() == generation - 1 { older_headers.push(page) }
       page += 1
     }
   }
 
-  // Only their headers were read, and the very last may be that of an entry that was torn.
-  if entries.is_empty() { journal.last_entry = older.last_items(2).first() }
+  if entries.is_empty() { journal.last_entry = at_or_before_last_entry(older_headers) }
 
   Recovered { journal, checkpoint, entries }
+}
+
+// Takes the pages that have a header from the generation before. Their payloads weren't read, so
+// the final one may be of an entry that was torn. Then the last whole entry is the one before it.
+fn at_or_before_last_entry(headers: [Size]) -> Size? {
+  match headers {
+    [] => none
+    [only] => only
+    [.., next_to_last, _] => next_to_last
+  }
 }
 
 fn newest_checkpoint(slots: [Area; 2]) -> (u64, List<u8>) {

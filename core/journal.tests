@@ -28,7 +28,7 @@ test "a power cut keeps every finished entry, and all or none of its own" (write
 
     var is_finished = true
     {
-      if journal.has_room(entry.size) {
+      if journal.may_append(entry.size) {
         journal.append(entry)
       } else {
         journal.replace_with(state + entry)
@@ -81,7 +81,7 @@ test "damage to a checkpoint undoes no entry before it, however the next write i
   }
 
   // A torn entry may leave its header behind.
-  if each(false, true) and journal.has_room(1) {
+  if each(false, true) and journal.may_append(1) {
     Memory.contents[journal.pages_used * page_size + 4..][..8].copy_from(u64(1).le_bytes())
   }
 
@@ -91,7 +91,7 @@ test "damage to a checkpoint undoes no entry before it, however the next write i
   next = List.filled(each(1, 20, 50, 150), u8(9))
   Memory.cut_power_after(each(0, 1), each(Tear.untouched, :mixed(1), :mixed(2), :mixed(3)))
   {
-    if journal.has_room(next.size) { journal.append(next) } else { journal.replace_with("third") }
+    if journal.may_append(next.size) { journal.append(next) } else { journal.replace_with("third") }
   } catch :memory_failed {}
 
   Memory.restore_power()

@@ -18,7 +18,7 @@ import ./core/journal { Journal }
 import ./core/layout { Layout }
 import ./core/observation
 import ./core/plan
-import ./core/ranges { RangeSet }
+import ./core/ranges
 import ./core/receipt
 import ./core/refusal
 import ./core/search
@@ -61,8 +61,6 @@ pub unique type Store {
   journal: Journal,
   // Losing these only means sending the bytes again, so they wait to share a journal page.
   unsaved: List<Sending> = [],
-  // The pages that the last write freed, or may have. See `secure_pages`.
-  just_freed: RangeSet = RangeSet.new(),
   ration: Ration = Ration.new(),
   // False while the catalog may be ahead of what's saved.
   is_sound: Bool = true,
@@ -144,7 +142,7 @@ pub fn Store.format(wanted: Plan, first_id: Id = 0) -> Store fails Fault | Refus
   claim if fails Fault(_) { block.write_pages failed _ }
 
   chosen = Layout.of(wanted, Memory.geometry()) else fail Refusal.unsuitable_memory
-  empty = Catalog.new(chosen.bounds, first_id)
+  var empty = Catalog.new(chosen.bounds, first_id)
 
   // There's no label in between, so a reset can't leave parts of two stores to be opened as one.
   // There are no records then either, which is how `open` tells this from a damaged label.
@@ -154,6 +152,7 @@ pub fn Store.format(wanted: Plan, first_id: Id = 0) -> Store fails Fault | Refus
   var started = journal.create(chosen.areas)
   layout.write_label(wanted)
   started.replace_with(checkpoint.encode(empty).bytes)
+  empty.note_saved()
   Store { catalog: empty, journal: started }
 }
 
@@ -183,20 +182,9 @@ pub fn Store.open() -> Store fails Fault | Refusal uses device.Memory {
   if found.checkpoint.is_empty() { fail Fault.not_formatted }  // A reset cut `format` short.
   {
     var restored = checkpoint.decode(bounds, found.checkpoint)
-
-    // A checkpoint doesn't say what it freed, though the one that `format` writes frees nothing.
-    var just_freed = if found.journal.is_first() {
-      RangeSet.new()
-    } else {
-      RangeSet.of(bounds.pages)
-    }
-
-    for entry in found.entries {
-      catalog.replay(edit restored, entry)
-      just_freed = restored.take_freed()
-    }
-
-    Store { catalog: restored, journal: found.journal, just_freed }
+    if found.journal.is_first() { restored.note_saved() }  // `format`'s checkpoint freed nothing.
+    for entry in found.entries { catalog.replay(edit restored, entry) }
+    Store { catalog: restored, journal: found.journal }
   } catch _ {
     fail Fault.damaged
   }
@@ -286,20 +274,29 @@ pub fn Store.record(
 
   @check_sound()
   var admission = @catalog.propose(priority, bytes.size, instrument, replaces)
-  @secure_pages(admission.runs)
-  page_size = @catalog.bounds.page_size
-  to_spare = @catalog.unused_pages() - @catalog.bounds.pages_for(bytes.size)
-  admission.runs = data_pages.write(admission.runs, bytes, page_size, to_spare, () => {
-    page = @catalog.propose_another_page()
-    @secure_pages([Range { start: page, end: page + 1 }])
-    page
-  })
-
+  admission.runs = @write_data(admission.runs, bytes)
   id = @catalog.next_id
   @catalog.admit(admission) catch Inconsistent {} { panic("what was proposed can be admitted") }
-  freed = @catalog.take_freed()
-  @save(Change.admitted(admission), freed)
+  @save(Change.admitted(admission))
   id
+}
+
+// Writes the bytes to the proposed pages, or to others where those fail, and returns the pages that
+// have them.
+fn Store.write_data(edit self, take proposed: List<Range>, bytes: [u8]) -> List<Range> {
+  @save_before_reusing(proposed)
+  page_size = @catalog.bounds.page_size
+  to_spare = @catalog.unused_pages() - @catalog.bounds.pages_for(bytes.size)
+  data_pages.write(proposed, bytes, page_size, to_spare, () => {
+    page = @catalog.propose_another_page()
+    @save_before_reusing([Range { start: page, end: page + 1 }])
+    page
+  })
+}
+
+// Has another write follow the one that freed any of these pages. core/pool.stet says why.
+fn Store.save_before_reusing(edit self, runs: [Range]) {
+  if @catalog.pool.was_just_freed(runs) { @save(none) }
 }
 
 // Copies the most valuable due bytes to the start of `buffer`, and counts them as sent at `now`.
@@ -360,7 +357,7 @@ spec fn was_read_and_marked(frame: Frame, buffer: [u8]) -> Bool {
 
 fn Store.take_frame(edit self, only: Instrument?, edit buffer: [u8], now: Moment) -> Frame? {
   (id, due) = try @catalog.next_due(only)
-  @secure_id(id)
+  @save_before_first_frame(id)
   held = @catalog.observations[id]
   page_size = @catalog.bounds.page_size
   wanted = min(due.size(), buffer.size)
@@ -427,8 +424,7 @@ pub fn Store.receive(edit self, taken: Receipt) -> Outcome fails Fault | Refusal
   if outcome == :repeated { return outcome }
 
   missing = @catalog.requeue_missing(taken, outcome)
-  freed = @catalog.take_freed()
-  @save(Change.received(Receipt { ..taken, missing }), freed)
+  @save(Change.received(Receipt { ..taken, missing }))
   outcome
 }
 
@@ -571,14 +567,8 @@ fn Store.check_sound(self) {
 // Damage to the last write looks like a reset, and undoes it. If that freed an id that Earth had
 // seen, a receipt for it would confirm the next observation. So before the newest one is first
 // sent, another write follows the one that recorded it, even if there's nothing to save.
-fn Store.secure_id(edit self, id: Id) {
+fn Store.save_before_first_frame(edit self, id: Id) {
   if id == @catalog.next_id - 1 and @catalog.observations[id].last_sent is none { @save(none) }
-}
-
-// If damage undid a write that had freed pages, their observation would be back, and would be sent
-// with whatever they held. So before one is reused, another write follows the one that freed it.
-fn Store.secure_pages(edit self, runs: [Range]) {
-  if runs.any(run => @just_freed.has_any(run.start, run.end)) { @save(none) }
 }
 
 fn Store.note_sent(edit self, sending: Sending) {
@@ -592,10 +582,9 @@ fn Store.note_sent(edit self, sending: Sending) {
   @unsaved.push(sending)
 }
 
-// Saves the unsaved frames and then a change, all of which the catalog already has. `freed` has the
-// pages that the change let go of.
-fn Store.save(edit self, latest: Change?, take freed: RangeSet = RangeSet.new()) {
-  claim identical(@catalog, old @catalog)
+// Saves the unsaved frames and then a change, all of which the catalog already has.
+fn Store.save(edit self, latest: Change?) {
+  claim @catalog.differs_only_in_just_freed(old @catalog)
   claim if fails { fails Fault.memory_failed and not @is_sound }
   claim before Journal.append(_, entry) {
     entry
@@ -619,6 +608,6 @@ fn Store.save(edit self, latest: Change?, take freed: RangeSet = RangeSet.new())
   }
 
   @unsaved.clear()
-  @just_freed = freed
+  @catalog.note_saved()
   @is_sound = true
 }

@@ -45,7 +45,7 @@ pub type Catalog {
   // Each instrument's limit, in pages.
   pub readonly limits: List<Size?>,
   // The rest is worked out from the fields above, and isn't saved.
-  pool: Pool,
+  pub readonly pool: Pool,
   splits: Size = 0,
   by_value: SortedSet<Rank> = SortedSet.new(),
   to_send: SortedMap<Rank, ()> = SortedMap.new(),  // Proofs can't see into a SortedSet.
@@ -278,8 +278,16 @@ pub fn Catalog.free_pages(self) -> Int { @bounds.capacity() - @pool.used }
 // Unlike `free_pages`, this counts the spare ones.
 pub fn Catalog.unused_pages(self) -> Int { @bounds.pages.size() - @pool.used }
 
-// Returns the pages that have been freed since this was last called.
-pub fn Catalog.take_freed(edit self) -> RangeSet { @pool.take_released() }
+// Notes a write that saved every change so far. pool.stet says why.
+pub fn Catalog.note_saved(edit self) {
+  claim @differs_only_in_just_freed(old self)
+
+  @pool.note_saved()
+}
+
+pub spec fn Catalog.differs_only_in_just_freed(self, other: Catalog) -> Bool {
+  identical(self, Catalog { ..other, pool: @pool }) and @pool.differs_only_in_just_freed(other.pool)
+}
 
 pub fn Catalog.next_loss(self) -> Size { @first_loss + @losses.size }
 
@@ -468,6 +476,8 @@ pub fn replay(edit catalog: Catalog, entry: [u8]) {
     catalog.apply(decode(edit input))
     spec done += 1
   }
+
+  catalog.note_saved()
 }
 
 // No byte was let go but by one of the changes, and no receipt's number was missed or forgotten.

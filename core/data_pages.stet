@@ -10,19 +10,22 @@ const most_bad_pages = 256
 
 // Writes the bytes to the proposed runs, and takes another free page for each one that fails, up to
 // `to_spare` of them. Returns the pages that have the bytes, in order. They're still free.
+//
+// `find_page_and_maybe_save` returns such a page, and first writes to the journal if that's what
+// it takes to make the page safe to reuse.
 pub fn write(
   take proposed: List<Range>,
   bytes: [u8],
   page_size: Size,
   to_spare: Int,
-  another_page: fn() -> Size fails Fault,
+  find_page_and_maybe_save: fn() -> Size fails Fault,
 ) -> List<Range> {
   require page_size >= 1, proposed.sum(run => run.size()) == bytes.size.ceil_div(page_size)
 
   // Each byte went into a write that succeeded, and each page that's returned took such a write.
-  // What `another_page` writes to the journal isn't among those.
-  claim if succeeds { bytes_written() == bytes } except [another_page]
-  claim if succeeds { all_took_writes(result, page_size) } except [another_page]
+  // What's written to the journal isn't among those.
+  claim if succeeds { bytes_written() == bytes } except [find_page_and_maybe_save]
+  claim if succeeds { all_took_writes(result, page_size) } except [find_page_and_maybe_save]
 
   var untried = proposed, written = List<Range>(), rest = bytes, bad_pages = 0
   untried.reverse()  // The next is at the end.
@@ -47,7 +50,7 @@ pub fn write(
     } else {
       bad_pages += 1
       if bad_pages > to_spare or bad_pages == most_bad_pages { fail Fault.memory_failed }
-      untried.insert(0, single(another_page()))
+      untried.insert(0, single(find_page_and_maybe_save()))
     }
   }
 

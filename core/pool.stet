@@ -1,4 +1,9 @@
-// Keeps track of which pages are free.
+// Keeps track of which pages are free, and which of those aren't yet safe to reuse.
+//
+// Damage to the last write looks like a reset, and undoes it. If that write freed pages, their
+// observation would be back, and would be sent with whatever they held by then. So a page that was
+// just freed may only be reused once another write has followed. The pool is told of every write
+// by `note_saved`, and the store asks `was_just_freed` before it puts anything in a page.
 
 import bitset { BitSet }
 import ./ranges { Range, RangeSet }
@@ -7,13 +12,15 @@ pub type Pool {
   free: BitSet,
   next: Size = 0,
   pub readonly used: Size = 0,
-  released: List<Range> = [],
+  freed_since_save: List<Range> = [],
+  freed_by_last_save: RangeSet,
 }
 
+// A checkpoint doesn't say what it freed, so any page counts as just freed until `note_saved`.
 pub fn Pool.new(pages: Range) -> Pool {
   var free = BitSet.new()
   _ = free.add_range(pages.start, pages.end)
-  Pool { free }
+  Pool { free, freed_by_last_save: RangeSet.of(pages) }
 }
 
 // Finds `count` free pages, and leaves them free. Each search starts where the last one ended,
@@ -44,14 +51,22 @@ pub fn Pool.occupy(edit self, run: Range) -> Bool {
 pub fn Pool.release(edit self, run: Range) {
   _ = @free.add_range(run.start, run.end)
   @used -= run.size()
-  @released.push(run)
+  @freed_since_save.push(run)
 }
 
-// Returns the pages that have been released since this was last called.
-pub fn Pool.take_released(edit self) -> RangeSet {
-  var pages = RangeSet.new()
-  @released.sort_by_int(run => run.start)
-  for run in @released { pages.add(run) }
-  @released.clear()
-  pages
+// Notes a write that saved every change so far.
+pub fn Pool.note_saved(edit self) {
+  @freed_by_last_save = RangeSet.new()
+  @freed_since_save.sort_by_int(run => run.start)  // A set is quickest to build in order.
+  for run in @freed_since_save { @freed_by_last_save.add(run) }
+  @freed_since_save.clear()
+}
+
+pub spec fn Pool.differs_only_in_just_freed(self, other: Pool) -> Bool {
+  identical(@free, other.free) and @next == other.next and @used == other.used
+}
+
+// Whether the last write may have freed any of these pages.
+pub fn Pool.was_just_freed(self, runs: [Range]) -> Bool {
+  runs.any(run => @freed_by_last_save.has_any(run.start, run.end))
 }

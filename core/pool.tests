@@ -17,3 +17,17 @@ test "no page is handed out twice, or from outside the pool" {
   expect not pool.occupy(each(run(13, 15), run(9, 11), run(19, 21), run(900, 1 << 50)))
   expect pool.used == 2
 }
+
+test "a page counts as just freed from the write that frees it until the next" {
+  var pool = Pool.new(run(10, 20))
+  expect pool.was_just_freed([run(19, 20)])
+  expect pool.occupy(run(10, 16))
+  pool.release(run(14, 16))
+  pool.release(run(11, 12))
+  pool.note_saved()
+  expect pool.was_just_freed([run(16, 20), each(run(11, 12), run(15, 16))])
+  expect not pool.was_just_freed([run(10, 11), run(12, 14), run(16, 20)])
+
+  pool.note_saved()
+  expect not pool.was_just_freed([run(10, 20)])
+}

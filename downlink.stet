@@ -212,11 +212,20 @@ pub fn Store.record(
   instrument: Instrument? = none,
   replaces: Id? = none,
 ) -> Id fails Fault | Refusal uses device.Memory {
+  // What's stored is what it was given, in pages that took the write.
   claim if succeeds {
     result == old @catalog.next_id
       and @catalog.holds_whole(result, priority, bytes.size, instrument)
   }
 
+  claim before data_pages.write(bytes: given) { given == bytes }
+  claim before Catalog.admit(_, admission) {
+    admission.size == bytes.size
+      and admission.instrument == instrument
+      and data_pages.write returned admission.runs
+  }
+
+  // Only lower priorities are given up, and each is logged.
   claim every id, held in old @catalog.observations {
     @catalog.observations.get(id) == held
       or (held.priority < priority and catalog.is_logged(@catalog.losses, id, held))
@@ -225,18 +234,12 @@ pub fn Store.record(
   // It never takes an instrument above its limit, and a limit takes nothing from the others.
   claim if succeeds { catalog.keeps_to_limit(old @catalog, instrument, @catalog) }
   claim before Catalog.admit(_, admission) {
-    admission.size == bytes.size
-      and admission.instrument == instrument
-      and (old @catalog).takes_others_only_for_room(admission, replaces)
+    (old @catalog).takes_others_only_for_room(admission, replaces)
   }
 
   // The one that's replaced goes, and in the one change that stores the new one.
   claim if succeeds and replaces is some(outdated) and (old @catalog).observations.has(outdated) {
     not @catalog.observations.has(outdated)
-  }
-
-  claim before Store.save(_, _) {
-    every Store.save(_, earlier) returned _ { earlier is none }
   }
 
   claim before Catalog.admit(_, admission) {
@@ -245,8 +248,6 @@ pub fn Store.record(
 
   // Nothing is given up for an observation that's refused, or whose bytes couldn't be written.
   claim if fails Refusal(_) { identical(self, old self) and Memory.write never called }
-  claim before data_pages.write(bytes: given) { given == bytes }
-  claim before Catalog.admit(_, admission) { data_pages.write returned admission.runs }
   claim if data_pages.write failed _ { fails Fault.memory_failed }
   claim if Catalog.admit never called {
     @catalog.next_id == old @catalog.next_id
@@ -254,22 +255,22 @@ pub fn Store.record(
       and @catalog.losses == old @catalog.losses
   }
 
+  // Only the writing of its bytes can carry on after a failure, and that leaves the store open.
+  claim never uses Memory.write except [data_pages.write, Store.save]
   claim @is_sound == old @is_sound or Store.save failed _
 
-  // Only the writing of its bytes can carry on after a failure.
-  claim never uses Memory.write except [data_pages.write, Store.save]
-
-  // What's saved is what was admitted, and no write is left for after that.
-  claim before Memory.write(_, _) {
-    every Store.save(_, latest) returned _ { latest is none }
-  }
-
+  // Its saves have no change in them until the admission, which is saved as it was made. No write
+  // comes after that, and so no other save does.
   claim before Store.save(_, latest) {
     if Catalog.admit never called {
       latest is none
     } else {
       latest is some(:admitted(saved)) and Catalog.admit(admission: saved) returned _
     }
+  }
+
+  claim before Memory.write(_, _) {
+    every Store.save(_, latest) returned _ { latest is none }
   }
 
   @check_sound()
@@ -585,6 +586,7 @@ fn Store.note_sent(edit self, sending: Sending) {
 // Saves the unsaved frames and then a change, all of which the catalog already has.
 fn Store.save(edit self, latest: Change?) {
   claim @catalog.differs_only_in_just_freed(old @catalog)
+  claim Memory.write called
   claim if fails { fails Fault.memory_failed and not @is_sound }
   claim before Journal.append(_, entry) {
     entry

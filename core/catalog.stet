@@ -538,7 +538,7 @@ pub fn Catalog.apply(edit self, change: Change) {
       @mark_sent(sending)
     }
     :received(taken) => if @receive(taken) != :repeated {
-      for span in taken.missing { @requeue(span) }
+      for span in taken.missing { _ = @requeue(span, may_widen: true) }
     }
     :losses_acknowledged(through) => { _ = @acknowledge_losses(through) }
     :revised(id, priority) => { _ = @set_priority(id, priority) }
@@ -806,9 +806,7 @@ pub fn Catalog.requeue_missing(edit self, taken: Receipt, outcome: Outcome) -> L
 
   var followed = List<Span>()
   for span in if outcome == :applied { taken.missing } else { @missing_alone(taken) } {
-    if not @may_split() and @would_widen(span) { continue }
-    @requeue(span)
-    followed.push(span)
+    if @requeue(span) { followed.push(span) }
   }
 
   followed
@@ -837,12 +835,6 @@ fn Catalog.held_bytes_in(self, spans: [Span]) -> Map<Id, RangeSet> {
   }
 
   found
-}
-
-fn Catalog.would_widen(self, span: Span) -> Bool {
-  @observations.get(span.id) is some(held)
-    and span.range() is some(bytes)
-    and held.would_widen(bytes)
 }
 
 // An observation that has gone is no mistake, since receipts are hours behind.
@@ -890,16 +882,21 @@ fn Catalog.mark_confirmed(edit self, id: Id, bytes: Range) {
   @update(id, (edit held) => held.confirm(bytes, page_size))
 }
 
-fn Catalog.requeue(edit self, span: Span) {
+// Makes the span's unconfirmed bytes due again. Returns false, and changes nothing, if there are no
+// splits left and other bytes would come due with them, unless it may widen.
+fn Catalog.requeue(edit self, span: Span, may_widen: Bool = false) -> Bool {
   claim adds_and_revises_none(old self, self)
 
-  if not @observations.has(span.id) { return }
-  bytes = span.range() else return
+  if not @observations.has(span.id) { return true }
+  bytes = span.range() else return true
   may_split = @may_split()
+  var is_followed = true
   @update(span.id, (edit held) => {
-    held.requeue(bytes, may_split)
+    is_followed = held.requeue(bytes, may_split, may_widen)
     []
   })
+
+  is_followed
 }
 
 pub fn Catalog.overdue(self, cutoff: Moment) -> List<Id> {
@@ -909,7 +906,7 @@ pub fn Catalog.overdue(self, cutoff: Moment) -> List<Id> {
 pub fn Catalog.requeue_whole(edit self, ids: [Id]) {
   for id in ids {
     held = @observations.get(id) else continue
-    @requeue(Span { id, offset: 0, size: held.size })
+    _ = @requeue(Span { id, offset: 0, size: held.size })
   }
 }
 

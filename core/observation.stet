@@ -211,31 +211,21 @@ fn cut_out(edit extents: List<Extent>, indexes: Range) -> List<Range> {
   freed
 }
 
-// Whether `requeue`, if it may not split, would make other bytes due along with these.
-pub fn Observation.would_widen(self, bytes: Range) -> Bool {
-  first = @unconfirmed.first_from(bytes.start) else return false
-  at = @queued.position(first.start)
-  after = @queued.ranges.get(at)
-  if first.start >= bytes.end or (after is some(next) and next.start <= bytes.end) { return false }
-  if @queued.ranges.get(at - 1) is some(before) {
-    return @unconfirmed.has_any(before.end, first.start)
-  }
-
-  after is some(next) and @unconfirmed.has_any(bytes.end, next.start)
-}
-
-// Makes the unconfirmed part of these bytes due again. If that would take another range and
-// `may_split` is false, it also takes in the bytes up to a neighboring range. A store in flight may
-// have journaled such a report, and its later entries only replay if this does just the same.
-pub fn Observation.requeue(edit self, bytes: Range, may_split: Bool) {
+// Makes the unconfirmed part of these bytes due again. If that would take another range and it may
+// not split, it joins them to a neighboring range. If other bytes would then come due with them,
+// it changes nothing and returns false, unless it may widen.
+pub fn Observation.requeue(edit self, bytes: Range, may_split: Bool, may_widen: Bool) -> Bool {
   claim @splits() <= (old self).splits() + if may_split { 1 } else { 0 }
 
-  first = @unconfirmed.first_from(bytes.start) else return
-  if first.start >= bytes.end { return }
+  first = @unconfirmed.first_from(bytes.start) else return true
+  if first.start >= bytes.end { return true }
 
-  gaps = @queued.gap_count()
-  @queued.add(Range { start: first.start, end: bytes.end })
-  if not may_split and @queued.gap_count() > gaps {
-    @queued.close_gap(max(@queued.position(first.start) - 1, 0))
+  var added = Range { start: first.start, end: bytes.end }
+  if not may_split and @queued.gap_beside(added) is some(gap) {
+    if not may_widen and @unconfirmed.has_any(gap.start, gap.end) { return false }
+    added = Range { start: min(added.start, gap.start), end: max(added.end, gap.end) }
   }
+
+  @queued.add(added)
+  true
 }

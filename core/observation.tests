@@ -44,11 +44,13 @@ test "an observation agrees with a state for each byte" (steps: List<Step>) {
       }
       :requeue(a, b) => {
         bytes = range(min(a, b), max(a, b) + 1)
-        var unsplit = copy observation
-        unsplit.requeue(bytes, may_split: false)
-        would_widen = observation.would_widen(bytes)
-        observation.requeue(bytes, may_split: true)
-        expect would_widen == (unsplit.due() != observation.due())
+        before = copy observation
+        var widened = copy observation, unsplit = copy observation
+        expect widened.requeue(bytes, may_split: false, may_widen: true)
+        is_followed = unsplit.requeue(bytes, may_split: false, may_widen: false)
+        expect observation.requeue(bytes, may_split: true, may_widen: false)
+        expect is_followed == (widened.due() == observation.due())
+        expect unsplit == if is_followed { widened } else { before }
         for edit state in states[min(a, b)..max(a, b) + 1] {
           if state == :awaiting { state = :due }
         }
@@ -70,25 +72,25 @@ test "an observation agrees with a state for each byte" (steps: List<Step>) {
   }
 }
 
-test "with no room for another range, more is sent again, and never less" {
+test "a report that's widened has more sent again, and never less" {
   var observation = sample()
   observation.mark_sent(size, Moment.epoch())
-  observation.requeue(range(10, 12), may_split: false)
+  expect observation.requeue(range(10, 12), may_split: false, may_widen: true)
   expect observation.due() == [range(10, 12)]
 
-  observation.requeue(range(2, 4), may_split: false)
-  observation.requeue(range(20, 21), may_split: false)
+  expect observation.requeue(range(2, 4), may_split: false, may_widen: true)
+  expect observation.requeue(range(20, 21), may_split: false, may_widen: true)
   expect observation.due() == [range(2, 21)]
 }
 
-test "with no room for another range, a report is joined to its own neighbor" {
+test "a report that's widened is joined to its own neighbor" {
   var observation = sample()
   observation.mark_sent(size, Moment.epoch())
   for start in [2, 10] {
-    observation.requeue(range(start, start + 2), may_split: true)
+    expect observation.requeue(range(start, start + 2), may_split: true, may_widen: false)
   }
 
-  observation.requeue(range(20, 21), may_split: false)
+  expect observation.requeue(range(20, 21), may_split: false, may_widen: true)
   expect observation.due() == [range(2, 4), range(10, 21)]
 }
 

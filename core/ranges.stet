@@ -52,6 +52,16 @@ pub fn RangeSet.has_any(self, start: Size, end: Size) -> Bool {
   @first_from(start) is some(range) and range.start < end
 }
 
+// Returns the numbers between a range and the set's one before it, or else the one after. Returns
+// none if the set is empty, or the range already touches it.
+pub fn RangeSet.gap_beside(self, range: Range) -> Range? {
+  at = @position(range.start - 1)
+  next = @ranges.get(at)
+  if next is some(after) and after.start <= range.end { return none }
+  if @ranges.get(at - 1) is some(before) { return Range { start: before.end, end: range.start } }
+  Range { start: range.end, end: (try next).start }
+}
+
 pub fn RangeSet.add(edit self, added: Range) {
   claim every n: Int {
     @holds(n) == ((old self).holds(n) or added.start <= n < added.end)

@@ -53,6 +53,23 @@ test "a set without another is what only the first has" (left: List<Edit>, right
   expect a.without(b) == runs(List.filled_by(world, n => a_flags[n] and not b_flags[n]))
 }
 
+test "a range has a gap beside it just if it would add one, and filling that joins it to the set" (
+  edits: List<Edit>,
+  a: Point,
+  b: Point,
+) {
+  (set, _) = build(edits)
+  var joined = copy set
+  joined.add(between(a, b))
+  gap = set.gap_beside(between(a, b))
+  expect (gap is not none) == (joined.gap_count() > set.gap_count())
+  if gap is some(numbers) {
+    expect not joined.has_any(numbers.start, numbers.end)
+    joined.add(numbers)
+    expect joined.gap_count() == set.gap_count()
+  }
+}
+
 test "ranges that touch are joined, and a removal can split one" {
   var set = RangeSet.of(Range { start: 0, end: 4 })
   set.add(Range { start: 4, end: 9 })

@@ -21,6 +21,7 @@ import ./core/plan
 import ./core/ranges
 import ./core/receipt
 import ./core/refusal
+import ./core/replay
 import ./core/search
 import ./core/stalls { Ration }
 import ./core/wire { Writer }
@@ -180,14 +181,8 @@ pub fn Store.open() -> Store fails Fault | Refusal uses device.Memory {
   Layout { areas, bounds } = layout.read_label()
   found = journal.recover(areas)
   if found.checkpoint.is_empty() { fail Fault.not_formatted }  // A reset cut `format` short.
-  {
-    var restored = checkpoint.decode(bounds, found.checkpoint)
-    if found.journal.is_first() { restored.note_saved() }  // `format`'s checkpoint freed nothing.
-    for entry in found.entries { catalog.replay(edit restored, entry) }
-    Store { catalog: restored, journal: found.journal }
-  } catch _ {
-    fail Fault.damaged
-  }
+  restored = replay.restore(bounds, found) catch _ { fail Fault.damaged }
+  Store { catalog: restored, journal: found.journal }
 }
 
 // Stores an observation, and returns its id. If there's no room, it evicts observations of lower

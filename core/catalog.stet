@@ -1,7 +1,7 @@
 // All that the store knows about its observations. It never touches the memory.
 
 import sorted { SortedMap, SortedSet }
-import ./change { Admission, Change, Sending, change_bytes, decode }
+import ./change { Admission, Sending }
 import ./eviction { Candidate, Loss, Need }
 import ./fault { Inconsistent }
 import ./observation { Id, Observation, Parts, Priority, pages_in }
@@ -10,7 +10,6 @@ import ./pool { Pool }
 import ./ranges { Range, RangeSet, are_apart }
 import ./receipt { Outcome, Receipt, Span }
 import ./refusal { Refusal }
-import ./wire { Reader }
 
 // Sorts the most valuable first: by priority, and then the oldest.
 type Rank = (u8, Id)
@@ -109,19 +108,17 @@ pub type Catalog {
   // The count that a limit is held against is that of the pages that the instrument has.
   claim every named, share in @shares { share.pages == pages_of(@observations, named) }
 
-  // Only an eviction or a receipt can make the catalog let go of a byte. The three that are left
+  // Only an eviction or a receipt can make the catalog let go of a byte. The two that are left
   // out each claim which bytes that may be.
-  claim every pub method except [admit, receive, apply] {
+  claim every pub method except [admit, receive] {
     every id: Id, n: Int {
       if (old self).is_unconfirmed(id, n) { @is_unconfirmed(id, n) }
     }
   }
 
-  claim every pub method except [set_priority, set_priorities, apply] {
-    keeps_priorities(old self, self)
-  }
+  claim every pub method except [set_priority, set_priorities] { keeps_priorities(old self, self) }
 
-  claim every pub method except [set_limit, apply] { @limits == old @limits }
+  claim every pub method except [set_limit] { @limits == old @limits }
 
   // A receipt's number is never forgotten.
   claim every pub method {
@@ -130,8 +127,8 @@ pub type Catalog {
     }
   }
 
-  // Only an acknowledgment takes a loss off the log. The two that are left out each claim which.
-  claim every pub method except [acknowledge_losses, apply] { @losses.starts_with(old @losses) }
+  // Only an acknowledgment takes a loss off the log.
+  claim every pub method except [acknowledge_losses] { @losses.starts_with(old @losses) }
 
 spec fn extra(ranges: [Range]) -> Int { max(ranges.size - 1, 0) }
 
@@ -203,7 +200,7 @@ spec fn adds_and_revises_none(before: Catalog, after: Catalog) -> Bool {
 }
 
 // Whether these observations now have this priority, and the others are as they were.
-spec fn revises_just(before: Catalog, ids: [Id], priority: Priority, after: Catalog) -> Bool {
+pub spec fn revises_just(before: Catalog, ids: [Id], priority: Priority, after: Catalog) -> Bool {
   every id, held in before.observations {
     after.observations.get(id) is some(now)
       and if ids.has(id) { now.priority == priority } else { now == held }
@@ -452,100 +449,6 @@ fn Catalog.take_for_room(
   if found < needed { fail Refusal.full }
   taken.extend(own_left)
   taken
-}
-
-// Replays an entry from the journal. If that fails, the catalog has to be thrown away.
-pub fn replay(edit catalog: Catalog, entry: [u8]) {
-  claim every changes: List<Change> {
-    if succeeds and entry == changes.flat_map(change_bytes) {
-      has_replayed(old catalog, changes, catalog)
-    }
-  }
-
-  var input = Reader.new(entry)
-  spec var done = 0
-  while not input.is_at_end() {
-    invariant every changes: List<Change> {
-      if entry == changes.flat_map(change_bytes) {
-        0 <= done <= changes.size
-          and input.rest == changes[done..].flat_map(change_bytes)
-          and has_replayed(old catalog, changes[..done], catalog)
-      }
-    }
-
-    catalog.apply(decode(edit input))
-    spec done += 1
-  }
-
-  catalog.note_saved()
-}
-
-// No byte was let go but by one of the changes, and no receipt's number was missed or forgotten.
-spec fn has_replayed(before: Catalog, changes: [Change], after: Catalog) -> Bool {
-  (every id: Id, n: Int {
-    if before.is_unconfirmed(id, n) {
-      after.is_unconfirmed(id, n) or any change in changes { change.lets_go_of(id, n) }
-    }
-  })
-    and (every n: Int {
-      if before.receipts.holds(n) { after.receipts.holds(n) }
-    })
-    and every change in changes {
-      if change is :received(taken) { after.receipts.holds(taken.number) }
-    }
-}
-
-// Replays one change.
-pub fn Catalog.apply(edit self, change: Change) {
-  // A replay lets go of a byte only as the call that it repeats would.
-  claim if succeeds {
-    every id, held in old @observations {
-      every n: Int {
-        if held.unconfirmed.holds(n) and not @is_unconfirmed(id, n) {
-          change.lets_go_of(id, n)
-            and if change is :admitted(admission) {
-              held.priority < admission.priority and is_logged(@losses, id, held)
-            }
-        }
-      }
-    }
-  }
-
-  claim every loss in old @losses {
-    @losses.has(loss) or (change is :losses_acknowledged(through) and loss.number <= through)
-  }
-
-  claim if succeeds and change is :admitted(admission) {
-    @holds_whole(old @next_id, admission.priority, admission.size, admission.instrument)
-  }
-
-  claim if change is :received(taken) { @receipts.holds(taken.number) }
-  claim match change {
-    :revised(id, priority) => if succeeds { @observations.get(id)?.priority == priority }
-    :revised_together(ids, priority) => if succeeds { revises_just(old self, ids, priority, self) }
-    else => keeps_priorities(old self, self)
-  }
-
-  claim match change {
-    :limited(instrument, pages) => if succeeds { limits_just(old self, instrument, pages, self) }
-    else => @limits == old @limits
-  }
-
-  match change {
-    :admitted(admission) => @admit(admission)
-    :sent(sending) => {
-      if sending.end == 0 or not @observations.has(sending.id) { fail Inconsistent {} }
-      @mark_sent(sending)
-    }
-    :received(taken) => if @receive(taken) != :repeated {
-      for span in taken.missing { _ = @requeue(span, may_widen: true) }
-    }
-    :losses_acknowledged(through) => { _ = @acknowledge_losses(through) }
-    :revised(id, priority) => { _ = @set_priority(id, priority) }
-    :revised_together(ids, priority) => @set_priorities(ids, priority)
-    :timed_out(ids) => @requeue_whole(ids)
-    :limited(instrument, pages) => { _ = @set_limit(instrument, pages) }
-  }
 }
 
 pub fn Catalog.admit(edit self, admission: Admission) {
@@ -884,7 +787,7 @@ fn Catalog.mark_confirmed(edit self, id: Id, bytes: Range) {
 
 // Makes the span's unconfirmed bytes due again. Returns false, and changes nothing, if there are no
 // splits left and other bytes would come due with them, unless it may widen.
-fn Catalog.requeue(edit self, span: Span, may_widen: Bool = false) -> Bool {
+pub fn Catalog.requeue(edit self, span: Span, may_widen: Bool = false) -> Bool {
   claim adds_and_revises_none(old self, self)
 
   if not @observations.has(span.id) { return true }

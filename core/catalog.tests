@@ -1,4 +1,5 @@
 import ./plan { Plan }
+import ./replay { apply }
 
 // Six pages of ten bytes, and two spare.
 fn small_catalog() -> Catalog {
@@ -7,7 +8,7 @@ fn small_catalog() -> Catalog {
 }
 
 fn Catalog.add(edit self, priority: Priority, size: Size) {
-  @apply(:admitted(@propose(priority, size)))
+  apply(edit self, :admitted(@propose(priority, size)))
 }
 
 test "the highest priority is sent first, and the oldest among equals" {
@@ -15,7 +16,7 @@ test "the highest priority is sent first, and the oldest among equals" {
   for priority in [u8(3), 255, 0, 3, 255] { catalog.add(priority, 10) }
   while catalog.next_due() is some((id, due)) {
     order.push(id)
-    catalog.apply(:sent(Sending { id, end: due.end, time: Moment.epoch() }))
+    apply(edit catalog, :sent(Sending { id, end: due.end, time: Moment.epoch() }))
   }
 
   expect order == [1, 4, 0, 3, 2]
@@ -33,20 +34,20 @@ test "the spare pages are never filled" {
 test "two observations can't share a page" {
   var catalog = small_catalog()
   admission = catalog.propose(1, 10)
-  catalog.apply(:admitted(admission))
-  expect catalog.apply(:admitted(admission)) fails Inconsistent {}
+  apply(edit catalog, :admitted(admission))
+  expect apply(edit catalog, :admitted(admission)) fails Inconsistent {}
 }
 
 test "a journal that evicts an equal, or an unknown observation, isn't believed" {
   var catalog = small_catalog()
   catalog.add(1, 10)
   admission = Admission { ..catalog.propose(1, 10), victims: [each(0, 5)] }
-  expect catalog.apply(:admitted(admission)) fails Inconsistent {}
+  expect apply(edit catalog, :admitted(admission)) fails Inconsistent {}
 }
 
 test "a journal that takes an instrument past its limit isn't believed" {
   var catalog = small_catalog()
   admission = catalog.propose(1, 20, instrument: 0)
-  catalog.apply(:limited(0, 1))
-  expect catalog.apply(:admitted(admission)) fails Inconsistent {}
+  apply(edit catalog, :limited(0, 1))
+  expect apply(edit catalog, :admitted(admission)) fails Inconsistent {}
 }

@@ -20,6 +20,7 @@ import ./core/observation
 import ./core/plan
 import ./core/ranges
 import ./core/receipt
+import ./core/receiving { Applied }
 import ./core/refusal
 import ./core/replay
 import ./core/search
@@ -400,10 +401,10 @@ pub fn Store.receive(edit self, taken: Receipt) -> Outcome fails Fault | Refusal
   // A receipt that's accepted is saved with all that it confirms, and the reports that were
   // followed.
   claim before Store.save(_, latest) {
-    Catalog.receive failed _
+    receiving.receive failed _
       or (latest is some(:received(saved))
         and saved.confirmed == taken.confirmed
-        and Catalog.requeue_missing returned saved.missing)
+        and any receiving.receive(_, _, _) returned applied { applied.followed == saved.missing })
   }
 
   claim if old @is_sound { @catalog.receipts.holds(taken.number) }
@@ -412,15 +413,15 @@ pub fn Store.receive(edit self, taken: Receipt) -> Outcome fails Fault | Refusal
   }
 
   @check_sound()
-  outcome = @catalog.receive(taken) catch refused {
+  Applied { outcome, followed } = receiving.receive(edit @catalog, taken, :earth) catch refused {
     @save(Change.received(Receipt { number: taken.number }))
     fail refused
   }
 
-  if outcome == :repeated { return outcome }
+  if outcome != :repeated {
+    @save(Change.received(Receipt { ..taken, missing: followed }))
+  }
 
-  missing = @catalog.requeue_missing(taken, outcome)
-  @save(Change.received(Receipt { ..taken, missing }))
   outcome
 }
 

@@ -8,7 +8,7 @@ import ./observation { Id, Observation, Parts, Priority, pages_in }
 import ./plan { Bounds, Instrument }
 import ./pool { Pool }
 import ./ranges { Range, RangeSet, are_apart }
-import ./receipt { Outcome, Receipt, Span }
+import ./receipt { Span }
 import ./refusal { Refusal }
 
 // Sorts the most valuable first: by priority, and then the oldest.
@@ -110,7 +110,7 @@ pub type Catalog {
 
   // Only an eviction or a receipt can make the catalog let go of a byte. The two that are left
   // out each claim which bytes that may be.
-  claim every pub method except [admit, receive] {
+  claim every pub method except [admit, confirm] {
     every id: Id, n: Int {
       if (old self).is_unconfirmed(id, n) { @is_unconfirmed(id, n) }
     }
@@ -195,7 +195,7 @@ pub spec fn keeps_priorities(before: Catalog, after: Catalog) -> Bool {
 }
 
 // The same, and none is new. Unlike that, it holds of two steps if it holds of each.
-spec fn adds_and_revises_none(before: Catalog, after: Catalog) -> Bool {
+pub spec fn adds_and_revises_none(before: Catalog, after: Catalog) -> Bool {
   every id, held in after.observations { before.observations.get(id)?.priority == held.priority }
 }
 
@@ -644,112 +644,30 @@ pub fn Catalog.mark_sent(edit self, sending: Sending) {
 
 pub fn Catalog.may_split(self) -> Bool { @splits < @bounds.plan.max_splits }
 
-// Checks a receipt, and applies all of it but its reports of missing bytes.
-pub fn Catalog.receive(edit self, taken: Receipt) -> Outcome {
-  // A receipt is remembered even if it's refused, and once it is, it changes nothing.
-  claim @receipts.holds(taken.number)
-  claim if fails { identical(self, Catalog { ..old self, receipts: @receipts }) }
-  claim if (old @receipts).holds(taken.number) {
-    succeeds and result == :repeated and identical(self, old self)
-  }
-
-  // Bytes that it doesn't confirm stay unconfirmed.
-  claim every id: Id, n: Int {
-    if (old self).is_unconfirmed(id, n) and not taken.confirms(id, n) { @is_unconfirmed(id, n) }
-  }
-
-  // A new one is never taken for a repeat, and `:applied` means that all it confirms is confirmed.
-  claim if succeeds and result == :repeated { (old @receipts).holds(taken.number) }
-  claim if succeeds and result == :applied {
-    every id: Id, n: Int {
-      if taken.confirms(id, n) { not @is_unconfirmed(id, n) }
-    }
-  }
-
-  // It uses up no other number until the gaps run out.
+// Uses up a receipt's number. Returns false, and changes nothing, if that was done already.
+pub fn Catalog.note_receipt(edit self, number: u32) -> Bool {
+  claim result == not (old @receipts).holds(number)
+  claim @receipts.holds(number) and @differs_only_in_receipts(old self)
+  claim result or identical(self, old self)
   claim if (old @receipts).gap_count() < @bounds.plan.max_receipt_gaps {
     every n: Int {
-      if @receipts.holds(n) { n == taken.number or (old @receipts).holds(n) }
+      if @receipts.holds(n) { n == number or (old @receipts).holds(n) }
     }
   }
 
-  if @receipts.has(taken.number) { return :repeated }
+  if @receipts.has(number) { return false }
 
-  @receipts.add(Range { start: taken.number, end: Int(taken.number) + 1 })
+  @receipts.add(Range { start: number, end: Int(number) + 1 })
   if @receipts.gap_count() > @bounds.plan.max_receipt_gaps { @receipts.close_gap(0) }
-
-  // A receipt for bytes that never existed is garbled, so none of it is believed. Its number has to
-  // be used up first, or a repeat could pass these checks when other observations are held.
-  for span in taken.confirmed { @check_span(span) }
-  for span in taken.missing { @check_span(span) }
-
-  var skipped: Size = 0
-  for at, span in taken.confirmed {
-    invariant if skipped == 0 {
-      every id: Id, n: Int {
-        if @is_unconfirmed(id, n) {
-          every done in taken.confirmed[..at] { not done.covers(id, n) }
-        }
-      }
-    }
-
-    if not @confirm(span) { skipped += 1 }
-  }
-
-  if skipped == 0 { :applied } else { :partly_applied(skipped) }
+  true
 }
 
-// Makes due the bytes that a receipt reports missing, once `receive` has given this outcome for it.
-// Returns the reports that it acted on, which are the ones to save.
-//
-// With no splits left, a report is passed over if other bytes would come due with it. Earth may ask
-// for a bad page in every receipt, and those others would then be sent for ever.
-pub fn Catalog.requeue_missing(edit self, taken: Receipt, outcome: Outcome) -> List<Span> {
-  claim every id: Id, n: Int { @is_unconfirmed(id, n) == (old self).is_unconfirmed(id, n) }
-
-  var followed = List<Span>()
-  for span in if outcome == :applied { taken.missing } else { @missing_alone(taken) } {
-    if @requeue(span) { followed.push(span) }
-  }
-
-  followed
+pub spec fn Catalog.differs_only_in_receipts(self, other: Catalog) -> Bool {
+  identical(self, Catalog { ..other, receipts: @receipts })
 }
 
-// Bytes that are in both of a receipt's lists aren't missing, even if their confirmation was
-// skipped.
-fn Catalog.missing_alone(self, taken: Receipt) -> List<Span> {
-  confirmed = @held_bytes_in(taken.confirmed)
-  var spans = List<Span>()
-  for id, missing in @held_bytes_in(taken.missing) {
-    for bytes in missing.without(confirmed.get(id) else RangeSet.new()) {
-      spans.push(Span { id, offset: bytes.start, size: bytes.size() })
-    }
-  }
-
-  spans
-}
-
-fn Catalog.held_bytes_in(self, spans: [Span]) -> Map<Id, RangeSet> {
-  var found = Map<Id, RangeSet>()
-  for span in spans.sorted_by(each => each.offset) {  // A set is quickest to build in order.
-    if @observations.has(span.id) and span.range() is some(bytes) {
-      found.get_or_insert(span.id, RangeSet.new()).add(bytes)
-    }
-  }
-
-  found
-}
-
-// An observation that has gone is no mistake, since receipts are hours behind.
-fn Catalog.check_span(self, span: Span) {
-  if span.id >= @next_id { fail Refusal.no_such_observation(span.id) }
-  if @observations.get(span.id) is some(held) and span.offset + span.size > held.size {
-    fail Refusal.beyond_end(span.id)
-  }
-}
-
-// Returns false if there's no room to remember it.
-fn Catalog.confirm(edit self, span: Span) -> Bool {
+// Marks the span's bytes as received. Returns false if there's no room to remember that.
+pub fn Catalog.confirm(edit self, span: Span) -> Bool {
   claim adds_and_revises_none(old self, self)
   claim every id: Id, n: Int {
     if (old self).is_unconfirmed(id, n) and not span.covers(id, n) { @is_unconfirmed(id, n) }

@@ -1,4 +1,5 @@
-// The changes that the journal holds. Recovery replays them through the code that first made them.
+// The changes that the journal holds, and their bytes. Each has what a call decided, such as its
+// victims or the reports that it followed, so replay.stet can repeat it without deciding again.
 
 import ./fault { Inconsistent }
 import ./observation { Id, Priority }

@@ -1,6 +1,7 @@
 import ./change { Sending }
 import ./ranges { Range }
 import ./receipt { Receipt, Span }
+import ./receiving
 
 const tiny = Plan { largest_observation: 50, max_losses: 30, max_splits: 20, max_receipt_gaps: 9 }
 const bounds = Bounds { plan: tiny, page_size: 50, pages: Range { start: 100, end: 121 } }
@@ -17,7 +18,7 @@ fn crowded() -> Catalog {
 
   for n in 0..24 {
     confirmed = [Span { id: catalog.next_id - 1, offset: 2 * n + 1, size: 1 }]
-    _ = catalog.receive(Receipt { number: u32(n << 27), confirmed })
+    _ = receiving.receive(edit catalog, Receipt { number: u32(n << 27), confirmed }, :earth)
   }
 
   catalog
@@ -55,7 +56,7 @@ fn crowded_widely(plan: Plan, pages: Range) -> Catalog {
     // Each asks for every split, so there would be too many if a loss gave its splits back.
     confirmed =
       List.filled_by(plan.max_splits + 1, n => Span { id, offset: 2 * n * step, size: step })
-    _ = catalog.receive(Receipt { number: u32(priority << 24), confirmed })
+    _ = receiving.receive(edit catalog, Receipt { number: u32(priority << 24), confirmed }, :earth)
   }
 
   catalog

@@ -213,7 +213,7 @@ fn cut_out(edit extents: List<Extent>, indexes: Range) -> List<Range> {
 
 // Makes the unconfirmed part of these bytes due again. If that would take another range and it may
 // not split, it joins them to a neighboring range. If other bytes would then come due with them,
-// it changes nothing and returns false, unless it may widen.
+// it changes nothing and returns false, unless it may widen, which only old journals need.
 pub fn Observation.requeue(edit self, bytes: Range, may_split: Bool, may_widen: Bool) -> Bool {
   claim @splits() <= (old self).splits() + if may_split { 1 } else { 0 }
 

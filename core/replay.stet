@@ -7,6 +7,7 @@ import ./fault { Inconsistent }
 import ./journal { Recovered }
 import ./observation { Id }
 import ./plan { Bounds }
+import ./receiving
 import ./wire { Reader }
 
 // Fails if the store could never have made these records.
@@ -113,9 +114,7 @@ pub fn apply(edit catalog: Catalog, change: Change) {
       if sending.end == 0 or not catalog.observations.has(sending.id) { fail Inconsistent {} }
       catalog.mark_sent(sending)
     }
-    :received(taken) => if catalog.receive(taken) != :repeated {
-      for span in taken.missing { _ = catalog.requeue(span, may_widen: true) }
-    }
+    :received(taken) => { _ = receiving.receive(edit catalog, taken, :journal) }
     :losses_acknowledged(through) => { _ = catalog.acknowledge_losses(through) }
     :revised(id, priority) => { _ = catalog.set_priority(id, priority) }
     :revised_together(ids, priority) => catalog.set_priorities(ids, priority)

@@ -6,7 +6,7 @@ import ../core/journal
 import ../core/layout
 import ../core/wire { Writer }
 import ../device { Memory }
-import ../downlink { Plan, Receipt, Status, Store }
+import ../downlink { Plan, Range, Receipt, Status, Store }
 import ../simulated { SimulatedMemory }
 import ./helpers {
   data_page, holdings, large_memory, large_plan, new_memory, range, sample, send_all, shared_plan,
@@ -94,18 +94,29 @@ test "a store that's already in flight can replace what it holds" with Memory = 
   expect send_all(edit store).map(frame => frame.span()) == [span(3, 0, 200), span(5, 0, 10)]
 }
 
-test "a report that a store in flight widened at max_splits replays as it was made"
-    with Memory = new_memory() {
+// Replays a receipt that an earlier version saved with no splits left, and returns what's due.
+fn due_after_replaying(saved: Receipt) -> List<Range>? {
   var store = Store.format(Plan { ..small_plan, max_splits: 0 })
   _ = store.record(1, sample(0, 200))
   _ = send_all(edit store)
   store.flush()
 
   var entry = Writer.new(), found = journal.recover(layout.read_label().areas)
-  Change.received(Receipt { number: 0, missing: [span(0, 0, 10), span(0, 50, 60)] })
-    .encode(edit entry)
+  Change.received(saved).encode(edit entry)
   found.journal.append(entry.bytes)
-  expect Store.open().status(0)?.due == [range(0, 60)]
+  Store.open().status(0)?.due
+}
+
+test "a report that a store in flight widened at max_splits replays as it was made"
+    with Memory = new_memory() {
+  saved = Receipt { number: 0, missing: [span(0, 0, 10), span(0, 50, 60)] }
+  expect due_after_replaying(saved) == [range(0, 60)]
+}
+
+test "a report that a store in flight followed despite a skipped confirmation replays in full"
+    with Memory = new_memory() {
+  saved = Receipt { number: 0, confirmed: [span(0, 10, 60)], missing: [span(0, 0, 60)] }
+  expect due_after_replaying(saved) == [range(0, 60)]
 }
 
 test "a plan with no instruments has as much room as ever" with Memory = large_memory() {

@@ -1,27 +1,15 @@
 // All that the store knows about its observations. It never touches the memory.
 
-import sorted { SortedMap, SortedSet }
 import ./change { Admission, Sending }
 import ./eviction { Candidate, Loss, Need }
 import ./fault { Inconsistent }
+import ./index { Indexes, Rank, pages_of, rank }
 import ./observation { Id, Observation, Parts, Priority, pages_in }
 import ./plan { Bounds, Instrument }
 import ./pool { Pool }
 import ./ranges { Range, RangeSet, are_apart }
 import ./receipt { Span }
 import ./refusal { Refusal }
-
-// Sorts the most valuable first: by priority, and then the oldest.
-type Rank = (u8, Id)
-
-fn rank(id: Id, priority: Priority) -> Rank { (255 - priority, id) }
-
-// One instrument's part of the catalog's indexes, so that the others' observations don't slow it.
-type Share {
-  pages: Size = 0,
-  by_value: SortedSet<Rank> = SortedSet.new(),
-  to_send: SortedMap<Rank, ()> = SortedMap.new(),
-}
 
 // What one instrument holds. The due bytes are among the unconfirmed, and the limit is in pages.
 pub data Usage {
@@ -46,16 +34,15 @@ pub type Catalog {
   // The rest is worked out from the fields above, and isn't saved.
   pub readonly pool: Pool,
   splits: Size = 0,
-  by_value: SortedSet<Rank> = SortedSet.new(),
-  to_send: SortedMap<Rank, ()> = SortedMap.new(),  // Proofs can't see into a SortedSet.
-  shares: List<Share>,
+  pub readonly indexes: Indexes,
 }
   // No id is given out twice.
   claim every id, _ in @observations { id < @next_id }
   claim every pub method { @next_id >= old @next_id }
 
   // Only the plan's instruments are named.
-  claim @limits.size == @bounds.plan.instruments and @shares.size == @bounds.plan.instruments
+  claim @limits.size == @bounds.plan.instruments
+  claim @indexes.by_instrument.size == @bounds.plan.instruments
   claim every _, held in @observations { @bounds.plan.allows(held.instrument) }
   claim every loss in @losses { @bounds.plan.allows(loss.instrument) }
 
@@ -73,40 +60,14 @@ pub type Catalog {
   claim @losses.size <= @bounds.loss_log_size()
   claim extra(@receipts.ranges) <= @bounds.plan.max_receipt_gaps
 
-  // `to_send` has just the observations that have bytes due.
-  claim @to_send.is_valid()
-  claim every id, held in @observations {
-    if held.has_due() { @to_send.has(rank(id, held.priority)) }
-  }
-  claim every key: Rank {
-    if @to_send.has(key) {
-      @observations.get(key.1) is some(held)
-        and held.has_due()
-        and key == rank(key.1, held.priority)
-    }
-  }
-
-  // Each instrument's has just those that are its own.
-  claim every share in @shares { share.to_send.is_valid() }
-  claim every id, held in @observations {
-    if held.has_due() and held.instrument is some(named) {
-      @shares[named].to_send.has(rank(id, held.priority))
-    }
-  }
-  claim every named, share in @shares {
-    every key: Rank {
-      if share.to_send.has(key) {
-        @observations.get(key.1) is some(held)
-          and held.instrument is some(owner)
-          and owner == named
-          and held.has_due()
-          and key == rank(key.1, held.priority)
-      }
-    }
-  }
+  // Each index has just its own observations to send.
+  claim @indexes.all.has_those_due(@observations, none)
+  claim every named, index in @indexes.by_instrument { index.has_those_due(@observations, named) }
 
   // The count that a limit is held against is that of the pages that the instrument has.
-  claim every named, share in @shares { share.pages == pages_of(@observations, named) }
+  claim every named, index in @indexes.by_instrument {
+    index.pages == pages_of(@observations, named)
+  }
 
   // Only an eviction or a receipt can make the catalog let go of a byte. The two that are left
   // out each claim which bytes that may be.
@@ -131,12 +92,6 @@ pub type Catalog {
   claim every pub method except [acknowledge_losses] { @losses.starts_with(old @losses) }
 
 spec fn extra(ranges: [Range]) -> Int { max(ranges.size - 1, 0) }
-
-spec fn pages_of(observations: Map<Id, Observation>, instrument: Int) -> Int {
-  observations.values().sum(held => {
-    if held.instrument is some(owner) and owner == instrument { pages_in(held.extents) } else { 0 }
-  })
-}
 
 // Whether the instrument holds no more than its limit, or else no more than it did.
 pub spec fn keeps_to_limit(before: Catalog, instrument: Instrument?, after: Catalog) -> Bool {
@@ -266,8 +221,8 @@ pub fn Catalog.new(
   require receipts.gap_count() <= bounds.plan.max_receipt_gaps
 
   limits: List<Size?> = List.filled(bounds.plan.instruments, none)
-  shares = List.filled_by(bounds.plan.instruments, _ => Share {})
-  Catalog { bounds, next_id, receipts, first_loss, limits, pool: Pool.new(bounds.pages), shares }
+  indexes = Indexes.new(bounds.plan.instruments)
+  Catalog { bounds, next_id, receipts, first_loss, limits, pool: Pool.new(bounds.pages), indexes }
 }
 
 pub fn Catalog.free_pages(self) -> Int { @bounds.capacity() - @pool.used }
@@ -294,9 +249,9 @@ pub fn Catalog.check_instrument(self, instrument: Instrument) {
 
 pub fn Catalog.usage(self, instrument: Instrument) -> Usage {
   @check_instrument(instrument)
-  share = @shares[instrument]
-  var total = Usage { pages: share.pages, limit: @limits[instrument] }
-  for (_, id) in share.by_value.iter() {
+  own = @indexes.of(instrument)
+  var total = Usage { pages: own.pages, limit: @limits[instrument] }
+  for (_, id) in own.by_value.iter() {
     held = @observations[id]
     total.observations += 1
     total.unconfirmed_bytes += held.unconfirmed_bytes()
@@ -315,8 +270,7 @@ pub fn Catalog.next_due(self, only: Instrument? = none) -> (Id, Range)? {
 
   claim if result is some((chosen, _)) { @is_next_to_send(chosen, only) }
 
-  first = if only is some(named) { @shares[named].to_send.first() } else { @to_send.first() }
-  (_, id) = (try first).key
+  (_, id) = (try @indexes.of(only).to_send.first()).key
   (id, @observations[id].next_due() else panic("to_send only has observations with due bytes"))
 }
 
@@ -388,14 +342,14 @@ pub fn Catalog.propose_another_page(edit self) -> Size { @pool.find(1)[0].start 
 // The most pages that an instrument may hold after its next recording, if it has a limit.
 fn Catalog.allowance(self, instrument: Instrument?) -> Size? {
   named = try instrument
-  max(try @limits[named], @shares[named].pages)
+  max(try @limits[named], @indexes.of(named).pages)
 }
 
 // How many pages past its allowance an instrument would be if it grew by this many.
 fn Catalog.excess(self, instrument: Instrument?, growth: Int) -> Size {
   named = instrument else return 0
   most = @allowance(named) else return 0
-  max(@shares[named].pages + growth - most, 0)
+  max(@indexes.of(named).pages + growth - most, 0)
 }
 
 // Takes an instrument's observations of lower priority, least valuable first, until they have this
@@ -410,7 +364,7 @@ fn Catalog.take_for_limit(
   claim if succeeds { @describes(result, instrument) }
 
   var taken = List<Candidate>(), found = 0
-  for (_, id) in @shares[instrument].by_value.iter().descending() {
+  for (_, id) in @indexes.of(instrument).by_value.iter().descending() {
     held = @observations[id]
     if found >= needed or held.priority >= priority { break }
     if id == replaced { continue }
@@ -435,7 +389,7 @@ fn Catalog.take_for_room(
   claim if succeeds and @describes(own, instrument) { @describes(result, instrument) }
 
   var taken = List<Candidate>(), found = own.sum(each => each.pages), own_left = own
-  for (_, id) in @by_value.iter().descending() {
+  for (_, id) in @indexes.all.by_value.iter().descending() {
     invariant @describes(taken, instrument)
 
     held = @observations[id]
@@ -489,7 +443,7 @@ pub fn Catalog.admit(edit self, admission: Admission) {
   }
 
   @insert(id, Parts.fresh(priority, size, runs, instrument))
-  if instrument is some(named) and allowed is some(most) and @shares[named].pages > most {
+  if instrument is some(named) and allowed is some(most) and @indexes.of(named).pages > most {
     fail Inconsistent {}
   }
 }
@@ -598,16 +552,7 @@ pub fn Catalog.insert(edit self, id: Id, take parts: Parts) {
   }
 
   @splits += added.splits()
-  key = rank(id, added.priority)
-  _ = @by_value.add(key)
-  if added.has_due() { _ = @to_send.put(key, ()) }
-  if added.instrument is some(named) {
-    edit share = @shares[named]
-    share.pages += added.page_count()
-    _ = share.by_value.add(key)
-    if added.has_due() { _ = share.to_send.put(key, ()) }
-  }
-
+  @indexes.edit_each(added.instrument, (edit index) => index.add(id, added))
   @observations.put(id, added)
 }
 
@@ -619,20 +564,9 @@ fn Catalog.update(edit self, id: Id, change: fn(edit Observation) -> List<Range>
   @splits -= held.splits()
   freed = change(edit held)
   @splits += held.splits()
-  has_due = held.has_due()
-  key = rank(id, held.priority)
   for run in freed { @pool.release(run) }
-  if has_due != had_due {
-    _ = if had_due { @to_send.remove(key) } else { @to_send.put(key, ()) }
-  }
-
-  if held.instrument is some(named) {
-    edit share = @shares[named]
-    share.pages -= freed.sum(run => run.size())
-    if has_due != had_due {
-      _ = if had_due { share.to_send.remove(key) } else { share.to_send.put(key, ()) }
-    }
-  }
+  pages_freed = freed.sum(run => run.size())
+  @indexes.edit_each(held.instrument, (edit index) => index.update(id, held, had_due, pages_freed))
 }
 
 pub fn Catalog.mark_sent(edit self, sending: Sending) {
@@ -739,18 +673,7 @@ pub fn Catalog.set_priority(edit self, id: Id, priority: Priority) -> Bool {
   before = rank(id, held.priority)
   after = rank(id, priority)
   held.priority = priority
-  if @by_value.remove(before) { _ = @by_value.add(after) }
-  if @to_send.remove(before) is not none { _ = @to_send.put(after, ()) }
-  if held.instrument is some(named) {
-    edit share = @shares[named]
-
-    // Without this, the proof about the instrument's queue takes a long search.
-    prove share.to_send.has(before) == held.has_due()
-
-    if share.by_value.remove(before) { _ = share.by_value.add(after) }
-    if share.to_send.remove(before) is not none { _ = share.to_send.put(after, ()) }
-  }
-
+  @indexes.edit_each(held.instrument, (edit index) => index.move(before, after))
   true
 }
 
@@ -786,13 +709,5 @@ fn Catalog.remove(edit self, id: Id) {
   removed = @observations.swap_remove(id) else panic("only what's held is removed")
   for extent in removed.extents { @pool.release(extent.pages) }
   @splits -= removed.splits()
-  key = rank(id, removed.priority)
-  _ = @by_value.remove(key)
-  if removed.has_due() { _ = @to_send.remove(key) }
-  if removed.instrument is some(named) {
-    edit share = @shares[named]
-    share.pages -= removed.page_count()
-    _ = share.by_value.remove(key)
-    if removed.has_due() { _ = share.to_send.remove(key) }
-  }
+  @indexes.edit_each(removed.instrument, (edit index) => index.remove(id, removed))
 }

@@ -16,6 +16,7 @@ import ./core/eviction
 import ./core/fault { Inconsistent }
 import ./core/journal { Journal }
 import ./core/layout { Layout }
+import ./core/loss
 import ./core/observation
 import ./core/plan
 import ./core/ranges
@@ -33,7 +34,7 @@ pub type InstrumentCount = plan.InstrumentCount
 pub type Fault = fault.Fault
 pub type Id = observation.Id
 pub type Instrument = plan.Instrument
-pub type Loss = eviction.Loss
+pub type Loss = loss.Loss
 pub type Outcome = receipt.Outcome
 pub type Plan = plan.Plan
 pub type Priority = observation.Priority
@@ -230,7 +231,7 @@ pub fn Store.record(
   // It never takes an instrument above its limit, and a limit takes nothing from the others.
   claim if succeeds { catalog.keeps_to_limit(old @catalog, instrument, @catalog) }
   claim before Catalog.admit(_, admission) {
-    (old @catalog).takes_others_only_for_room(admission, replaces)
+    eviction.takes_others_only_for_room(old @catalog, admission, replaces)
   }
 
   // The one that's replaced goes, and in the one change that stores the new one.
@@ -239,7 +240,7 @@ pub fn Store.record(
   }
 
   claim before Catalog.admit(_, admission) {
-    if replaces is some(outdated) { (old @catalog).is_replaced_by(outdated, admission) }
+    if replaces is some(outdated) { eviction.is_replaced_by(old @catalog, outdated, admission) }
   }
 
   // Nothing is given up for an observation that's refused, or whose bytes couldn't be written.
@@ -270,7 +271,7 @@ pub fn Store.record(
   }
 
   @check_sound()
-  var admission = @catalog.propose(priority, bytes.size, instrument, replaces)
+  var admission = eviction.propose(edit @catalog, priority, bytes.size, instrument, replaces)
   admission.runs = @write_data(admission.runs, bytes)
   id = @catalog.next_id
   @catalog.admit(admission) catch Inconsistent {} { panic("what was proposed can be admitted") }
@@ -285,9 +286,9 @@ fn Store.write_data(edit self, take proposed: List<Range>, bytes: [u8]) -> List<
   page_size = @catalog.bounds.page_size
   to_spare = @catalog.unused_pages() - @catalog.bounds.pages_for(bytes.size)
   data_pages.write(proposed, bytes, page_size, to_spare, () => {
-    page = @catalog.propose_another_page()
-    @save_before_reusing([Range { start: page, end: page + 1 }])
-    page
+    found = @catalog.find_pages(1)
+    @save_before_reusing(found)
+    found[0].start
   })
 }
 

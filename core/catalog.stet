@@ -1,10 +1,11 @@
-// All that the store knows about its observations. It never touches the memory.
+// All that the store knows about its observations, and the steps that change it. It never touches
+// the memory. eviction.stet, receiving.stet and replay.stet decide which steps to take.
 
 import ./change { Admission, Sending }
-import ./eviction { Candidate, Loss, Need }
 import ./fault { Inconsistent }
-import ./index { Indexes, Rank, pages_of, rank }
-import ./observation { Id, Observation, Parts, Priority, pages_in }
+import ./index { Indexes, pages_of, rank }
+import ./loss { Loss }
+import ./observation { Id, Observation, Parts, Priority }
 import ./plan { Bounds, Instrument }
 import ./pool { Pool }
 import ./ranges { Range, RangeSet, are_apart }
@@ -97,44 +98,6 @@ spec fn extra(ranges: [Range]) -> Int { max(ranges.size - 1, 0) }
 pub spec fn keeps_to_limit(before: Catalog, instrument: Instrument?, after: Catalog) -> Bool {
   if instrument is some(named) and before.limits.get(named) is some(some(limit)) {
     pages_of(after.observations, named) <= max(limit, pages_of(before.observations, named))
-  }
-}
-
-// Whether each victim is the recorder's own, or the store would be short of room with it. With no
-// instrument, only the one that it replaces is its own.
-pub spec fn Catalog.takes_others_only_for_room(self, admission: Admission, replaces: Id?) -> Bool {
-  freed = admission.victims.sum(id => @pages_held_by(id))
-  every id in admission.victims {
-    @observations.get(id) is some(held)
-      and (((admission.instrument is not none or id == replaces)
-          and held.instrument == admission.instrument)
-        or @free_pages() + freed - pages_in(held.extents) < @bounds.pages_for(admission.size))
-  }
-}
-
-// Whether the id has been given out, and if it's still held, is a victim with the same instrument.
-// It's the only victim if the store isn't overfull, and its pages are enough for the new one.
-pub spec fn Catalog.is_replaced_by(self, id: Id, admission: Admission) -> Bool {
-  id < @next_id
-    and if @observations.get(id) is some(held) {
-      held.instrument == admission.instrument
-        and admission.victims.has(id)
-        and if @free_pages() >= 0 and @bounds.pages_for(admission.size) <= pages_in(held.extents) {
-          admission.victims == [id]
-        }
-    }
-}
-
-spec fn Catalog.pages_held_by(self, id: Id) -> Int {
-  if @observations.get(id) is some(held) { pages_in(held.extents) } else { 0 }
-}
-
-// Whether each candidate says truly how large it is, and isn't passed off as the instrument's.
-spec fn Catalog.describes(self, candidates: [Candidate], instrument: Instrument?) -> Bool {
-  every each in candidates {
-    @observations.get(each.id) is some(held)
-      and each.pages == pages_in(held.extents)
-      and if each.is_own { instrument is not none and held.instrument == instrument }
   }
 }
 
@@ -274,135 +237,13 @@ pub fn Catalog.next_due(self, only: Instrument? = none) -> (Id, Range)? {
   (id, @observations[id].next_due() else panic("to_send only has observations with due bytes"))
 }
 
-// Decides where a new observation would go. Nothing that's saved changes until it's admitted.
-pub fn Catalog.propose(
-  edit self,
-  priority: Priority,
-  size: Size,
-  instrument: Instrument? = none,
-  replaces: Id? = none,
-) -> Admission {
-  claim if succeeds {
-    result.size == size
-      and result.instrument == instrument
-      and (old self).takes_others_only_for_room(result, replaces)
-  }
-
-  claim if succeeds and replaces is some(id) { (old self).is_replaced_by(id, result) }
-
-  if instrument is some(named) { @check_instrument(named) }
-  if size == 0 { fail Refusal.empty }
-  if size > @bounds.plan.largest_observation { fail Refusal.too_large }
-
-  replaced = @to_replace(replaces, priority, instrument)
-  pages = @bounds.pages_for(size)
-  growth = pages - if replaced is some(id) { @observations[id].page_count() } else { 0 }
-  need = Need { for_room: max(growth - @free_pages(), 0), for_limit: @excess(instrument, growth) }
-  own = if instrument is some(named) {
-    @take_for_limit(named, priority, need.for_limit, replaced)
-  } else {
-    []
-  }
-
-  if Id.of(@next_id + 1) is none { fail Refusal.full }
-
-  chosen = eviction.choose(@take_for_room(own, instrument, priority, need.for_room, replaced), need)
-  var victims = chosen.map(victim => victim.id)
-  prove @describes(chosen, instrument)
-  prove victims.sum(id => @pages_held_by(id)) == chosen.sum(each => each.pages)
-  prove every victim in chosen { victim.pages <= chosen.sum(each => each.pages) }
-
-  if replaced is some(id) {
-    victims.insert(victims.partition_point(victim => @rank_of(victim) > @rank_of(id)), id)
-  }
-
-  if @losses.size + victims.size > @bounds.loss_log_size() { fail Refusal.loss_log_full }
-
-  Admission { priority, size, runs: @pool.find(pages), victims, instrument }
-}
-
-fn Catalog.rank_of(self, id: Id) -> Rank { rank(id, @observations[id].priority) }
-
-// Checks the observation that a new one names, and returns its id unless it has already gone.
-fn Catalog.to_replace(self, replaces: Id?, priority: Priority, instrument: Instrument?) -> Id? {
-  id = try replaces
-  if id >= @next_id { fail Refusal.no_such_observation(id) }
-
-  held = try @observations.get(id)
-  if held.instrument != instrument { fail Refusal.wrong_instrument }
-
-  // Even for a better version, unconfirmed data is only given up for a higher priority.
-  if held.priority >= priority { fail Refusal.priority_too_low }
-  id
-}
-
-// Returns the unused page after the last that was proposed. None comes up twice until all have.
-pub fn Catalog.propose_another_page(edit self) -> Size { @pool.find(1)[0].start }
+// Finds unused pages, and leaves them so. None is found twice until all have been.
+pub fn Catalog.find_pages(edit self, count: Size) -> List<Range> { @pool.find(count) }
 
 // The most pages that an instrument may hold after its next recording, if it has a limit.
-fn Catalog.allowance(self, instrument: Instrument?) -> Size? {
+pub fn Catalog.allowance(self, instrument: Instrument?) -> Size? {
   named = try instrument
   max(try @limits[named], @indexes.of(named).pages)
-}
-
-// How many pages past its allowance an instrument would be if it grew by this many.
-fn Catalog.excess(self, instrument: Instrument?, growth: Int) -> Size {
-  named = instrument else return 0
-  most = @allowance(named) else return 0
-  max(@indexes.of(named).pages + growth - most, 0)
-}
-
-// Takes an instrument's observations of lower priority, least valuable first, until they have this
-// many pages. The one that's replaced has been counted already.
-fn Catalog.take_for_limit(
-  self,
-  instrument: Instrument,
-  priority: Priority,
-  needed: Size,
-  replaced: Id?,
-) -> List<Candidate> {
-  claim if succeeds { @describes(result, instrument) }
-
-  var taken = List<Candidate>(), found = 0
-  for (_, id) in @indexes.of(instrument).by_value.iter().descending() {
-    held = @observations[id]
-    if found >= needed or held.priority >= priority { break }
-    if id == replaced { continue }
-    taken.push(Candidate { id, pages: held.page_count(), is_own: held.instrument == instrument })
-    found += held.page_count()
-  }
-
-  if found < needed { fail Refusal.over_limit }
-  taken
-}
-
-// Adds anyone's to those that the limit took, until they have this many pages. Returns them all,
-// least valuable first.
-fn Catalog.take_for_room(
-  self,
-  own: [Candidate],
-  instrument: Instrument?,
-  priority: Priority,
-  needed: Size,
-  replaced: Id?,
-) -> List<Candidate> {
-  claim if succeeds and @describes(own, instrument) { @describes(result, instrument) }
-
-  var taken = List<Candidate>(), found = own.sum(each => each.pages), own_left = own
-  for (_, id) in @indexes.all.by_value.iter().descending() {
-    invariant @describes(taken, instrument)
-
-    held = @observations[id]
-    if found >= needed or held.priority >= priority { break }
-    if id == replaced { continue }
-    is_own = instrument is not none and held.instrument == instrument
-    taken.push(Candidate { id, pages: held.page_count(), is_own })
-    if own_left.first()?.id == id { own_left = own_left[1..] } else { found += held.page_count() }
-  }
-
-  if found < needed { fail Refusal.full }
-  taken.extend(own_left)
-  taken
 }
 
 pub fn Catalog.admit(edit self, admission: Admission) {

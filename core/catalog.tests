@@ -1,3 +1,4 @@
+import ./eviction { propose }
 import ./plan { Plan }
 import ./replay { apply }
 
@@ -8,7 +9,8 @@ fn small_catalog() -> Catalog {
 }
 
 fn Catalog.add(edit self, priority: Priority, size: Size) {
-  apply(edit self, :admitted(@propose(priority, size)))
+  admission = propose(edit self, priority, size)
+  apply(edit self, :admitted(admission))
 }
 
 test "the highest priority is sent first, and the oldest among equals" {
@@ -33,7 +35,7 @@ test "the spare pages are never filled" {
 
 test "two observations can't share a page" {
   var catalog = small_catalog()
-  admission = catalog.propose(1, 10)
+  admission = propose(edit catalog, 1, 10)
   apply(edit catalog, :admitted(admission))
   expect apply(edit catalog, :admitted(admission)) fails Inconsistent {}
 }
@@ -41,13 +43,13 @@ test "two observations can't share a page" {
 test "a journal that evicts an equal, or an unknown observation, isn't believed" {
   var catalog = small_catalog()
   catalog.add(1, 10)
-  admission = Admission { ..catalog.propose(1, 10), victims: [each(0, 5)] }
+  admission = Admission { ..propose(edit catalog, 1, 10), victims: [each(0, 5)] }
   expect apply(edit catalog, :admitted(admission)) fails Inconsistent {}
 }
 
 test "a journal that takes an instrument past its limit isn't believed" {
   var catalog = small_catalog()
-  admission = catalog.propose(1, 20, instrument: 0)
+  admission = propose(edit catalog, 1, 20, instrument: 0)
   apply(edit catalog, :limited(0, 1))
   expect apply(edit catalog, :admitted(admission)) fails Inconsistent {}
 }

@@ -2,8 +2,8 @@
 
 import ../device { Geometry }
 import ./catalog { Catalog }
-import ./eviction { Loss }
 import ./fault { Inconsistent }
+import ./loss { Loss }
 import ./observation { Extent, Id, Observation, Parts }
 import ./plan { Bounds, Instrument, Plan }
 import ./ranges { are_apart }

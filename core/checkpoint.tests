@@ -1,4 +1,5 @@
 import ./change { Sending }
+import ./eviction { propose }
 import ./ranges { Range }
 import ./receipt { Receipt, Span }
 import ./receiving
@@ -12,7 +13,7 @@ fn crowded() -> Catalog {
   time = Moment.from_seconds(500_000_000_000)
   for priority in 0..bounds.capacity() + bounds.loss_log_size() {
     id = catalog.next_id
-    catalog.admit(catalog.propose(u8(priority), 50))
+    catalog.admit(propose(edit catalog, u8(priority), 50))
     catalog.mark_sent(Sending { id, end: 7, time })
   }
 
@@ -50,7 +51,7 @@ fn crowded_widely(plan: Plan, pages: Range) -> Catalog {
   for priority in 0..pages.size() - 1 + catalog.bounds.loss_log_size() {
     id = catalog.next_id
     instrument = if priority < plan.instruments { some(u8(priority)) } else { none }
-    catalog.admit(catalog.propose(u8(priority), size, instrument))
+    catalog.admit(propose(edit catalog, u8(priority), size, instrument))
     catalog.mark_sent(Sending { id, end: step, time: Moment.from_seconds(500_000_000_000) })
 
     // Each asks for every split, so there would be too many if a loss gave its splits back.

@@ -5,7 +5,7 @@ import ./change { Admission, Sending }
 import ./fault { Inconsistent }
 import ./index { Indexes, pages_of, rank }
 import ./loss { Loss }
-import ./observation { Id, Observation, Parts, Priority }
+import ./observation { Id, Observation, Parts, Priority, Requeuing }
 import ./plan { Bounds, Instrument }
 import ./pool { Pool }
 import ./ranges { Range, RangeSet, are_apart }
@@ -405,9 +405,14 @@ fn Catalog.update(edit self, id: Id, change: fn(edit Observation) -> List<Range>
   @splits -= held.splits()
   freed = change(edit held)
   @splits += held.splits()
+  if held.has_due() != had_due {
+    @indexes.edit_each(held.instrument, (edit index) => index.note_due(id, held))
+  }
+
+  if freed.is_empty() { return }
   for run in freed { @pool.release(run) }
-  pages_freed = freed.sum(run => run.size())
-  @indexes.edit_each(held.instrument, (edit index) => index.update(id, held, had_due, pages_freed))
+  pages = freed.sum(run => run.size())
+  @indexes.edit_each(held.instrument, (edit index) => index.note_freed(pages))
 }
 
 pub fn Catalog.mark_sent(edit self, sending: Sending) {
@@ -479,20 +484,29 @@ fn Catalog.mark_confirmed(edit self, id: Id, bytes: Range) {
 }
 
 // Makes the span's unconfirmed bytes due again. Returns false, and changes nothing, if there are no
-// splits left and other bytes would come due with them, unless it may widen.
-pub fn Catalog.requeue(edit self, span: Span, may_widen: Bool = false) -> Bool {
+// splits left and other bytes would come due with them. Only old journals need `may_widen`.
+pub inline fn Catalog.requeue(edit self, span: Span, may_widen: Bool = false) -> Bool {
   claim adds_and_revises_none(old self, self)
 
-  if not @observations.has(span.id) { return true }
+  held = @observations.get(span.id) else return true
   bytes = span.range() else return true
-  may_split = @may_split()
-  var is_followed = true
-  @update(span.id, (edit held) => {
-    is_followed = held.requeue(bytes, may_split, may_widen)
+  requeuing = held.to_requeue(bytes, @may_split()) else return true
+  if requeuing.is_widened and not may_widen { return false }
+
+  @mark_due(span.id, requeuing)
+  true
+}
+
+fn Catalog.mark_due(edit self, id: Id, requeuing: Requeuing) {
+  proved require @observations.get(id) is some(held)
+    and (@may_split() or held.queued.would_join(requeuing.range))
+
+  claim adds_and_revises_none(old self, self)
+
+  @update(id, (edit held) => {
+    held.requeue(requeuing)
     []
   })
-
-  is_followed
 }
 
 pub fn Catalog.overdue(self, cutoff: Moment) -> List<Id> {

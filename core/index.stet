@@ -32,14 +32,13 @@ pub fn Index.remove(edit self, id: Id, held: Observation) {
   if held.has_due() { _ = @to_send.remove(key) }
 }
 
-// Follows a change to an observation's ranges, which freed this many of its pages.
-pub fn Index.update(edit self, id: Id, held: Observation, had_due: Bool, pages_freed: Size) {
-  @pages -= pages_freed
-  if held.has_due() == had_due { return }
-
+// Notes that an observation has come to have bytes due, or to have none.
+pub fn Index.note_due(edit self, id: Id, held: Observation) {
   key = rank(id, held.priority)
-  _ = if had_due { @to_send.remove(key) } else { @to_send.put(key, ()) }
+  _ = if held.has_due() { @to_send.put(key, ()) } else { @to_send.remove(key) }
 }
+
+pub fn Index.note_freed(edit self, pages: Size) { @pages -= pages }
 
 pub fn Index.move(edit self, before: Rank, after: Rank) {
   if @by_value.remove(before) { _ = @by_value.add(after) }

@@ -211,21 +211,31 @@ fn cut_out(edit extents: List<Extent>, indexes: Range) -> List<Range> {
   freed
 }
 
-// Makes the unconfirmed part of these bytes due again. If that would take another range and it may
-// not split, it joins them to a neighboring range. If other bytes would then come due with them,
-// it changes nothing and returns false, unless it may widen, which only old journals need.
-pub fn Observation.requeue(edit self, bytes: Range, may_split: Bool, may_widen: Bool) -> Bool {
-  claim @splits() <= (old self).splits() + if may_split { 1 } else { 0 }
+// The range that a report of missing bytes adds to the queue. It's widened if other bytes would
+// come due with the reported ones.
+pub type Requeuing { pub readonly range: Range, pub readonly is_widened: Bool = false }
 
-  first = @unconfirmed.first_from(bytes.start) else return true
-  if first.start >= bytes.end { return true }
+// Works out how to make the unconfirmed part of these bytes due again, or returns none if there's
+// no such part. If that would take another range and it may not split, it joins a neighboring one.
+pub fn Observation.to_requeue(self, bytes: Range, may_split: Bool) -> Requeuing? {
+  claim if not may_split and result is some(found) { @queued.would_join(found.range) }
 
-  var added = Range { start: first.start, end: bytes.end }
-  if not may_split and @queued.gap_beside(added) is some(gap) {
-    if not may_widen and @unconfirmed.has_any(gap.start, gap.end) { return false }
-    added = Range { start: min(added.start, gap.start), end: max(added.end, gap.end) }
+  first = try @unconfirmed.first_from(bytes.start)
+  if first.start >= bytes.end { return none }
+
+  range = Range { start: first.start, end: bytes.end }
+  if may_split { return Requeuing { range } }
+
+  gap = @queued.gap_beside(range) else return Requeuing { range }
+  Requeuing {
+    range: Range { start: min(range.start, gap.start), end: max(range.end, gap.end) },
+    is_widened: @unconfirmed.has_any(gap.start, gap.end),
   }
+}
 
-  @queued.add(added)
-  true
+pub fn Observation.requeue(edit self, requeuing: Requeuing) {
+  claim @splits()
+    <= (old self).splits() + if (old @queued).would_join(requeuing.range) { 0 } else { 1 }
+
+  @queued.add(requeuing.range)
 }

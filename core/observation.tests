@@ -23,6 +23,13 @@ fn offsets(states: [State], wanted: [State]) -> List<Int> {
   List.filled_by(size, i => i).filter(i => wanted.has(states[i]))
 }
 
+// Follows a report of missing bytes, and returns whether it was widened.
+fn Observation.report(edit self, bytes: Range, may_split: Bool) -> Bool {
+  requeuing = @to_requeue(bytes, may_split) else return false
+  @requeue(requeuing)
+  requeuing.is_widened
+}
+
 test "an observation agrees with a state for each byte" (steps: List<Step>) {
   var observation = sample(), states = List.filled(size, State.due), freed = List<Int>()
   for step in steps {
@@ -44,13 +51,10 @@ test "an observation agrees with a state for each byte" (steps: List<Step>) {
       }
       :requeue(a, b) => {
         bytes = range(min(a, b), max(a, b) + 1)
-        before = copy observation
-        var widened = copy observation, unsplit = copy observation
-        expect widened.requeue(bytes, may_split: false, may_widen: true)
-        is_followed = unsplit.requeue(bytes, may_split: false, may_widen: false)
-        expect observation.requeue(bytes, may_split: true, may_widen: false)
-        expect is_followed == (widened.due() == observation.due())
-        expect unsplit == if is_followed { widened } else { before }
+        var unsplit = copy observation
+        is_widened = unsplit.report(bytes, may_split: false)
+        expect not observation.report(bytes, may_split: true)
+        expect is_widened == (unsplit.due() != observation.due())
         for edit state in states[min(a, b)..max(a, b) + 1] {
           if state == :awaiting { state = :due }
         }
@@ -75,11 +79,11 @@ test "an observation agrees with a state for each byte" (steps: List<Step>) {
 test "a report that's widened has more sent again, and never less" {
   var observation = sample()
   observation.mark_sent(size, Moment.epoch())
-  expect observation.requeue(range(10, 12), may_split: false, may_widen: true)
+  _ = observation.report(range(10, 12), may_split: false)
   expect observation.due() == [range(10, 12)]
 
-  expect observation.requeue(range(2, 4), may_split: false, may_widen: true)
-  expect observation.requeue(range(20, 21), may_split: false, may_widen: true)
+  _ = observation.report(range(2, 4), may_split: false)
+  _ = observation.report(range(20, 21), may_split: false)
   expect observation.due() == [range(2, 21)]
 }
 
@@ -87,10 +91,10 @@ test "a report that's widened is joined to its own neighbor" {
   var observation = sample()
   observation.mark_sent(size, Moment.epoch())
   for start in [2, 10] {
-    expect observation.requeue(range(start, start + 2), may_split: true, may_widen: false)
+    _ = observation.report(range(start, start + 2), may_split: true)
   }
 
-  expect observation.requeue(range(20, 21), may_split: false, may_widen: true)
+  _ = observation.report(range(20, 21), may_split: false)
   expect observation.due() == [range(2, 4), range(10, 21)]
 }
 

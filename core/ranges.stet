@@ -27,6 +27,12 @@ pub spec fn RangeSet.surrounds(self, inner: Range) -> Bool {
   any range in @ranges { range.start < inner.start and inner.end < range.end }
 }
 
+// Whether adding the range would make no new gap.
+pub spec fn RangeSet.would_join(self, added: Range) -> Bool {
+  @ranges.is_empty()
+    or any range in @ranges { range.start <= added.end and added.start <= range.end }
+}
+
 pub fn RangeSet.is_empty(self) -> Bool { @ranges.is_empty() }
 
 // Counts the gaps between the ranges.
